@@ -1,0 +1,17 @@
+# Notes
+
+## Open questions about the spec
+- **Does squeezing count as stretching?** Foam that is squeezed buckles, so the one limit applies to both.
+- **Is an "edge" one edge of the mesh?** Here it is a stretch of a piece's outline, from one meeting of seams to the next. A number on each edge of the mesh would be unreadable.
+- **May a cut run between two protected areas that touch?** No: they count as one area. A cut may run along an area's border.
+- **What if a seam that she marks has to cross a protected area?** The marks are refused, and nothing is written.
+
+## Rules that must always hold
+1. Every triangle of my model is in exactly one piece.
+2. Each seam number is on exactly two edges, and those two are the ones that join.
+3. No cut crosses an area that I protected.
+4. A piece that flips, overlaps itself or stretches beyond my material's limit is never marked ready to cut.
+5. Every seam that I marked is cut.
+6. What I print is full size.
+
+## Other rules
