@@ -1,0 +1,148 @@
+// A surface of triangles that know their neighbors, in millimeters.
+//
+// Triangle t has the *sides* 3t, 3t + 1 and 3t + 2, which run counterclockwise. An *edge* is made
+// of two sides that run opposite ways, or of one on the model's rim.
+import ./geometry { V3, area_vector }
+import ./model { BadInput, Model }
+import ./triangulate { triangulate }
+
+// No costume is this large, and it keeps a flat piece within the range that's checked exactly.
+const max_meters = 20.0
+
+pub type Mesh {
+  pub readonly vertices: List<V3>,
+  pub readonly welded: List<Int>,  // For each vertex, the first one that's in the same place.
+  pub readonly faces: List<Int> = [],  // For each triangle, the model's face that it came from.
+  pub readonly starts: List<Int> = [],  // For each side, the vertex where it starts.
+  pub readonly across: List<Int?> = [],  // For each side, the other side of its edge.
+  pub readonly collapsed_faces: Int = 0,  // Faces that were just a line or a point.
+}
+
+pub fn next_side(side: Int) -> Int {
+  if side % 3 == 2 { side - 2 } else { side + 1 }
+}
+
+pub fn sides_of(triangle: Int) -> [Int; 3] { [3 * triangle, 3 * triangle + 1, 3 * triangle + 2] }
+
+// `scale` is the number of millimeters in one of the model's units.
+pub fn Mesh.new(shape: Model, scale: F64 = 1) -> Mesh {
+  vertices = shape.vertices.map(vertex => vertex * scale)
+  if vertices.find_where(vertex => not (vertex.length() <= 1000 * max_meters)) is some(far) {
+    fail BadInput {
+      message: "vertex {far + 1} is more than {max_meters} m from the origin, so check the unit",
+    }
+  }
+
+  var surface = Mesh { vertices, welded: weld(vertices) }
+  for index, face in shape.faces { surface.add_face(index, face) }
+  if surface.faces.is_empty() { fail BadInput { message: "there are no triangles in it" } }
+
+  surface.link_sides()
+  surface.turn_stray_triangles()
+  surface.link_sides()
+  surface
+}
+
+pub fn Mesh.triangle_count(self) -> Size { @faces.size }
+
+pub fn Mesh.end(self, side: Int) -> Int { @starts[next_side(side)] }
+
+pub fn Mesh.length(self, side: Int) -> F64 {
+  (@vertices[@end(side)] - @vertices[@starts[side]]).length()
+}
+
+pub fn Mesh.corners(self, triangle: Int) -> [V3; 3] {
+  [a, b, c] = sides_of(triangle)
+  [@vertices[@starts[a]], @vertices[@starts[b]], @vertices[@starts[c]]]
+}
+
+pub fn Mesh.area_vector(self, triangle: Int) -> V3 {
+  [a, b, c] = @corners(triangle)
+  area_vector(a, b, c)
+}
+
+// Exporters repeat a vertex for each face or texture that uses it, which would leave gaps.
+fn weld(vertices: [V3]) -> List<Int> {
+  var first_at = Map<(u64, u64, u64), Int>(), welded = List<Int>()
+  for index, vertex in vertices {
+    at = vertex + 0  // This turns -0 into 0.
+    welded.push(first_at.get_or_insert((at.x.bits(), at.y.bits(), at.z.bits()), index))
+  }
+
+  welded
+}
+
+fn Mesh.add_face(edit self, index: Int, face: [Int]) {
+  var corners = face.map(vertex => @welded[vertex])
+  corners.dedup()
+  if corners.first() == corners.last() { _ = corners.pop() }
+  if corners.size < 3 {
+    @collapsed_faces += 1
+    return
+  }
+
+  triangles = triangulate(@vertices, corners)
+    else fail BadInput { message: "face {index + 1} has no area or crosses itself" }
+  for triangle in triangles {
+    @faces.push(index)
+    @starts.extend(triangle)
+  }
+}
+
+fn Mesh.link_sides(edit self) {
+  var first_sides = Map<(Int, Int), Int>()
+  @across = List.filled(@starts.size, none)
+  for side in 0..@starts.size {
+    (from, to) = (@starts[side], @end(side))
+    first = first_sides.get_or_insert((min(from, to), max(from, to)), side)
+    if first == side { continue }
+    if @across[first] is not none {
+      fail BadInput { message: "more than two faces meet between vertices {from + 1} and {to + 1}" }
+    }
+
+    if @end(next_side(first)) == @end(next_side(side)) {
+      fail BadInput { message: "face {@faces[side / 3] + 1} repeats face {@faces[first / 3] + 1}" }
+    }
+
+    @across[first] = side
+    @across[side] = first
+  }
+}
+
+// Makes each connected surface face the way that most of its triangles do. It leaves `across`
+// stale.
+fn Mesh.turn_stray_triangles(edit self) {
+  var is_opposed = List<Bool?>.filled(@faces.size, none)
+  for seed in 0..@faces.size {
+    if is_opposed[seed] is not none { continue }
+    reached = @compare_facing(seed, edit is_opposed)
+    most_are_opposed = 2 * reached.count(triangle => is_opposed[triangle] == true) > reached.size
+    for triangle in reached {
+      if is_opposed[triangle] != most_are_opposed { @starts.swap(3 * triangle, 3 * triangle + 1) }
+    }
+  }
+}
+
+// Returns the triangles that are connected to `seed`, and notes which of them face the other way.
+fn Mesh.compare_facing(self, seed: Int, edit is_opposed: [Bool?]) -> List<Int> {
+  var reached: List<Int> = [seed], done = 0
+  is_opposed[seed] = false
+  while done < reached.size {
+    triangle = reached[done]
+    done += 1
+    for side in sides_of(triangle) {
+      other = @across[side] else continue
+      opposed = (is_opposed[triangle] == true) != (@starts[side] == @starts[other])
+      if is_opposed[other / 3] is none {
+        is_opposed[other / 3] = opposed
+        reached.push(other / 3)
+      } else if is_opposed[other / 3] != opposed {
+        fail BadInput {
+          message: "the surface at face {@faces[triangle] + 1} twists, so that it has no outside",
+        }
+      }
+    }
+  }
+
+  reached
+}

@@ -1,0 +1,57 @@
+import ./obj
+import ./shapes
+
+fn read(text: Str) -> Mesh { Mesh(obj.parse(text)) }
+
+fn Mesh.rim_size(self) -> Int { @across.count(other => other is none) }
+
+fn Mesh.areas_from_above(self) -> List<F64> {
+  List.filled_by(@triangle_count(), triangle => @area_vector(triangle).z)
+}
+
+test "repeated vertices are welded, so that only a real rim is open" {
+  expect Mesh(shapes.ball(8, 4)).rim_size() == 0
+  expect Mesh(shapes.dome(8, 3)).rim_size() == 8
+  expect Mesh(shapes.tube(8, 2)).rim_size() == 16
+}
+
+test "the two sides of an edge run opposite ways, however the faces were wound" (turned: List<u8>) {
+  var shape = shapes.doughnut(5, 4)
+  for face in turned { shape.faces[Int(face) % 20].reverse() }
+  surface = Mesh(shape)
+  for side, across in surface.across {
+    other = across else panic("a doughnut has no rim")
+    expect surface.across[other] == side and surface.starts[side] == surface.end(other)
+  }
+}
+
+test "a stray face is turned to match the rest" {
+  var shape = shapes.sheet(2)
+  shape.faces[each(0..4)].reverse()
+  expect Mesh(shape, scale: 2).areas_from_above() == List.filled(8, 200.0)
+}
+
+test "a concave face with corners in a line is covered exactly" {
+  surface = read("v 0 0 0\nv 2 0 0\nv 4 0 0\nv 4 4 0\nv 2 1 0\nv 0 4 0\nf 1 2 3 4 5 6")
+  areas = surface.areas_from_above()
+  expect areas.size == 4 and areas.all(area => area > 0) and areas.sum() == 10
+}
+
+const points = "v 0 0 0\nv 1 0 0\nv 0 1 0\nv 0 0 1\nv 1 2 3\nv 2 0 0\n"
+
+expect read("{points}f 1 2 3\nf 1 2 2\nf 4 4 4").collapsed_faces == 2
+
+test "what isn't a surface is refused" {
+  (faces, message) = each(
+    ("", "there are no triangles in it"),
+    ("f 1 2 6", "face 1 has no area or crosses itself"),
+    ("f 1 2 3\nf 3 2 1", "face 2 repeats face 1"),
+    ("f 1 2 3\nf 1 2 4\nf 1 2 5", "more than two faces meet between vertices 1 and 2"),
+    ("v 1e300 0 0", "vertex 7 is more than 20 m from the origin, so check the unit"),
+    (
+      "f 1 2 3\nf 2 3 4\nf 3 4 5\nf 4 5 1\nf 5 1 2",
+      "the surface at face 4 twists, so that it has no outside",
+    ),
+  )
+  expect read("{points}{faces}") fails BadInput { message }
+}

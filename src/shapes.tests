@@ -1,0 +1,80 @@
+// Shapes for the other tests.
+import math { pi, tau }
+import random
+import ./geometry { V3, v3 }
+import ./model { Model }
+
+// A grid of quadrilaterals, whose vertices and faces are numbered row by row.
+pub fn grid(columns: Int, rows: Int, position: fn(Int, Int) -> V3) -> Model {
+  var shape = Model {}
+  for row in 0..=rows {
+    for column in 0..=columns {
+      at = shape.vertices.size
+      shape.vertices.push(position(column, row))
+      if row < rows and column < columns {
+        shape.faces.push([at, at + 1, at + columns + 2, at + columns + 1])
+      }
+    }
+  }
+
+  shape
+}
+
+// A flat square, with `size` cells of 10 mm each way.
+pub fn sheet(size: Int) -> Model { grid(size, size, (x, y) => v3(F64(10 * x), F64(10 * y), 0)) }
+
+// A sheet whose vertices are raised by up to `height`.
+pub fn crumpled(size: Int, height: F64, seed: u64) -> Model {
+  var rng = random.new(seed)
+  grid(size, size, (x, y) => v3(F64(10 * x), F64(10 * y), height * rng.float()))
+}
+
+pub fn saddle(size: Int) -> Model {
+  grid(size, size, (column, row) => {
+    (x, y) = (F64(column) / F64(size) - 0.5, F64(row) / F64(size) - 0.5)
+    v3(x, y, 1.5 * (x * x - y * y)) * 100
+  })
+}
+
+// An open tube, 50 mm in radius and 60 mm tall.
+pub fn tube(columns: Int, rows: Int) -> Model {
+  grid(columns, rows, (column, row) => around(column, columns, 50, F64(60 * row) / F64(rows)))
+}
+
+// Half a ball, 100 mm in radius. Its first row is on the rim.
+pub fn dome(columns: Int, rows: Int) -> Model {
+  grid(columns, rows, (column, row) => {
+    from_top = pi / 2 * F64(rows - row) / F64(rows)
+    around(column, columns, 100 * from_top.sin(), 100 * from_top.cos())
+  })
+}
+
+pub fn ball(columns: Int, rows: Int) -> Model {
+  grid(columns, rows, (column, row) => {
+    from_top = pi * F64(rows - row) / F64(rows)
+    radius = if row == 0 { 0.0 } else { 100 * from_top.sin() }
+    around(column, columns, radius, 100 * from_top.cos())
+  })
+}
+
+pub fn doughnut(columns: Int, rows: Int) -> Model {
+  grid(columns, rows, (column, row) => {
+    angle = tau * F64(row % rows) / F64(rows)
+    around(column, columns, 80 + 30 * angle.cos(), 30 * angle.sin())
+  })
+}
+
+fn around(step: Int, steps: Int, radius: F64, height: F64) -> V3 {
+  angle = tau * F64(step % steps) / F64(steps)
+  v3(radius * angle.cos(), radius * angle.sin(), height)
+}
+
+pub fn to_obj(shape: Model) -> Text {
+  var text = ""
+  for vertex in shape.vertices { text.add("v {vertex.x} {vertex.y} {vertex.z}\n") }
+  for face in shape.faces {
+    text.add("f {face.map(vertex => "{vertex + 1}").join(" ")}\n")
+  }
+
+  text
+}
