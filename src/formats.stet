@@ -1,0 +1,15 @@
+// Tells the formats of a model apart by their contents.
+import ./model { BadInput, Model }
+import ./obj
+import ./stl
+
+pub fn parse_model(bytes: [u8]) -> Model {
+  if stl.is_binary(bytes) { return stl.parse_binary(bytes) }
+  if bytes.has(0) {
+    fail BadInput { message: "it isn't an OBJ file or a whole STL file" }
+  }
+
+  // Only names and comments can be outside ASCII, and older programs don't write them in UTF-8.
+  text = bytes.utf8_lossy()
+  if text.trim_start().starts_with("solid") { stl.parse_text(text) } else { obj.parse(text) }
+}
