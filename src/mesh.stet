@@ -47,6 +47,9 @@ pub fn Mesh.triangle_count(self) -> Size { @faces.size }
 
 pub fn Mesh.end(self, side: Int) -> Int { @starts[next_side(side)] }
 
+// An edge is known by the lower of its sides.
+pub fn Mesh.edge(self, side: Int) -> Int { min(side, @across[side] else side) }
+
 pub fn Mesh.length(self, side: Int) -> F64 {
   (@vertices[@end(side)] - @vertices[@starts[side]]).length()
 }
