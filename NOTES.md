@@ -4,7 +4,7 @@
 - **Does squeezing count as stretching?** Foam that is squeezed buckles, so the one limit applies to both.
 - **Is an "edge" one edge of the mesh?** Here it is a stretch of a piece's outline, from one meeting of seams to the next. A number on each edge of the mesh would be unreadable.
 - **May a cut run between two protected areas that touch?** No: they count as one area. A cut may run along an area's border.
-- **What if a seam that she marks has to cross a protected area?** The marks are refused, and nothing is written.
+- **What if a seam that she marks crosses a protected area?** The marks are refused and nothing is written, rather than moving her seam.
 
 ## Rules that must always hold
 1. Every triangle of my model is in exactly one piece.
@@ -19,3 +19,4 @@
 - A face that's wound the other way from most of its surface is turned round.
 - A model is refused if a face has no area (it's under a millionth of a millimeter thick) or repeats another, if more than two faces share an edge, or if it's one-sided, like a Möbius strip.
 - A vertex more than 20 m from the origin is refused. That's a wrong unit, and exact arithmetic needs some range.
+- A seam that cuts nothing, such as one along the rim, is refused, and so is an empty area.

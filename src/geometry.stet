@@ -10,3 +10,21 @@ pub fn v3(x: F64, y: F64, z: F64) -> V3 { V3 { x, y, z } }
 
 // Points out of the side from which the corners run counterclockwise. Its length is the area.
 pub fn area_vector(a: V3, b: V3, c: V3) -> V3 { (b - a).cross(c - a) * 0.5 }
+
+pub fn distance_to_triangle(point: V3, corners: [V3; 3]) -> F64 {
+  [a, b, c] = corners
+  normal = area_vector(a, b, c)
+  var nearest = F64.infinity(), is_over_it = true
+  for (from, to) in [(a, b), (b, c), (c, a)] {
+    if area_vector(from, to, point).dot(normal) < 0 { is_over_it = false }
+    along = ((point - from).dot(to - from) / (to - from).length_squared()).clamp(0, 1)
+    nearest = min(nearest, (from.mix(to, along) - point).length())
+  }
+
+  if is_over_it { (point - a).dot(normal).abs() / normal.length() } else { nearest }
+}
+
+test "the nearest part of a triangle may be its face, an edge or a corner" {
+  corners = [v3(0, 0, 0), v3(10, 0, 0), v3(0, 10, 0)]
+  expect distance_to_triangle(each(v3(2, 2, -5), v3(5, -3, 4), v3(13, -4, 0)), corners) == 5
+}

@@ -12,9 +12,10 @@ const max_meters = 20.0
 pub type Mesh {
   pub readonly vertices: List<V3>,
   pub readonly welded: List<Int>,  // For each vertex, the first one that's in the same place.
-  pub readonly faces: List<Int> = [],  // For each triangle, the model's face that it came from.
-  pub readonly starts: List<Int> = [],  // For each side, the vertex where it starts.
-  pub readonly across: List<Int?> = [],  // For each side, the other side of its edge.
+  pub readonly face_count: Size,
+  pub readonly faces: List<Int> = [],     // For each triangle, the model's face that it came from.
+  pub readonly starts: List<Int> = [],    // For each side, the vertex where it starts.
+  pub readonly across: List<Int?> = [],   // For each side, the other side of its edge.
   pub readonly collapsed_faces: Int = 0,  // Faces that were just a line or a point.
 }
 
@@ -33,7 +34,7 @@ pub fn Mesh.new(shape: Model, scale: F64 = 1) -> Mesh {
     }
   }
 
-  var surface = Mesh { vertices, welded: weld(vertices) }
+  var surface = Mesh { vertices, welded: weld(vertices), face_count: shape.faces.size }
   for index, face in shape.faces { surface.add_face(index, face) }
   if surface.faces.is_empty() { fail BadInput { message: "there are no triangles in it" } }
 
@@ -44,6 +45,8 @@ pub fn Mesh.new(shape: Model, scale: F64 = 1) -> Mesh {
 }
 
 pub fn Mesh.triangle_count(self) -> Size { @faces.size }
+
+pub fn Mesh.triangles(self) -> List<Int> { List.filled_by(@faces.size, triangle => triangle) }
 
 pub fn Mesh.end(self, side: Int) -> Int { @starts[next_side(side)] }
 
