@@ -2,7 +2,9 @@
 import math { pi, tau }
 import random
 import ./geometry { V3, v3 }
+import ./mesh { Mesh }
 import ./model { Model }
+import ./patch { Patch, divide }
 
 // A grid of quadrilaterals, whose vertices and faces are numbered row by row.
 pub fn grid(columns: Int, rows: Int, position: fn(Int, Int) -> V3) -> Model {
@@ -77,4 +79,10 @@ pub fn to_obj(shape: Model) -> Text {
   }
 
   text
+}
+
+// A connected shape as one patch.
+pub fn uncut(shape: Model) -> Patch {
+  surface = Mesh(shape)
+  divide(surface, surface.triangles(), _ => false)[0]
 }

@@ -1,0 +1,139 @@
+// A part of the mesh that holds together once the cuts are made.
+import graph { UnionFind }
+import ./geometry { V3, area_vector }
+import ./mesh { Mesh, next_side, sides_of }
+
+// A patch numbers its own triangles and sides, as a mesh does. Its *points* are the mesh's
+// vertices, except that a vertex on a cut has a point for each bank.
+pub type Patch {
+  pub readonly triangles: List<Int>,  // Their numbers in the mesh, in rising order.
+  pub readonly points: List<V3>,
+  pub readonly starts: List<Int>,   // For each side, the point where it starts.
+  pub readonly across: List<Int?>,  // None for a side on the outline.
+  pub readonly lips: List<Int>,     // The sides of the cuts that have this patch on both banks.
+}
+
+// Returns the patches that these triangles fall into. `is_cut` is asked about edges of the mesh.
+pub fn divide(surface: Mesh, triangles: [Int], is_cut: fn(Int) -> Bool) -> List<Patch> {
+  sorted = triangles.sorted()
+  numbers = number(sorted)
+  var joined = UnionFind()
+  for index, triangle in sorted {
+    for side in sides_of(triangle) {
+      other = surface.across[side] else continue
+      neighbor = numbers.get(other / 3) else continue
+      if not is_cut(surface.edge(side)) { _ = joined.union(index, neighbor) }
+    }
+  }
+
+  var groups = Map<Int, List<Int>>()
+  for index, triangle in sorted { groups.get_or_insert(joined.find(index), []).push(triangle) }
+  groups.map((_, group) => assemble(surface, group, is_cut))
+}
+
+fn number(triangles: [Int]) -> Map<Int, Int> {
+  var numbers = Map<Int, Int>()
+  for index, triangle in triangles { numbers[triangle] = index }
+  numbers
+}
+
+fn assemble(surface: Mesh, triangles: [Int], is_cut: fn(Int) -> Bool) -> Patch {
+  numbers = number(triangles)
+  var made = Patch { triangles: copy triangles, points: [], starts: [], across: [], lips: [] }
+  var same_start = UnionFind()
+  for side in 0..3 * triangles.size {
+    made.across.push(none)
+    in_mesh = surface.across[made.mesh_side(side)] else continue
+    neighbor = numbers.get(in_mesh / 3) else continue
+    if is_cut(surface.edge(in_mesh)) {
+      made.lips.push(side)
+      continue
+    }
+
+    other = 3 * neighbor + in_mesh % 3
+    made.across[side] = other
+    _ = same_start.union(side, next_side(other))
+  }
+
+  // A set's root is its lowest member, so it gets its point first.
+  for side, root in same_start.labels(made.across.size) {
+    if root == side {
+      made.points.push(surface.vertices[surface.starts[made.mesh_side(side)]])
+    }
+
+    made.starts.push(if root == side { made.points.size - 1 } else { made.starts[root] })
+  }
+
+  made
+}
+
+pub fn Patch.mesh_side(self, side: Int) -> Int { 3 * @triangles[side / 3] + side % 3 }
+
+pub fn Patch.end(self, side: Int) -> Int { @starts[next_side(side)] }
+
+pub fn Patch.length(self, side: Int) -> F64 {
+  (@points[@end(side)] - @points[@starts[side]]).length()
+}
+
+// Picks a triangle's three items from a list that has one for each point.
+pub fn Patch.corners<T: Plain>(self, triangle: Int, places: [T]) -> [T; 3] {
+  [a, b, c] = sides_of(triangle)
+  [places[@starts[a]], places[@starts[b]], places[@starts[c]]]
+}
+
+pub fn Patch.area(self, triangle: Int) -> F64 {
+  [a, b, c] = @corners(triangle, @points)
+  area_vector(a, b, c).length()
+}
+
+fn Patch.center(self, triangle: Int) -> V3 {
+  [a, b, c] = @corners(triangle, @points)
+  (a + b + c) / 3
+}
+
+// The sides around the outside and around each hole, in order, with the patch on their left.
+pub fn Patch.outlines(self) -> List<List<Int>> {
+  var outlines = List<List<Int>>(), is_used = @across.map(other => other is not none)
+  for first in 0..@across.size {
+    var outline = List<Int>(), side = first
+    while not is_used[side] {
+      is_used[side] = true
+      outline.push(side)
+      side = next_side(side)
+      while @across[side] is some(other) { side = next_side(other) }
+    }
+
+    if not outline.is_empty() { outlines.push(outline) }
+  }
+
+  outlines
+}
+
+// How a triangle is reached from the nearest seed: `entry` is its own side that's crossed last.
+pub data Reach { triangle: Int, distance: F64, entry: Int? }
+
+// Lists every triangle, nearest first, by walking from center to center.
+pub fn Patch.spread(self, seeds: [Int]) -> List<Reach> {
+  var reached = List<Reach>(), is_reached = List.filled(@triangles.size, false)
+  var queue =
+    Heap.of(seeds.map(triangle => Reach { triangle, distance: 0, entry: none }), is_nearer)
+  while queue.pop(is_nearer) is some(reach) {
+    if replace(edit is_reached[reach.triangle], true) { continue }
+    reached.push(reach)
+    for side in sides_of(reach.triangle) {
+      entry = @across[side] else continue
+      triangle = entry / 3
+      if is_reached[triangle] { continue }
+      distance = reach.distance + (@center(triangle) - @center(reach.triangle)).length()
+      queue.push(Reach { triangle, distance, entry }, is_nearer)
+    }
+  }
+
+  reached
+}
+
+fn is_nearer(a: Reach, b: Reach) -> Bool { a.distance < b.distance }
+
+pub fn Patch.farthest_from(self, seeds: [Int]) -> Int {
+  @spread(seeds).last()?.triangle else panic("there is a seed")
+}
