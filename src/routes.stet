@@ -29,6 +29,8 @@ pub fn Routes.new(points: [V3], take links: List<Link>) -> Routes {
 // a goal.
 pub fn Routes.explore(self, starts: [Int], is_goal: fn(Int) -> Bool) -> List<Arrival> {
   var search = Search(@links.size), arrivals = List<Arrival>()
+
+  // allow(slow-guard): it looks once at each start, as the search does anyway.
   search.start(starts.flat_map(point => {
     @leaving[point].map(link => Step { to: link, cost: to_cost(@spans[link].length()) })
   }))
