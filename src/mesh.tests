@@ -37,6 +37,10 @@ test "a concave face with corners in a line is covered exactly" {
   expect areas.size == 4 and areas.all(area => area > 0) and areas.sum() == 10
 }
 
+test "a face may be far from flat" {
+  expect Mesh(shapes.crumpled(6, 20, 1)).triangle_count() == 72
+}
+
 const points = "v 0 0 0\nv 1 0 0\nv 0 1 0\nv 0 0 1\nv 1 2 3\nv 2 0 0\n"
 
 expect read("{points}f 1 2 3\nf 1 2 2\nf 4 4 4").collapsed_faces == 2

@@ -39,7 +39,7 @@ fn can_clip(vertices: [V3], face: [Int], corner: [Int; 3], normal: V3) -> Bool {
   least_area = min_height * longest / 2
   if area.length() <= least_area or area.dot(normal) <= 0 { return false }
 
-  up = area / area.length()
+  up = normal / normal.length()
   face.all(
     other => corner.has(other) or [(a, b), (b, c), (c, a)].any(((from, to)) => {
       area_vector(from, to, vertices[other]).dot(up) < -least_area
