@@ -91,6 +91,27 @@ fn Patch.center(self, triangle: Int) -> V3 {
   (a + b + c) / 3
 }
 
+pub fn Patch.neighbor(self, side: Int) -> Int {
+  (@across[side] else panic("the side isn't on the outline")) / 3
+}
+
+// Whether a joined side has triangles of the area on both its banks.
+pub fn Patch.is_within(self, side: Int, area: [Bool]) -> Bool {
+  area[side / 3] and area[@neighbor(side)]
+}
+
+// One side of each uncut edge whose two triangles pass the test.
+pub fn Patch.joined_sides(self, is_wanted: fn(Int, Int) -> Bool) -> List<Int> {
+  var sides = List<Int>()
+  for side, across in @across {
+    if across is some(other) and side < other and is_wanted(side / 3, other / 3) {
+      sides.push(side)
+    }
+  }
+
+  sides
+}
+
 // The sides around the outside and around each hole, in order, with the patch on their left.
 pub fn Patch.outlines(self) -> List<List<Int>> {
   var outlines = List<List<Int>>(), is_used = @across.map(other => other is not none)

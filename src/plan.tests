@@ -1,0 +1,37 @@
+import ./marks
+import ./model { Model }
+import ./shapes
+
+fn pieces_of(shape: Model, limit: F64, marked: Str = "") -> List<Piece> {
+  surface = Mesh(shape)
+  var edges = marks.parse(marked, surface, shape.groups)
+  plan(surface, edit edges, limit)
+}
+
+fn is_one_ready_piece(pieces: [Piece]) -> Bool { pieces is [only] and only.is_ready() }
+
+test "a flat sheet stays in one piece, even with a slit in it" {
+  marked = each("", "seam 3 13", "seam 7 9", "seam 7 8", "seam 2 12 14")
+  expect is_one_ready_piece(pieces_of(shapes.sheet(4), each(0.0001, 0.03), marked))
+}
+
+test "every piece of an unprotected shape ends up ready" {
+  shape = each(
+    shapes.dome(12, 4),
+    shapes.ball(10, 6),
+    shapes.tube(9, 2),
+    shapes.doughnut(10, 6),
+    shapes.saddle(6),
+    shapes.crumpled(6, 20, 1),
+  )
+  expect pieces_of(shape, each(0.0001, 0.03, 1.0)).all(made => made.is_ready())
+}
+
+test "a protected area that can't lie flat is cut out whole, and is the only piece that isn't ready" {
+  pieces = pieces_of(shapes.dome(12, 4), 0.01, "protect faces 25-48")
+  expect pieces.filter(made => not made.is_ready()).map(made => made.part.triangles.size) == [36]
+}
+
+test "a ball that's protected all over flips" {
+  expect pieces_of(shapes.ball(6, 4), 1, "protect faces 1-24").map(made => made.verdict) == [:flips]
+}
