@@ -36,7 +36,7 @@ pub fn Cuts.new(surface: Mesh, is_protected: [Bool]) -> Cuts {
 }
 
 // Whether the triangles on both sides of an edge are in the area.
-fn is_inside(surface: Mesh, area: [Bool], side: Int) -> Bool {
+pub fn is_inside(surface: Mesh, area: [Bool], side: Int) -> Bool {
   other = surface.across[side] else return false
   area.get(side / 3) == true and area.get(other / 3) == true
 }

@@ -86,6 +86,10 @@ pub fn Patch.area(self, triangle: Int) -> F64 {
   area_vector(a, b, c).length()
 }
 
+pub fn Patch.total_area(self) -> F64 {
+  List.filled_by(@triangles.size, triangle => @area(triangle)).sum()
+}
+
 fn Patch.center(self, triangle: Int) -> V3 {
   [a, b, c] = @corners(triangle, @points)
   (a + b + c) / 3

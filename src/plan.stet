@@ -99,7 +99,7 @@ fn Job.best_cut(self, edges: Cuts, draft: Draft, inspected: Piece) -> Trial? {
   is_protected = part.triangles.map(triangle => edges.is_protected[triangle])
   proposals = propose(draft, inspected, is_protected).filter(sides => not sides.is_empty())
   var trials = parallel.map(proposals, sides => @try_cut(edges, part, sides))
-  width = List.filled_by(part.triangles.size, triangle => part.area(triangle)).sum().sqrt()
+  width = part.total_area().sqrt()
   best = try trials.find_max_by(trial => {
     (draft.energy - trial.drafts.sum(left => left.energy))
       / (trial.length + cost_of_starting * width)
