@@ -8,6 +8,9 @@ pub fn v2(x: F64, y: F64) -> V2 { V2 { x, y } }
 
 pub fn v3(x: F64, y: F64, z: F64) -> V3 { V3 { x, y, z } }
 
+// The unit vector at an angle from the x axis, in radians.
+pub fn direction(angle: F64) -> V2 { v2(angle.cos(), angle.sin()) }
+
 // Points out of the side from which the corners run counterclockwise. Its length is the area.
 pub fn area_vector(a: V3, b: V3, c: V3) -> V3 { (b - a).cross(c - a) * 0.5 }
 
