@@ -75,6 +75,8 @@ pub fn Patch.length(self, side: Int) -> F64 {
   (@points[@end(side)] - @points[@starts[side]]).length()
 }
 
+pub fn Patch.total_length(self, sides: [Int]) -> F64 { sides.sum(side => @length(side)) }
+
 // Picks a triangle's three items from a list that has one for each point.
 pub fn Patch.corners<T: Plain>(self, triangle: Int, places: [T]) -> [T; 3] {
   [a, b, c] = sides_of(triangle)

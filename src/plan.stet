@@ -126,7 +126,7 @@ fn Job.try_cut(self, edges: Cuts, part: Patch, sides: [Int]) -> Trial {
   extra = Set.of(sides.map(side => @surface.edge(part.mesh_side(side))))
   Trial {
     edges: extra.keys(),
-    length: sides.sum(side => part.length(side)),
+    length: part.total_length(sides),
     drafts: @lay_flat(part.triangles, edge => edges.is_cut(edge) or extra.has(edge)),
   }
 }

@@ -64,6 +64,7 @@ pub fn distance_to_segment(point: V2, from: V2, to: V2) -> F64 {
 test "a square with a square hole" {
   outer: List<V2> = [v2(0, 0), v2(10, 0), v2(10, 10), v2(0, 10)]
   hole: List<V2> = [v2(4, 4), v2(4, 6), v2(6, 6), v2(6, 4)]
+  rings = [outer, hole]
   expect area(outer) == 100 and area(hole) == -4
-  expect [v2(1, 4), v2(5, 5), v2(13, 14)].map(point => depth([outer, hole], point)) == [1, -1, -5]
+  expect [v2(1, 4), v2(5, 5), v2(13, 14)].map(point => depth(rings, point)) == [1, -1, -5]
 }

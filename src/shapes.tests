@@ -2,9 +2,11 @@
 import math { pi, tau }
 import random
 import ./geometry { V3, v3 }
+import ./marks
 import ./mesh { Mesh }
 import ./model { Model }
 import ./patch { Patch, divide }
+import ./pattern { Pattern }
 
 // A grid of quadrilaterals, whose vertices and faces are numbered row by row.
 pub fn grid(columns: Int, rows: Int, position: fn(Int, Int) -> V3) -> Model {
@@ -85,4 +87,9 @@ pub fn to_obj(shape: Model) -> Text {
 pub fn uncut(shape: Model) -> Patch {
   surface = Mesh(shape)
   divide(surface, surface.triangles(), _ => false)[0]
+}
+
+pub fn pattern_of(shape: Model, marked: Str = "", limit: F64 = 0.03) -> Pattern {
+  surface = Mesh(shape)
+  Pattern(surface, marks.parse(marked, surface, shape.groups), limit)
 }

@@ -1,0 +1,61 @@
+// A picture that doesn't depend on a file format. Its unit is the millimeter, and y points up.
+import ./geometry { V2, v2 }
+
+// 0xRRGGBB
+pub type Color = Int where 0 <= it <= 0xffffff
+
+pub const black: Color = 0x000000
+pub const gray: Color = 0x777777
+pub const red: Color = 0xcc0000
+
+// `dash` is the length of each dash and each gap, or 0 for a solid line.
+pub table Pen | color: Color | width: F64 | dash: F64 {
+  cut         | black        | 0.35       | 0
+  seam        | 0x1f4e9e     | 0.2        | 1.5
+  mark        | 0x1f4e9e     | 0.3        | 0
+  unready     | red          | 0.35       | 3
+  guide       | gray         | 0.15       | 0
+}
+
+// `at` is halfway up the capitals, and at the middle of the text or at its left end.
+pub data Label { text: Text, at: V2, height: F64, color: Color = black, is_centered: Bool = true }
+
+pub type Shape = line(Pen, List<V2>) | ring(Pen, List<V2>) | fill(Color, List<V2>) | label(Label)
+
+// It reaches from the origin to `span`.
+pub data Drawing { span: V2, shapes: List<Shape> = [] }
+
+pub fn Drawing.add(edit self, other: Drawing, at: V2) {
+  for shape in other.shapes { @shapes.push(shape.moved(at)) }
+}
+
+pub fn Shape.moved(self, by: V2) -> Shape {
+  match self {
+    :line(pen, points) => :line(pen, points.map(point => point + by))
+    :ring(pen, points) => :ring(pen, points.map(point => point + by))
+    :fill(color, points) => :fill(color, points.map(point => point + by))
+    :label(label) => :label(Label { ..label, at: label.at + by })
+  }
+}
+
+// The width in Helvetica, which is exact for digits and close for the rest.
+pub fn Label.width(self) -> F64 { @height * @text.bytes.sum(letter => relative_width(letter)) }
+
+table relative_width(letter: u8) -> F64 {
+  '0'..='9'                => 0.556
+  'A'..='Z' or '%'         => 0.7
+  ' ' or '.' or ',' or ':' => 0.278
+  else                     => 0.5
+}
+
+pub fn note(text: Str, at: V2, height: F64 = 3, color: Color = black) -> Shape {
+  :label(Label { text, at, height, color, is_centered: false })
+}
+
+// Lets the maker check that her printer didn't scale the page.
+pub fn ruler() -> Drawing {
+  var shapes: List<Shape> = [:line(:guide, [v2(0, 0), v2(100, 0)])]
+  for mm in 0..=100 by 10 { shapes.push(:line(:guide, [v2(F64(mm), 0), v2(F64(mm), 2)])) }
+  shapes.push(note("100 mm at full size", v2(102, 1), 2.5, gray))
+  Drawing { span: v2(128, 3), shapes }
+}

@@ -1,0 +1,166 @@
+// Draws one piece as it's printed, seen from the outside of the costume.
+import math { tau }
+import ./allowance { Corner, cutting_lines }
+import ./drawing { Drawing, Label, Pen, Shape, black, red }
+import ./geometry { V2, direction, v2 }
+import ./mesh { next_side }
+import ./pattern { Pattern, piece_name }
+import ./piece { Piece, is_sound }
+import ./polygon { Extent, depth }
+import ./report { status }
+
+const notch_spacing = 45.0
+const notch_length = 2.5
+const number_heights: List<F64> = [4.5, 3.5, 2.5, 1.8]
+const caption_room = 6.0
+const padding = 2.0
+
+// A piece that's been turned to suit the paper, and the marks that are on it so far.
+type Stencil { made: read Piece, turn: V2, outlines: List<List<V2>> = [], labels: List<Label> = [] }
+
+// The piece is turned so that `waste` is least for the drawing's width and height.
+pub fn draw(whole: Pattern, piece: Int, allowance: F64, waste: fn(V2) -> F64) -> Drawing {
+  made = whole.pieces[piece]
+  edges = whole.edges.filter(edge => edge.bank.piece == piece)
+  seam_sides = Set.of(edges.flat_map(edge => edge.bank.sides))
+  outlines = made.part.outlines().map(sides => {
+    sides.map(side => Corner { at: made.start(side), is_seam: seam_sides.has(side) })
+  })
+
+  cut_lines = cutting_lines(outlines, allowance)
+  color = if made.is_ready() { black } else { red }
+  text = "{piece_name(piece)}: {status(made)}"
+  caption = Label { text, at: v2(padding, 2), height: 2.8, color, is_centered: false }
+  outermost = cut_lines.flat_map(line => copy line)
+  turn = List
+      .filled_by(180, degrees => direction(F64(degrees).to_radians()))
+      .min_by(each_turn => waste(span_for(Extent.of(turned(outermost, each_turn)), caption)))
+    else panic("there are turns to choose from")
+
+  var marked = Stencil { made, turn }
+  marked.outlines = outlines.map(outline => outline.map(corner => corner.at.rotate(turn)))
+  var shapes = cut_lines.map(line => Shape.ring(outline_pen(made), turned(line, turn)))
+  for edge in edges {
+    if allowance > 0 {
+      shapes.push(:line(:seam, marked.points_along(edge.bank.sides)))
+    }
+
+    shapes += marked.joining_marks(edge.bank.sides)
+    marked.labels.push(marked.place_number(edge.number, edge.bank.sides))
+  }
+
+  title = if made.is_ready() { piece_name(piece) } else { "{piece_name(piece)}: DO NOT CUT" }
+  if marked.place_title(title) is some(label) { marked.labels.push(Label { ..label, color }) }
+  shapes += marked.labels.map(label => Shape.label(label))
+
+  extent = Extent.of(turned(outermost, turn))
+  shift = v2(padding, caption_room) - extent.low
+  Drawing {
+    span: span_for(extent, caption),
+    shapes: shapes.map(shape => shape.moved(shift)) + [:label(caption)],
+  }
+}
+
+fn outline_pen(made: Piece) -> Pen {
+  // A solid black line means "cut here", to a person and to a cutting machine.
+  claim (result is :cut) == is_sound(made.part, made.flat, made.limit)
+
+  if made.is_ready() { :cut } else { :unready }
+}
+
+fn turned(points: [V2], turn: V2) -> List<V2> { points.map(point => point.rotate(turn)) }
+
+fn span_for(extent: Extent, caption: Label) -> V2 {
+  span = extent.span()
+  v2(max(span.x, caption.width()) + 2 * padding, span.y + caption_room + padding)
+}
+
+fn Stencil.start(self, side: Int) -> V2 { @made.start(side).rotate(@turn) }
+
+fn Stencil.points_along(self, sides: [Int]) -> List<V2> {
+  [@start(sides[0])] + sides.map(side => @start(next_side(side)))
+}
+
+// The spot that's some share of the way along an edge, and the direction into the piece from there.
+// It's measured on the model, so that it meets its mate however the two banks are strained.
+fn Stencil.spot_along(self, sides: [Int], share: F64) -> (V2, V2) {
+  var left = share * @made.part.total_length(sides), at = 0
+  while at + 1 < sides.size and left > @made.part.length(sides[at]) {
+    left -= @made.part.length(sides[at])
+    at += 1
+  }
+
+  (from, to) = (@start(sides[at]), @start(next_side(sides[at])))
+  (
+    from.mix(to, left / @made.part.length(sides[at])),
+    (to - from).perpendicular().normalize_or_zero(),
+  )
+}
+
+// A dot at each end of an edge, and notches between them. An odd number of gaps leaves the middle
+// free for the seam's number.
+fn Stencil.joining_marks(self, sides: [Int]) -> List<Shape> {
+  var shapes = [0.0, 1.0].map(share => dot(@spot_along(sides, share).0)), gaps = 1
+  while @made.part.total_length(sides) > notch_spacing * F64(gaps) { gaps += 2 }
+  for gap in 1..gaps {
+    (spot, inward) = @spot_along(sides, F64(gap) / F64(gaps))
+    shapes.push(:line(:mark, [spot, spot + inward * notch_length]))
+  }
+
+  shapes
+}
+
+fn dot(center: V2) -> Shape {
+  :fill(Pen.mark.color, List.filled_by(10, i => center + direction(tau * F64(i) / 10) * 0.6))
+}
+
+// A number goes inside the piece, where it survives the cutting, and as large and as near the
+// middle of its edge as there's room for. Only on a sliver does it go outside.
+fn Stencil.place_number(self, number: Int, sides: [Int]) -> Label {
+  for way in [1.0, -1.0] {
+    for height in if way > 0 { number_heights[..] } else { number_heights.last_items(1) } {
+      for share in [0.5, 0.42, 0.58, 0.25, 0.75] {
+        label = @number_at(number, height, sides, share, way)
+        if min(way * depth(@outlines, label.at), @room_at(label.at)) >= radius(label) {
+          return label
+        }
+      }
+    }
+  }
+
+  @number_at(number, number_heights[number_heights.size - 1], sides, 0.5, -1)
+}
+
+fn Stencil.number_at(self, number: Int, height: F64, sides: [Int], share: F64, way: F64) -> Label {
+  (spot, inward) = @spot_along(sides, share)
+  label = Label { text: "{number}", at: spot, height, color: Pen.mark.color }
+  Label { ..label, at: spot + inward * (way * 1.2 * radius(label)) }
+}
+
+// The title goes where there's most room. A tiny piece makes do with its caption.
+fn Stencil.place_title(self, text: Str) -> Label? {
+  var label = Label { text, at: V2.zero(), height: 1 }, most_room = 0.0
+  for triangle in 0..@made.flat.size by @made.flat.size / 500 + 1 {
+    center = (@start(3 * triangle) + @start(3 * triangle + 1) + @start(3 * triangle + 2)) / 3
+    room = min(depth(@outlines, center), @room_at(center))
+    if room > most_room {
+      label.at = center
+      most_room = room
+    }
+  }
+
+  label.height = min(14, 0.9 * most_room / radius(label))
+  if label.height >= 2 { label } else { none }
+}
+
+// How far a point is from the nearest label.
+fn Stencil.room_at(self, point: V2) -> F64 {
+  var room = F64.infinity()
+  for label in @labels {
+    room = min(room, (label.at - point).length() - radius(label))
+  }
+
+  room
+}
+
+fn radius(label: Label) -> F64 { label.width().hypot(0.72 * label.height) / 2 }

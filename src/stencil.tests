@@ -1,0 +1,54 @@
+import ./polygon { area }
+import ./shapes
+
+fn drawn(whole: Pattern, piece: Int, allowance: F64) -> Drawing {
+  draw(whole, piece, allowance, span => span.x * span.y)
+}
+
+fn Drawing.labels(self) -> List<Label> {
+  @shapes.filter_map(shape => if shape is :label(label) { label } else { none })
+}
+
+fn Drawing.strokes(self, wanted: Pen) -> List<List<V2>> {
+  @shapes.filter_map(shape => match shape {
+    :ring(pen, points) | :line(pen, points) if pen == wanted => points
+    else => none
+  })
+}
+
+test "a piece is drawn at full size, unmirrored, with an allowance on its seam" {
+  picture = drawn(shapes.pattern_of(shapes.sheet(4), "seam 2 22"), 0, 5)
+  [outline] = picture.strokes(:cut) else panic("it has one outline")
+  expect area(outline).is_near(40 * (30 + 5), 0.01)
+  expect outline.all(at => 0 < at.x < picture.span.x and 0 < at.y < picture.span.y)
+  expect picture.labels().map(label => label.text) == ["1", "A", "A: ready to cut, 0% strain"]
+}
+
+test "a piece that isn't ready has no line to cut along" {
+  picture = drawn(shapes.pattern_of(shapes.dome(8, 3), "protect faces 1-24"), 0, 5)
+  expect picture.strokes(:cut).is_empty()
+  expect picture.labels()[0].text == "A: DO NOT CUT"
+  expect picture.labels()[1].text.starts_with("A: NOT READY")
+}
+
+test "the notches on a dart's two banks are the same distances from its tip" {
+  picture = drawn(shapes.pattern_of(shapes.dome(8, 1), "seam 1 10"), 0, 5)
+  seam_lines = picture.strokes(:seam)
+  tip = seam_lines[0].first_where(point => seam_lines[1].has(point)) else panic("the banks meet")
+  distances = picture.strokes(:mark).map(notch => (notch[0] - tip).length().round())
+  expect distances.sorted_by(mm => mm) == [28, 28, 57, 57, 85, 85, 113, 113]
+}
+
+test "each number is printed twice, inside its pieces" {
+  whole = shapes.pattern_of(each(shapes.dome(12, 4), shapes.ball(8, 6)))
+  var numbers = List<Int>()
+  for piece in 0..whole.pieces.size {
+    picture = drawn(whole, piece, 0)
+    for label in picture.labels() {
+      numbers.push(label.text.to_int() else continue)
+      expect depth(picture.strokes(:cut), label.at) > 0
+    }
+  }
+
+  expect numbers.size > 0 and numbers.sorted() == List.filled_by(whole.edges.size, i => i / 2 + 1)
+}
