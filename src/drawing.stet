@@ -38,6 +38,8 @@ pub fn Shape.moved(self, by: V2) -> Shape {
   }
 }
 
+pub fn Label.baseline(self) -> F64 { @at.y - 0.36 * @height }
+
 // The width in Helvetica, which is exact for digits and close for the rest.
 pub fn Label.width(self) -> F64 { @height * @text.bytes.sum(letter => relative_width(letter)) }
 
@@ -54,8 +56,8 @@ pub fn note(text: Str, at: V2, height: F64 = 3, color: Color = black) -> Shape {
 
 // Lets the maker check that her printer didn't scale the page.
 pub fn ruler() -> Drawing {
-  var shapes: List<Shape> = [:line(:guide, [v2(0, 0), v2(100, 0)])]
-  for mm in 0..=100 by 10 { shapes.push(:line(:guide, [v2(F64(mm), 0), v2(F64(mm), 2)])) }
-  shapes.push(note("100 mm at full size", v2(102, 1), 2.5, gray))
-  Drawing { span: v2(128, 3), shapes }
+  var shapes: List<Shape> = [:line(:guide, [v2(2, 1), v2(102, 1)])]
+  for mm in 2..=102 by 10 { shapes.push(:line(:guide, [v2(F64(mm), 1), v2(F64(mm), 3)])) }
+  shapes.push(note("100 mm at full size", v2(104, 2), 2.5, gray))
+  Drawing { span: v2(128, 4), shapes }
 }

@@ -1,5 +1,47 @@
 // Describes a pattern in words.
+import ./mesh { Mesh }
+import ./pattern { Pattern, piece_name }
 import ./piece { Piece, is_sound }
+
+pub fn report(surface: Mesh, whole: Pattern) -> Text {
+  var text = "Model: {describe_model(surface)}\n"
+  if surface.collapsed_faces > 0 {
+    text.add(
+      "Left out: {surface.collapsed_faces.with_noun("face", "faces")} with under three distinct corners\n"
+    )
+  }
+
+  for piece, made in whole.pieces {
+    text.add("Piece {piece_name(piece)}: {count_triangles(made.flat.size)}, {status(made)}\n")
+  }
+
+  for pair in whole.edges.chunks(2) {
+    (first, second) = (pair[0].bank, pair[1].bank)
+    length = whole.pieces[first.piece].part.total_length(first.sides).round_to(1)
+    mate = if first.piece == second.piece { "itself" } else { piece_name(second.piece) }
+    text.add("Seam {pair[0].number}: joins {piece_name(first.piece)} to {mate}, {length} mm\n")
+  }
+
+  text + conclusion(whole) + "\n"
+}
+
+pub fn describe_model(surface: Mesh) -> Text {
+  var low = surface.vertices[surface.starts[0]], high = low
+  for vertex in surface.starts {
+    low = low.min(surface.vertices[vertex])
+    high = high.max(surface.vertices[vertex])
+  }
+
+  span = (high - low).map(length => length.round_to(1))
+  "{count_triangles(surface.triangle_count())}, {span.x} x {span.y} x {span.z} mm"
+}
+
+pub fn conclusion(whole: Pattern) -> Str {
+  if whole.is_ready() { return "Every piece is ready to cut." }
+  "NOT READY: a protected area won't lie flat. Protect less of it, or use a stretchier material."
+}
+
+fn count_triangles(count: Int) -> Text { count.with_noun("triangle", "triangles") }
 
 pub fn status(made: Piece) -> Text {
   claim result.starts_with("ready to cut") == is_sound(made.part, made.flat, made.limit)
