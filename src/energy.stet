@@ -1,10 +1,13 @@
 // The strain energy of a patch that's laid flat.
 //
 // A triangle whose lengths change by at most e1 and at least e2 has the energy
-// area * (f(e1) + f(e2)) / 2, where f(e) = e^2 + e^4 / limit^2. The material stiffens near its
-// limit, so the least energy spreads strain out instead of letting it peak.
+// area * (f(e1) + f(e2)) / 2. f(e) is e^2 until the material nears its limit, where it locks up and
+// becomes far stiffer. So the least energy spreads strain out before it lets any pass the limit.
 import ./geometry { V2, v2 }
 import ./patch { Patch }
+
+const locks_at = 0.9  // A share of the limit.
+const locked_stiffness = 100.0
 
 // A triangle's true shape, laid in a plane of its own.
 pub data Element {
@@ -14,7 +17,7 @@ pub data Element {
   slopes: [V2; 3],
 }
 
-pub type Membrane { pub readonly elements: List<Element>, stiffening: F64 }
+pub type Membrane { pub readonly elements: List<Element>, slack: F64 }
 
 pub data Load { energy: F64, gradient: List<V2> }
 
@@ -38,7 +41,7 @@ pub fn Membrane.new(part: Patch, limit: F64) -> Membrane {
     }
   })
 
-  Membrane { elements, stiffening: 1 / (limit * limit) }
+  Membrane { elements, slack: locks_at * limit }
 }
 
 pub fn Membrane.load(self, flat: [V2]) -> Load {
@@ -60,21 +63,30 @@ fn Membrane.element_load(self, element: Element, flat: [V2]) -> (F64, [V2; 3]) {
   along_x = to_b * slope_b.x + to_c * slope_c.x
   along_y = to_b * slope_b.y + to_c * slope_c.y
 
-  // The map is a turn with even growth, plus a shear. Its strains are growth +- |shear|.
+  // The map is a turn with even growth, plus a shear. Its strains are scale - 1 +- skew.
   turn = v2(along_x.x + along_y.y, along_x.y - along_y.x) * 0.5
   shear = v2(along_x.x - along_y.y, along_x.y + along_y.x) * 0.5
-  scale = turn.length_squared().sqrt()
-  growth = scale - 1
-  (g2, s2) = (growth * growth, shear.length_squared())
-  energy = element.area * (g2 + s2 + @stiffening * (g2 * g2 + 6 * g2 * s2 + s2 * s2))
+  (scale, skew) = (turn.length_squared().sqrt(), shear.length_squared().sqrt())
+  (most_energy, most_stress) = @respond(scale - 1 + skew)
+  (least_energy, least_stress) = @respond(scale - 1 - skew)
+  energy = element.area * (most_energy + least_energy) / 2
 
-  // A mirror image has no turn, and then any direction will do.
-  direction = if scale > 0 { turn / scale } else { v2(1, 0) }
-  by_turn = direction * (element.area * growth * (1 + @stiffening * (2 * g2 + 6 * s2)))
-  by_shear = shear * (element.area * (1 + @stiffening * (6 * g2 + 2 * s2)))
+  by_turn = resized(turn, scale, element.area * (most_stress + least_stress) / 2)
+  by_shear = resized(shear, skew, element.area * (most_stress - least_stress) / 2)
   by_x = by_turn + by_shear
   by_y = (by_turn - by_shear).perpendicular()
   at_b = by_x * slope_b.x + by_y * slope_b.y
   at_c = by_x * slope_c.x + by_y * slope_c.y
   (energy, [-at_b - at_c, at_b, at_c])
+}
+
+// f, and half its slope.
+fn Membrane.respond(self, strain: F64) -> (F64, F64) {
+  beyond = if strain.abs() > @slack { strain - @slack.copysign(strain) } else { 0.0 }
+  (strain * strain + locked_stiffness * beyond * beyond, strain + locked_stiffness * beyond)
+}
+
+// A vector of no length has no direction, and then any will do.
+fn resized(vector: V2, length: F64, new_length: F64) -> V2 {
+  if length > 0 { vector * (new_length / length) } else { v2(new_length, 0) }
 }

@@ -105,8 +105,8 @@ fn go_downhill(membrane: Membrane, flat: [V2], load: Load, direction: [V2]) -> (
   fall = -dot(direction, load.gradient)
   if not (fall > 1e-18) { return none }  // All that's left is rounding.
 
-  // The energy can't go below zero, so a quartic's lowest point is no farther than this.
-  var size = min(1, 4 * load.energy / fall)
+  // The energy can't go below zero, so a parabola's lowest point is no farther than this.
+  var size = min(1, 2 * load.energy / fall)
   for _ in 0..20 {
     next = plus(copy flat, size, direction)
     next_load = membrane.load(next)

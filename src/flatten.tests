@@ -17,7 +17,7 @@ test "a bent sheet unrolls with every length unchanged" {
 test "a sheet that's stretched one way has the energy that the formula gives" {
   part = shapes.uncut(shapes.sheet(1))
   load = Membrane(part, 0.1).load(part.points.map(point => v2(1.2 * point.x, point.y)))
-  expect load.energy.is_near(100 * (0.04 + 0.0016 / 0.01) / 2, 1e-9)
+  expect load.energy.is_near(100 * (0.04 + 100 * 0.11 * 0.11) / 2, 1e-9)
 }
 
 test "the gradient is the energy's slope" (seed: u64) {
