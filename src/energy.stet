@@ -55,6 +55,12 @@ pub fn Membrane.load(self, flat: [V2]) -> Load {
   load
 }
 
+// The force with which a side's neighbor has to pull on it, to keep its triangle as it lies.
+pub fn Membrane.pull_on(self, side: Int, flat: [V2]) -> V2 {
+  (_, gradient) = @element_load(@elements[side / 3], flat)
+  gradient[(side + 2) % 3] * -2
+}
+
 // A triangle's energy, and its gradient at each corner.
 fn Membrane.element_load(self, element: Element, flat: [V2]) -> (F64, [V2; 3]) {
   [a, b, c] = element.points

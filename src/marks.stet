@@ -120,7 +120,7 @@ fn Scene.line_through(self, points: [Str]) -> List<Int> {
   for i in 1..points.size {
     (from, to) = (@vertex(points[i - 1]), @vertex(points[i]))
     if from == to { continue }
-    sides += network.find([from], vertex => vertex == to)
+    sides += network.find(link => link.from == from, vertex => vertex == to)
       else fail BadInput { message: "no edges lead from {points[i - 1]} to {points[i]}" }
   }
 

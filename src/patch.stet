@@ -75,6 +75,10 @@ pub fn Patch.length(self, side: Int) -> F64 {
   (@points[@end(side)] - @points[@starts[side]]).length()
 }
 
+pub fn Patch.heading(self, side: Int) -> V3 {
+  (@points[@end(side)] - @points[@starts[side]]) / @length(side)
+}
+
 pub fn Patch.total_length(self, sides: [Int]) -> F64 { sides.sum(side => @length(side)) }
 
 // Picks a triangle's three items from a list that has one for each point.
@@ -92,7 +96,7 @@ pub fn Patch.total_area(self) -> F64 {
   List.filled_by(@triangles.size, triangle => @area(triangle)).sum()
 }
 
-fn Patch.center(self, triangle: Int) -> V3 {
+pub fn Patch.center(self, triangle: Int) -> V3 {
   [a, b, c] = @corners(triangle, @points)
   (a + b + c) / 3
 }

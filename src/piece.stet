@@ -69,6 +69,10 @@ pub fn Piece.worst_strain(self) -> F64 {
   @strains().max_by(value => value) else panic("a piece has a triangle")
 }
 
+pub fn Piece.worst_place(self) -> V3 {
+  @part.center(@strains().find_max_by(value => value) else panic("a piece has a triangle"))
+}
+
 // Where one of the patch's sides starts on paper.
 pub fn Piece.start(self, side: Int) -> V2 {
   triangle = @flat[side / 3]

@@ -2,6 +2,7 @@
 // the most strain energy for its length. Each round cuts another edge, so it comes to an end.
 import parallel
 import ./cuts { Cuts, keeps_marks }
+import ./darts { Root, Survey }
 import ./energy { Membrane }
 import ./flatten { flatten }
 import ./geometry { V2 }
@@ -10,8 +11,10 @@ import ./patch { Patch, divide }
 import ./piece { Piece }
 import ./split
 
-// A cut of any length is one more thing to glue. It counts as this share of the piece's width.
-const cost_of_starting = 0.1
+// A cut of any length is one more thing to glue. `fuss` counts that, in widths of the piece.
+data Proposal { sides: List<Int>, fuss: F64 = 0 }
+
+const fuss_of_a_piece = 1.5
 
 type Job { surface: read Mesh, limit: F64 }
 
@@ -19,7 +22,7 @@ type Job { surface: read Mesh, limit: F64 }
 data Draft { part: Patch, positions: List<V2>, energy: F64 }
 
 // What cutting these edges of the mesh would leave.
-data Trial { edges: List<Int>, length: F64, drafts: List<Draft> }
+data Trial { edges: List<Int>, merit: F64, drafts: List<Draft> }
 
 // `limit` is the share by which the material can stretch. A piece is left unready only if it's
 // protected all over.
@@ -95,38 +98,42 @@ fn Job.around_hopeless_areas(self, edges: Cuts) -> List<Int> {
 }
 
 fn Job.best_cut(self, edges: Cuts, draft: Draft, inspected: Piece) -> Trial? {
-  part = draft.part
-  is_protected = part.triangles.map(triangle => edges.is_protected[triangle])
-  proposals = propose(draft, inspected, is_protected).filter(sides => not sides.is_empty())
-  var trials = parallel.map(proposals, sides => @try_cut(edges, part, sides))
-  width = part.total_area().sqrt()
-  best = try trials.find_max_by(trial => {
-    (draft.energy - trial.drafts.sum(left => left.energy))
-      / (trial.length + cost_of_starting * width)
-  })
-
-  trials.swap_remove(best)
+  is_protected = draft.part.triangles.map(triangle => edges.is_protected[triangle])
+  proposals = propose(draft, inspected, is_protected).filter(cut => not cut.sides.is_empty())
+  var trials = parallel.map(proposals, cut => @try_cut(edges, draft, cut))
+  trials.swap_remove(try trials.find_max_by(trial => trial.merit))
 }
 
-fn propose(draft: Draft, inspected: Piece, is_protected: [Bool]) -> List<List<Int>> {
+fn propose(draft: Draft, inspected: Piece, is_protected: [Bool]) -> List<Proposal> {
   part = draft.part
   match inspected.verdict {
     :ready => []
-    :overlaps(first, second) => [
-      split.between(part, is_protected, first, second) else split.around(part, is_protected),
-    ]
-    :flips | :stretches => [
-      split.in_half(part, is_protected) else [],
-      split.around(part, is_protected),
-    ]
+    :overlaps(first, second) => {
+      sides = split.between(part, is_protected, first, second) else split.around(part, is_protected)
+      [Proposal { sides }]
+    }
+    :flips | :stretches => {
+      survey = Survey(inspected, draft.positions, is_protected)
+      wedges = Root.all.flat_map(root => survey.darts(root)
+        .map(sides => Proposal { sides, fuss: root.fuss }))
+      wedges + [
+        Proposal { sides: survey.slit(inspected.worst_place()) else [], fuss: Root.outline.fuss },
+        Proposal { sides: split.in_half(part, is_protected) else [] },
+        Proposal { sides: split.around(part, is_protected) },
+      ]
+    }
   }
 }
 
-fn Job.try_cut(self, edges: Cuts, part: Patch, sides: [Int]) -> Trial {
-  extra = Set.of(sides.map(side => @surface.edge(part.mesh_side(side))))
+fn Job.try_cut(self, edges: Cuts, draft: Draft, cut: Proposal) -> Trial {
+  part = draft.part
+  extra = Set.of(cut.sides.map(side => @surface.edge(part.mesh_side(side))))
+  drafts = @lay_flat(part.triangles, edge => edges.is_cut(edge) or extra.has(edge))
+  fuss = cut.fuss + fuss_of_a_piece * F64(drafts.size - 1)
+  cost = part.total_length(cut.sides) + fuss * part.total_area().sqrt()
   Trial {
     edges: extra.keys(),
-    length: part.total_length(sides),
-    drafts: @lay_flat(part.triangles, edge => edges.is_cut(edge) or extra.has(edge)),
+    merit: (draft.energy - drafts.sum(left => left.energy)) / cost,
+    drafts,
   }
 }

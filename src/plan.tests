@@ -15,6 +15,27 @@ test "a flat sheet stays in one piece, even with a slit in it" {
   expect is_one_ready_piece(pieces_of(shapes.sheet(4), each(0.0001, 0.03), marked))
 }
 
+test "a tube gets one slit" {
+  pieces = pieces_of(shapes.tube(12, 3), 0.03)
+  expect is_one_ready_piece(pieces)
+  expect pieces[0].part.total_length(pieces[0].part.lips).is_near(2 * 60, 1e-9)
+}
+
+test "a dome gets darts only if the material needs them, and more if it's stiffer" {
+  lengths = [0.4, 0.12, 0.06].map(limit => {
+    pieces = pieces_of(shapes.dome(24, 6), limit)
+    expect is_one_ready_piece(pieces)
+    pieces[0].part.total_length(pieces[0].part.lips)
+  })
+
+  expect 0 == lengths[0] and lengths[0] < lengths[1] < lengths[2]
+}
+
+test "a cone gets one dart, to its point" {
+  pieces = pieces_of(shapes.dome(8, 1), 0.03)
+  expect is_one_ready_piece(pieces) and pieces[0].part.lips.size == 2
+}
+
 test "every piece of an unprotected shape ends up ready" {
   shape = each(
     shapes.dome(12, 4),

@@ -25,16 +25,17 @@ pub fn Routes.new(points: [V3], take links: List<Link>) -> Routes {
   Routes { links, spans, leaving }
 }
 
-// Lists the links that routes from `starts` reach, cheapest first, up to the first that reaches
-// a goal.
-pub fn Routes.explore(self, starts: [Int], is_goal: fn(Int) -> Bool) -> List<Arrival> {
-  var search = Search(@links.size), arrivals = List<Arrival>()
+// Lists the links that routes reach, cheapest first, up to the first that reaches a goal.
+pub fn Routes.explore(self, is_start: fn(Link) -> Bool, is_goal: fn(Int) -> Bool) -> List<Arrival> {
+  var search = Search(@links.size), starts = List<Step>(), arrivals = List<Arrival>()
+  for index, link in @links {
+    if is_start(link) {
+      starts.push(Step { to: index, cost: to_cost(@spans[index].length()) })
+    }
+  }
 
   // allow(slow-guard): it looks once at each start, as the search does anyway.
-  search.start(starts.flat_map(point => {
-    @leaving[point].map(link => Step { to: link, cost: to_cost(@spans[link].length()) })
-  }))
-
+  search.start(starts)
   while search.next() is some((link, _)) {
     previous = search.paths.last_step(link).map(((before, _)) => Int(before))
     arrivals.push(Arrival { link, previous })
@@ -60,9 +61,9 @@ pub fn Routes.retrace(self, arrivals: [Arrival]) -> List<Int> {
   sides
 }
 
-// The sides along the cheapest route from one of `starts` to a goal.
-pub fn Routes.find(self, starts: [Int], is_goal: fn(Int) -> Bool) -> List<Int>? {
-  arrivals = @explore(starts, is_goal)
+// The sides along the cheapest route from a start to a goal.
+pub fn Routes.find(self, is_start: fn(Link) -> Bool, is_goal: fn(Int) -> Bool) -> List<Int>? {
+  arrivals = @explore(is_start, is_goal)
   last = try arrivals.last()
   if is_goal(@links[last.link].to) { @retrace(arrivals) } else { none }
 }
