@@ -3,11 +3,9 @@
 import parallel
 import ./cuts { Cuts, keeps_marks }
 import ./darts { Root, Survey }
-import ./energy { Membrane }
-import ./flatten { flatten }
-import ./geometry { V2 }
+import ./drafts { Draft, Job }
+import ./mend { mend }
 import ./mesh { Mesh }
-import ./patch { Patch, divide }
 import ./piece { Piece }
 import ./split
 
@@ -16,13 +14,8 @@ data Proposal { sides: List<Int>, fuss: F64 = 0 }
 
 const fuss_of_a_piece = 1.5
 
-type Job { surface: read Mesh, limit: F64 }
-
-// A flattened patch that hasn't been inspected.
-data Draft { part: Patch, positions: List<V2>, energy: F64 }
-
 // What cutting these edges of the mesh would leave.
-data Trial { edges: List<Int>, merit: F64, drafts: List<Draft> }
+data Trial { edges: List<Int>, merit: F64, parts: List<Draft> }
 
 // `limit` is the share by which the material can stretch. A piece is left unready only if it's
 // protected all over.
@@ -30,77 +23,44 @@ pub fn plan(surface: Mesh, edit edges: Cuts, limit: F64) -> List<Piece> {
   claim keeps_marks(old edges, edges)
 
   job = Job { surface, limit }
-  for edge in job.around_hopeless_areas(edges) { edges.add(edge) }
+  for edge in around_hopeless_areas(job, edges) { edges.add(edge) }
   var pending = job.lay_flat(surface.triangles(), edge => edges.is_cut(edge))
-  var finished = List<Piece>()
+  var finished = List<Piece>(), history = List<List<Int>>()
   while pending.pop() is some(draft) {
     inspected = job.inspect(draft)
-    if job.best_cut(edges, draft, inspected) is some(trial) {
+    if best_cut(job, edges, draft, inspected) is some(trial) {
       for edge in trial.edges { edges.add(edge) }
-      pending += trial.drafts
+      history.push(trial.edges)
+      pending += trial.parts
     } else {
       finished.push(inspected)
     }
   }
 
-  finished
-}
-
-fn Job.lay_flat(self, triangles: [Int], is_cut: fn(Int) -> Bool) -> List<Draft> {
-  divide(@surface, triangles, is_cut).map(part => {
-    membrane = Membrane(part, @limit)
-    positions = flatten(part, membrane)
-    Draft { part, positions, energy: membrane.load(positions).energy }
-  })
-}
-
-fn Job.inspect(self, draft: Draft) -> Piece {
-  Piece(draft.part, with_lips_parted(draft, @limit), @limit)
-}
-
-// The banks of a cut through a flat place land on each other, and rounding would make them overlap.
-// This draws them back by a hair, for about a hundredth of the strain that's allowed.
-fn with_lips_parted(draft: Draft, limit: F64) -> List<V2> {
-  part = draft.part
-  var room = List.filled(part.points.size, F64.infinity())
-  for side in 0..part.starts.size {
-    height = 2 * part.area(side / 3) / part.length(side)
-    for corner in mesh.sides_of(side / 3) {
-      room[part.starts[corner]] = min(room[part.starts[corner]], height)
-    }
-  }
-
-  var parted = copy draft.positions
-  for side in part.lips {
-    (from, to) = (part.starts[side], part.end(side))
-    inward = (draft.positions[to] - draft.positions[from]).perpendicular() / part.length(side)
-    for point in [from, to] { parted[point] += inward * (room[point] * limit / 200) }
-  }
-
-  parted
+  mend(job, edit edges, finished, history)
 }
 
 // No cut can help a protected area that won't lie flat even by itself. Each is cut out whole, so
 // that the rest of the model can be ready.
-fn Job.around_hopeless_areas(self, edges: Cuts) -> List<Int> {
-  protected = @surface.triangles().filter(triangle => edges.is_protected[triangle])
+fn around_hopeless_areas(job: Job, edges: Cuts) -> List<Int> {
+  protected = job.surface.triangles().filter(triangle => edges.is_protected[triangle])
   var border = List<Int>()
-  for draft in @lay_flat(protected, _ => false) {
-    if @inspect(draft).is_ready() { continue }
+  for draft in job.lay_flat(protected, _ => false) {
+    if job.inspect(draft).is_ready() { continue }
     for side in draft.part.outlines()
         .flat_map(sides => sides.map(side => draft.part.mesh_side(side))) {
-      edge = @surface.edge(side)
-      if @surface.across[side] is not none and not edges.is_cut(edge) { border.push(edge) }
+      edge = job.surface.edge(side)
+      if job.surface.across[side] is not none and not edges.is_cut(edge) { border.push(edge) }
     }
   }
 
   border
 }
 
-fn Job.best_cut(self, edges: Cuts, draft: Draft, inspected: Piece) -> Trial? {
+fn best_cut(job: Job, edges: Cuts, draft: Draft, inspected: Piece) -> Trial? {
   is_protected = draft.part.triangles.map(triangle => edges.is_protected[triangle])
   proposals = propose(draft, inspected, is_protected).filter(cut => not cut.sides.is_empty())
-  var trials = parallel.map(proposals, cut => @try_cut(edges, draft, cut))
+  var trials = parallel.map(proposals, cut => try_cut(job, edges, draft, cut))
   trials.swap_remove(try trials.find_max_by(trial => trial.merit))
 }
 
@@ -125,15 +85,15 @@ fn propose(draft: Draft, inspected: Piece, is_protected: [Bool]) -> List<Proposa
   }
 }
 
-fn Job.try_cut(self, edges: Cuts, draft: Draft, cut: Proposal) -> Trial {
+fn try_cut(job: Job, edges: Cuts, draft: Draft, cut: Proposal) -> Trial {
   part = draft.part
-  extra = Set.of(cut.sides.map(side => @surface.edge(part.mesh_side(side))))
-  drafts = @lay_flat(part.triangles, edge => edges.is_cut(edge) or extra.has(edge))
-  fuss = cut.fuss + fuss_of_a_piece * F64(drafts.size - 1)
+  extra = Set.of(cut.sides.map(side => job.surface.edge(part.mesh_side(side))))
+  parts = job.lay_flat(part.triangles, edge => edges.is_cut(edge) or extra.has(edge))
+  fuss = cut.fuss + fuss_of_a_piece * F64(parts.size - 1)
   cost = part.total_length(cut.sides) + fuss * part.total_area().sqrt()
   Trial {
     edges: extra.keys(),
-    merit: (draft.energy - drafts.sum(left => left.energy)) / cost,
-    drafts,
+    merit: (draft.energy - parts.sum(left => left.energy)) / cost,
+    parts,
   }
 }
