@@ -10,13 +10,13 @@ import ./piece { Piece }
 pub data Job { surface: read Mesh, limit: F64 }
 
 // A flattened patch that hasn't been inspected.
-pub data Draft { part: Patch, positions: List<V2>, energy: F64 }
+pub data Draft { part: Patch, positions: List<V2>, excess: F64 }
 
 pub fn Job.lay_flat(self, triangles: [Int], is_cut: fn(Int) -> Bool) -> List<Draft> {
   divide(@surface, triangles, is_cut).map(part => {
     membrane = Membrane(part, @limit)
     positions = flatten(part, membrane)
-    Draft { part, positions, energy: membrane.load(positions).energy }
+    Draft { part, positions, excess: membrane.excess(positions) }
   })
 }
 

@@ -55,6 +55,11 @@ pub fn Membrane.load(self, flat: [V2]) -> Load {
   load
 }
 
+// The part of the energy that comes from strain near or past the limit.
+pub fn Membrane.excess(self, flat: [V2]) -> F64 {
+  @load(flat).energy - (Membrane { ..self, slack: F64.infinity() }).load(flat).energy
+}
+
 // The force with which a side's neighbor has to pull on it, to keep its triangle as it lies.
 pub fn Membrane.pull_on(self, side: Int, flat: [V2]) -> V2 {
   (_, gradient) = @element_load(@elements[side / 3], flat)

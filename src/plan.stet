@@ -1,5 +1,5 @@
 // Decides where to cut. While a piece isn't ready, it tries a few cuts and keeps the one that frees
-// the most strain energy for its length. Each round cuts another edge, so it comes to an end.
+// the most excess energy for its length. Each round cuts another edge, so it comes to an end.
 import parallel
 import ./cuts { Cuts, keeps_marks }
 import ./darts { Root, Survey }
@@ -12,7 +12,7 @@ import ./split
 // A cut of any length is one more thing to glue. `fuss` counts that, in widths of the piece.
 data Proposal { sides: List<Int>, fuss: F64 = 0 }
 
-const fuss_of_a_piece = 1.5
+const fuss_of_a_piece = 4.0
 
 // What cutting these edges of the mesh would leave.
 data Trial { edges: List<Int>, merit: F64, parts: List<Draft> }
@@ -77,7 +77,7 @@ fn propose(draft: Draft, inspected: Piece, is_protected: [Bool]) -> List<Proposa
       wedges = Root.all.flat_map(root => survey.darts(root)
         .map(sides => Proposal { sides, fuss: root.fuss }))
       wedges + [
-        Proposal { sides: survey.slit(inspected.worst_place()) else [], fuss: Root.outline.fuss },
+        Proposal { sides: survey.slit() else [], fuss: Root.outline.fuss },
         Proposal { sides: split.in_half(part, is_protected) else [] },
         Proposal { sides: split.around(part, is_protected) },
       ]
@@ -93,7 +93,7 @@ fn try_cut(job: Job, edges: Cuts, draft: Draft, cut: Proposal) -> Trial {
   cost = part.total_length(cut.sides) + fuss * part.total_area().sqrt()
   Trial {
     edges: extra.keys(),
-    merit: (draft.energy - parts.sum(left => left.energy)) / cost,
+    merit: (draft.excess - parts.sum(left => left.excess)) / cost,
     parts,
   }
 }
