@@ -20,3 +20,8 @@
 - A model is refused if a face has no area (it's under a millionth of a millimeter thick) or repeats another, if more than two faces share an edge, or if it's one-sided, like a Möbius strip.
 - A vertex more than 20 m from the origin is refused. That's a wrong unit, and exact arithmetic needs some range.
 - A seam that cuts nothing, such as one along the rim, is refused, and so is an empty area.
+- A piece is split in two where a dart can't help, as on a saddle, where its banks would overlap.
+- A protected area that won't lie flat even by itself is cut out whole and marked not ready. The pattern is still written.
+- Only seams get an allowance. The model's rim gets none, and a dart that's narrower than its two allowances isn't cut open.
+- `--stretch` is from 0.01 to 100, and `--allowance` from 0 to 1000.
+- `--out` replaces an existing file, unless it's one of the inputs.
