@@ -6,7 +6,7 @@ import ./patch { Patch }
 import ./piece { Piece }
 import ./routes { Arrival, Link, Routes }
 
-const straight_enough = 0.9  // The cosine of a turn of about 40 degrees.
+const straight_enough = 0.9  // The cosine of a turn of about 25 degrees.
 
 // A new dart keeps this share of its length away from the others, so as not to leave a thin finger.
 const elbow_room = 0.15
@@ -16,7 +16,8 @@ const elbow_room = 0.15
 const worth_deepening = 0.01
 const deepen_by = 0.1
 
-const nearby = 0.1  // A share of the piece's width.
+const bend_cost = 20.0  // A dart with a right angle in it promises about this many times less.
+const nearby = 0.1      // A share of the piece's width.
 
 // Where a dart starts: on the plain outline, at another dart's tip, or on another dart's bank.
 // `fuss` is the trouble that one of any length makes, in widths of the piece. It's what keeps darts
@@ -46,6 +47,8 @@ pub type Survey {
 data Tension {
   origin: Int,
   length: F64 = 0,
+  heading: V3,
+  bend: F64 = 0,  // A right angle adds 1.
   force: V2 = V2.zero(),
   moment: F64 = 0,
   room: F64 = F64.infinity(),
@@ -149,24 +152,28 @@ fn Survey.way_out(self, last: Int) -> List<Int>? {
 // A dart frees energy by letting its banks swing about its tip. That's roughly the square of the
 // moment that held them together, over the square of its length.
 fn Survey.rate_tips(self, arrivals: [Arrival], root: Root) -> List<Tip> {
+  headings = @tip_headings()
   overhead = Root.outline.fuss * @width
-  var tensions = List.filled(@inward.links.size, Tension { origin: 0 }), tips = List<Tip>()
+  var tensions = List.filled(@inward.links.size, Tension { origin: 0, heading: V3.zero() })
+  var tips = List<Tip>()
   var is_reached = List.filled(@flat.size, false)
   for index, arrival in arrivals {
     link = @inward.links[arrival.link]
     other = @part.across[link.side] else panic("a route follows uncut edges")
     pull = (@membrane.pull_on(link.side, @flat) - @membrane.pull_on(other, @flat)) / 2
-    before = arrival.previous.map(previous => tensions[previous]) else Tension { origin: link.from }
+    heading = @part.heading(link.side)
+    before = arrival.previous.map(previous => tensions[previous])
+      else Tension { origin: link.from, heading: headings.get(link.from) else heading }
     (length, force) = (before.length + @part.length(link.side), before.force + pull)
     moment = before.moment + @flat[link.from].mix(@flat[link.to], 0.5).cross(pull)
-    origin = before.origin
+    (origin, bend) = (before.origin, before.bend + 1 - heading.dot(before.heading))
     room = min(before.room, @room[link.to])
-    tensions[arrival.link] = Tension { origin, length, force, moment, room }
+    tensions[arrival.link] = Tension { origin, heading, bend, length, force, moment, room }
     if replace(edit is_reached[link.to], true) { continue }
     if (if root is :outline { room } else { @room[link.to] }) < elbow_room * length { continue }
 
     about_tip = moment - @flat[link.to].cross(force)
-    promise = (about_tip / length).powi(2) / (length + overhead)
+    promise = (about_tip / length).powi(2) / (length + overhead) / (1 + bend_cost * bend)
     tips.push(Tip { arrival: index, origin, point: link.to, length, promise, opens: about_tip > 0 })
   }
 
