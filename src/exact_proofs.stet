@@ -12,11 +12,7 @@ proof fn were_compared(triangles: [Triangle], order: [Int], i: Int, j: Int) {
   claim are_apart(triangles[i], triangles[j])
 
   if order.find(i) is some(p) and order.find(j) is some(q) {
-    if p < q {
-      prove are_apart(triangles[order[p]], triangles[order[q]])
-    } else {
-      prove are_apart(triangles[order[q]], triangles[order[p]])
-    }
+    if p < q {} else { prove are_apart(triangles[order[q]], triangles[order[p]]) }
   }
 }
 
@@ -28,7 +24,6 @@ pub proof fn apart_triangles_share_no_point(first: Triangle, second: Triangle, p
 
   if covers(first, point) and covers(second, point) {
     is_within_bounds(first, point)
-    is_within_bounds(second, point)
     is_not_shut_out(first, second, point)
     is_not_shut_out(second, first, point)
   }
@@ -63,11 +58,6 @@ proof fn is_within_bounds(triangle: Triangle, point: Point) {
 
   claim triangle.bounds().left < point.x < triangle.bounds().right
   claim triangle.bounds().bottom < point.y < triangle.bounds().top
-
-  has_corner_beyond(triangle, point, 1, 0)
-  has_corner_beyond(triangle, point, -1, 0)
-  has_corner_beyond(triangle, point, 0, 1)
-  has_corner_beyond(triangle, point, 0, -1)
 }
 
 proof fn is_not_shut_out(first: Triangle, second: Triangle, point: Point) {

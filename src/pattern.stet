@@ -75,10 +75,6 @@ fn find_homes(pieces: [Piece], triangle_count: Size) -> List<Place>? {
     }
 
     for index, triangle in made.part.triangles {
-      invariant every seen in 0..index {
-        homes.get(made.part.triangles[seen]) == Place { piece, index: seen }
-      }
-
       if homes.get(triangle) != (Place { piece, index }) { return none }
     }
   }

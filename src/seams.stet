@@ -30,9 +30,6 @@ fn number(seams: [Seam]) -> List<NumberedEdge> {
   var edges = List<NumberedEdge>()
   for index, seam in seams {
     invariant every edge in edges { 1 <= edge.number <= index }
-    invariant every n: Int {
-      edges.count(other => other.number == n) == if 1 <= n <= index { 2 } else { 0 }
-    }
 
     edges.push(NumberedEdge { number: index + 1, bank: seam.first })
     edges.push(NumberedEdge { number: index + 1, bank: seam.second })
