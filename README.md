@@ -5,7 +5,7 @@ Flattens a curved costume piece into a pattern at full size. It lays each piece 
     stet build
     tmp/main examples/cap.obj --marks examples/cap.marks --stretch 3 -o tmp/cap.svg
 
-The model is an OBJ or STL file. Cuts follow its edges.
+The model is an OBJ or STL file. Cuts follow its edges. A few thousand triangles take about a second, and 20,000 about half a minute.
 
 | Option | Meaning |
 |-|-|

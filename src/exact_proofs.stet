@@ -12,7 +12,8 @@ proof fn were_compared(triangles: [Triangle], order: [Int], i: Int, j: Int) {
   claim are_apart(triangles[i], triangles[j])
 
   if order.find(i) is some(p) and order.find(j) is some(q) {
-    if p < q {} else { prove are_apart(triangles[order[q]], triangles[order[p]]) }
+    // The sweep met the pair in one order or the other.
+    if q < p { prove are_apart(triangles[order[q]], triangles[order[p]]) }
   }
 }
 
