@@ -1,6 +1,6 @@
 // These tests run the real main on a simulated machine.
 import server/scenarios {
-  CommandResult, check_all_or_nothing, check_concurrent, read_file, run_command,
+  CommandResult, check_all_or_nothing, check_concurrent, read_file, run_command, write_file,
 }
 import ./shapes
 
@@ -39,6 +39,16 @@ test "a piece that isn't ready is drawn, but not to be cut, and the exit code is
     file = read_file("p.svg") else ""
     expect file.contains("DO NOT CUT") and not file.contains("ready to cut")
     expect run_command("dome.obj --marks all.txt -o p.svg --stretch 40").exit_code == 0
+  })
+}
+
+test "a closed model that's protected all over gets only a caption, and isn't ready"
+    with scenarios {
+  with_tool(() => {
+    write_file("ball.obj", shapes.to_obj(shapes.ball(6, 4)))
+    outcome = run_command("ball.obj --marks all.txt -o p.svg --allowance {each(0, 5)}")
+    expect outcome.exit_code == 1 and outcome.stdout.contains("Piece A: 36 triangles, NOT READY")
+    expect read_file("p.svg")?.count(">A: NOT READY") == 1
   })
 }
 

@@ -31,6 +31,12 @@ pub fn draw(whole: Pattern, piece: Int, allowance: F64, waste: fn(V2) -> F64) ->
   color = if made.is_ready() { black } else { red }
   text = "{piece_name(piece)}: {status(made)}"
   caption = Label { text, at: v2(padding, 2), height: 2.8, color, is_centered: false }
+
+  // A closed surface that's protected all over has no outline.
+  if cut_lines.is_empty() {
+    return Drawing { span: span_for(Extent.of([V2.zero()]), caption), shapes: [:label(caption)] }
+  }
+
   outermost = cut_lines.flat_map(line => copy line)
   turn = List
       .filled_by(180, degrees => direction(F64(degrees).to_radians()))
