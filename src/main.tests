@@ -2,6 +2,7 @@
 import server/scenarios {
   CommandResult, check_all_or_nothing, check_concurrent, read_file, run_command, write_file,
 }
+import ./printout { Printout, area, distance, length }
 import ./shapes
 
 fn with_tool(scene: fn()) {
@@ -30,6 +31,88 @@ test "writes a pattern and says what's in it" with scenarios {
     expect run_command("sheet.obj --marks seam.txt --unit cm -o p.svg") == CommandResult { stdout }
     expect read_file("p.svg")?.count(">1</text>") == 2
   })
+}
+
+// Runs the command, and reads back the pattern that it writes.
+fn printed(arguments: Str, exit_code: Int = 0) -> Printout {
+  expect run_command("{arguments} -o p.svg").exit_code == exit_code
+  printout.read(read_file("p.svg") else "")
+}
+
+// The file gives positions to a micrometer.
+fn is_about(measured: F64, wanted: F64) -> Bool { (measured - wanted).abs() <= 0.01 }
+
+test "a square of 4 units is printed at full size, in every unit" with scenarios {
+  (option, side) = each(
+    ("", 4.0),
+    ("--unit mm", 4.0),
+    ("--unit cm", 40.0),
+    ("--unit inch", 101.6),
+    ("--unit m", 4000.0),
+  )
+  with_tool(() => {
+    write_file("square.obj", "v 0 0 0\nv 4 0 0\nv 4 4 0\nv 0 4 0\nf 1 2 3 4")
+    [square] = printed("square.obj {option}").pieces else panic("it's one piece")
+    expect is_about(length(square.cuts[0]), 4 * side) and is_about(area(square.cuts).sqrt(), side)
+  })
+}
+
+test "the ruler is 100 mm long, with a tick at every 10" with scenarios {
+  with_tool(() => {
+    ruler = printed("sheet.obj --unit {each("mm", "inch")}").ruler
+    (start, ticks) = (ruler[0][0], ruler[1..])
+    expect is_about(length(ruler[0]), 100) and ticks.size == 11
+    for i, tick in ticks { expect tick.all(at => is_about(at.x - start.x, F64(10 * i))) }
+  })
+}
+
+test "the allowance is in millimeters, and lies outside a whole seam line" with scenarios {
+  (option, allowance) = each(("", 5.0), ("--allowance 12.5", 12.5))
+  with_tool(() => {
+    pieces = printed("sheet.obj --marks seam.txt --unit cm {option}").pieces
+    expect pieces.size == 2
+    for i, width in [300.0, 100.0] {
+      [seam] = pieces[i].seams else panic("it has one seam")
+      expect is_about(length(seam), 400) and is_about(distance(seam[2], pieces[i].cuts), allowance)
+      expect is_about(area(pieces[i].cuts) / 400, width + allowance)
+    }
+  })
+}
+
+test "the marks' positions and distances are in the model's unit" with scenarios {
+  (unit, millimeters) = each(("mm", 1.0), ("cm", 10.0), ("inch", 25.4))
+  with_tool(() => {
+    // The seam runs across the sheet, 10 units from the area's center.
+    seam = "seam 30,0,0 30,40,0"
+    write_file("near.txt", "protect within 9.9 of 40,20,0\n{seam}")
+    write_file("over.txt", "protect within 10.1 of 40,20,0\n{seam}")
+    pieces = printed("sheet.obj --marks near.txt --unit {unit} --allowance 0").pieces
+    expect pieces.map(piece => (area(piece.cuts) / millimeters.powi(2)).round()) == [1200, 400]
+    refused = run_command("sheet.obj --marks over.txt --unit {unit} -o q.svg")
+    expect refused.exit_code == 2 and refused.stderr.contains("crosses a protected area")
+  })
+}
+
+test "--stretch is the most that a ready piece stretches, in percent" with scenarios {
+  // At best the faces grow one way by as much as they shrink the other, which is a strain of
+  // (slant - 1) / (slant + 1). That's 2.82% for a slant of 1.058, and 3.01% for 1.062. The layout
+  // of least energy has up to 0.2% more.
+  (slant, option, exit_code) =
+    each((1.058, "", 0), (1.062, "", 1), (1.058, "--stretch 2.8", 1), (1.062, "--stretch 3.2", 0))
+  with_tool(() => {
+    write_file("cone.obj", cone(slant))
+    write_file("cone.txt", "protect faces 1-4")
+    [only] =
+      printed("cone.obj --marks cone.txt {option}", exit_code).pieces else panic("it's one piece")
+    expect only.cuts.size == 1 - exit_code and only.warnings.size == exit_code
+  })
+}
+
+// A pyramid with no base, whose faces are `slant` times as tall as they look from above.
+fn cone(slant: F64) -> Text {
+  height = 100 * (slant * slant - 1).sqrt()
+  corners = "v 100 100 0\nv -100 100 0\nv -100 -100 0\nv 100 -100 0\nv 0 0 {height}\n"
+  corners + "f 1 2 5\nf 2 3 5\nf 3 4 5\nf 4 1 5\n"
 }
 
 test "a piece that isn't ready is drawn, but not to be cut, and the exit code is 1" with scenarios {
