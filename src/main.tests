@@ -2,8 +2,10 @@
 import server/scenarios {
   CommandResult, check_all_or_nothing, check_concurrent, read_file, run_command, write_file,
 }
+import ./model { Model }
 import ./printout { Printout, area, distance, length }
-import ./shapes
+import ./likeness { expect_alike }
+import ./shapes { Kind, Material }
 
 fn with_tool(scene: fn()) {
   (sheet, dome) = (shapes.to_obj(shapes.sheet(4)), shapes.to_obj(shapes.dome(8, 3)))
@@ -113,6 +115,57 @@ fn cone(slant: F64) -> Text {
   height = 100 * (slant * slant - 1).sqrt()
   corners = "v 100 100 0\nv -100 100 0\nv -100 -100 0\nv 100 -100 0\nv 0 0 {height}\n"
   corners + "f 1 2 5\nf 2 3 5\nf 3 4 5\nf 4 1 5\n"
+}
+
+table Margin | width: F64 {
+  glued      | 0
+  narrow     | 1.5
+  wide       | 12
+}
+
+type Mark = seam(u8, u8) | protect(u8, u8)
+
+test "the file shows the pattern, for any shape, holes, marks and allowance" (
+  kind: Kind,
+  material: Material,
+  margin: Margin,
+  holes: List<u8>,
+  wanted: List<Mark>,
+) with scenarios {
+  shape = kind.model(holes)
+  surface = Mesh(shape) catch _ { return }
+  var marked = ""
+  for mark in wanted {
+    vertices = shape.vertices.size
+    line = match mark {
+      :seam(from, to) => "seam {1 + Int(from) % vertices} {1 + Int(to) % vertices}\n"
+      :protect(center, radius) => "protect within {radius / 4} of {1 + Int(center) % vertices}\n"
+    }
+
+    _ = marks.parse(marked + line, surface, Map()) catch _ { continue }
+    marked += line
+  }
+
+  expect_shown(shape, marked, material.limit, margin.width)
+}
+
+test "on a cramped piece, a number is still nearest to its own seam" with scenarios {
+  marked = "protect within 16 of 4\nseam 14 7\nseam 13 8"
+  expect_shown(shapes.crumpled(5, 10, 10), marked, 0.03, 1.5)
+}
+
+test "the file shows a pattern with many darts" with scenarios {
+  expect_shown(each(shapes.dome(16, 5), shapes.ball(10, 6)), "", 0.03, each(0.0, 5.0))
+}
+
+fn expect_shown(shape: Model, marked: Str, limit: F64, allowance: F64) {
+  whole = shapes.pattern_of(shape, marked, limit)
+  with_tool(() => {
+    write_file("any.obj", shapes.to_obj(shape))
+    write_file("any.txt", marked)
+    arguments = "any.obj --marks any.txt --stretch {100 * limit} --allowance {allowance}"
+    expect_alike(printed(arguments, if whole.is_ready() { 0 } else { 1 }), whole, allowance)
+  })
 }
 
 test "a piece that isn't ready is drawn, but not to be cut, and the exit code is 1" with scenarios {

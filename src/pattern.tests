@@ -1,8 +1,7 @@
 import ./geometry { V2 }
 import ./marks
 import ./mesh { next_side }
-import ./model { Model }
-import ./shapes
+import ./shapes { Kind, Material }
 
 // For each numbered edge: its number, its piece and how many sides it has.
 fn edges_of(marked: Str) -> List<(Int, Int, Int)> {
@@ -27,25 +26,6 @@ test "the final check notices a lost or repeated triangle, and marks that weren'
   expect not obeys(halves[0], surface, other_marks, 0.03)
 }
 
-type Kind = dome | ball | tube | doughnut | saddle | crumpled(u8)
-
-fn Kind.model(self) -> Model {
-  match self {
-    :dome => shapes.dome(10, 4)
-    :ball => shapes.ball(7, 5)
-    :tube => shapes.tube(7, 3)
-    :doughnut => shapes.doughnut(7, 5)
-    :saddle => shapes.saddle(5)
-    :crumpled(seed) => shapes.crumpled(5, F64(seed % 16), seed)
-  }
-}
-
-table Material | limit: F64 {
-  paper        | 0.0001
-  foam         | 0.03
-  spandex      | 0.5
-}
-
 test "the rules hold for any shape, holes and marks" (
   kind: Kind,
   material: Material,
@@ -53,12 +33,7 @@ test "the rules hold for any shape, holes and marks" (
   areas: List<(u8, u8)>,
   wanted: List<u8>,
 ) {
-  var shape = kind.model()
-  for hole in holes {
-    if shape.faces.size > 1 { _ = shape.faces.remove(Int(hole) % shape.faces.size) }
-  }
-
-  surface = Mesh(shape)
+  surface = Mesh(kind.model(holes))
   is_protected = surface.triangles().map(triangle => areas.any(((center, radius)) => {
     from = surface.vertices[Int(center) % surface.vertices.size]
     surface.corners(triangle).any(corner => (corner - from).length() <= F64(radius / 4))

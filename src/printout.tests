@@ -124,3 +124,19 @@ pub fn distance(point: V2, lines: [List<V2>]) -> F64 {
 
   least
 }
+
+// Whether a ray from the point crosses the lines an odd number of times.
+pub fn is_inside(point: V2, lines: [List<V2>]) -> Bool {
+  var crossings = 0
+  for line in lines {
+    for i in 1..line.size {
+      (a, b) = (line[i - 1], line[i])
+      if (a.y > point.y) == (b.y > point.y) { continue }
+      if a.mix(b, (point.y - a.y) / (b.y - a.y)).x > point.x { crossings += 1 }
+    }
+  }
+
+  crossings % 2 == 1
+}
+
+pub fn PrintedPiece.rings(self) -> List<List<V2>> { @cuts + @warnings }

@@ -73,6 +73,32 @@ fn around(step: Int, steps: Int, radius: F64, height: F64) -> V3 {
   v3(radius * angle.cos(), radius * angle.sin(), height)
 }
 
+pub type Kind = dome | ball | tube | doughnut | saddle | crumpled(u8)
+
+// Each of the holes takes a face away.
+pub fn Kind.model(self, holes: [u8]) -> Model {
+  var shape = match self {
+    :dome => dome(10, 4)
+    :ball => ball(7, 5)
+    :tube => tube(7, 3)
+    :doughnut => doughnut(7, 5)
+    :saddle => saddle(5)
+    :crumpled(seed) => crumpled(5, F64(seed % 16), seed)
+  }
+
+  for hole in holes {
+    if shape.faces.size > 1 { _ = shape.faces.remove(Int(hole) % shape.faces.size) }
+  }
+
+  shape
+}
+
+pub table Material | limit: F64 {
+  paper            | 0.0001
+  foam             | 0.03
+  spandex          | 0.5
+}
+
 pub fn to_obj(shape: Model) -> Text {
   var text = ""
   for vertex in shape.vertices { text.add("v {vertex.x} {vertex.y} {vertex.z}\n") }

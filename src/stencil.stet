@@ -6,7 +6,7 @@ import ./geometry { V2, direction, v2 }
 import ./mesh { next_side }
 import ./pattern { Pattern, piece_name }
 import ./piece { Piece, is_sound }
-import ./polygon { Extent, depth }
+import ./polygon { Extent, depth, distance_to_segment }
 import ./report { status }
 
 const notch_spacing = 45.0
@@ -16,7 +16,13 @@ const caption_room = 6.0
 const padding = 2.0
 
 // A piece that's been turned to suit the paper, and the marks that are on it so far.
-type Stencil { made: read Piece, turn: V2, outlines: List<List<V2>> = [], labels: List<Label> = [] }
+type Stencil {
+  made: read Piece,
+  turn: V2,
+  seam_sides: List<Int>,
+  outlines: List<List<V2>> = [],
+  labels: List<Label> = [],
+}
 
 // The piece is turned so that `waste` is least for the drawing's width and height.
 pub fn draw(whole: Pattern, piece: Int, allowance: F64, waste: fn(V2) -> F64) -> Drawing {
@@ -43,7 +49,7 @@ pub fn draw(whole: Pattern, piece: Int, allowance: F64, waste: fn(V2) -> F64) ->
       .min_by(each_turn => waste(span_for(Extent.of(turned(outermost, each_turn)), caption)))
     else panic("there are turns to choose from")
 
-  var marked = Stencil { made, turn }
+  var marked = Stencil { made, turn, seam_sides: seam_sides.keys() }
   marked.outlines = outlines.map(outline => outline.map(corner => corner.at.rotate(turn)))
   var shapes = cut_lines.map(line => Shape.ring(outline_pen(made), turned(line, turn)))
   for edge in edges {
@@ -121,20 +127,39 @@ fn dot(center: V2) -> Shape {
 }
 
 // A number goes inside the piece, where it survives the cutting, and as large and as near the
-// middle of its edge as there's room for. Only on a sliver does it go outside.
+// middle of its edge as there's room for. Only on a sliver does it go outside. It's never nearer to
+// another seam than to its own, even if that means printing it on the line.
 fn Stencil.place_number(self, number: Int, sides: [Int]) -> Label {
   for way in [1.0, -1.0] {
     for height in if way > 0 { number_heights[..] } else { number_heights.last_items(1) } {
       for share in [0.5, 0.42, 0.58, 0.25, 0.75] {
         label = @number_at(number, height, sides, share, way)
-        if min(way * depth(@outlines, label.at), @room_at(label.at)) >= radius(label) {
-          return label
-        }
+        room = min(way * depth(@outlines, label.at), @room_at(label.at))
+        if room >= radius(label) and @is_nearest_seam(sides, label.at) { return label }
       }
     }
   }
 
-  @number_at(number, number_heights[number_heights.size - 1], sides, 0.5, -1)
+  least = number_heights[number_heights.size - 1]
+  crowded = @number_at(number, least, sides, 0.5, -1)
+  if @is_nearest_seam(sides, crowded.at) {
+    crowded
+  } else {
+    @number_at(number, least, sides, 0.5, 0)
+  }
+}
+
+fn Stencil.is_nearest_seam(self, sides: [Int], point: V2) -> Bool {
+  @distance_to(sides, point) <= @distance_to(@seam_sides, point)
+}
+
+fn Stencil.distance_to(self, sides: [Int], point: V2) -> F64 {
+  var nearest = F64.infinity()
+  for side in sides {
+    nearest = min(nearest, distance_to_segment(point, @start(side), @start(next_side(side))))
+  }
+
+  nearest
 }
 
 fn Stencil.number_at(self, number: Int, height: F64, sides: [Int], share: F64, way: F64) -> Label {

@@ -1,0 +1,145 @@
+// Compares a printout with the pattern that it should show. pattern.tests compares a pattern with
+// its model, so together they carry the rules from the model to the paper.
+import ./geometry { V2, V3, v2 }
+import ./mesh { next_side }
+import ./pattern { Pattern, piece_name }
+import ./piece { Piece }
+import ./printout { PrintedPiece, Printout, distance, is_inside }
+import ./seams { NumberedEdge }
+
+const tolerance = 0.02  // In millimeters.
+
+pub fn expect_alike(sheet: Printout, whole: Pattern, allowance: F64) {
+  expect sheet.pieces.size == whole.pieces.size
+  for index, printed in sheet.pieces {
+    made = whole.pieces[index]
+    verdict = if made.is_ready() { "ready to cut" } else { "NOT READY" }
+    expect printed.caption.starts_with("{piece_name(index)}: {verdict}")
+    expect (if made.is_ready() { printed.warnings } else { printed.cuts }).is_empty()
+
+    // A piece that flips or overlaps has no inside to measure from.
+    edges = whole.edges.filter(edge => edge.bank.piece == index)
+    numbers = printed.numbers.map(number => number.text)
+    expect numbers.sorted() == edges.map(edge => "{edge.number}").sorted()
+    if made.verdict is :flips | :overlaps(_, _) { continue }
+
+    // A symmetric piece can be traced in several ways, and one of them has to be right.
+    faults = tracings(made, edges, printed).map(tracing => tracing.fault(printed, allowance))
+    expect not faults.is_empty()
+    expect (if faults.has(none) { [] } else { faults }) == []
+    for other in sheet.pieces[..index] { expect are_clear(printed, other) }
+  }
+}
+
+// A piece that's been laid over its picture by turning and sliding, so at full size and unmirrored.
+type Tracing { made: read Piece, edges: [NumberedEdge], turn: V2, shift: V2 }
+
+// The ways to lay two far corners of the piece on corners of its picture.
+fn tracings(made: Piece, edges: [NumberedEdge], printed: PrintedPiece) -> List<Tracing> {
+  sides = if edges.is_empty() { outline(made) } else { edges.flat_map(edge => edge.bank.sides) }
+  corners = sides.flat_map(side => [made.start(side), made.start(next_side(side))])
+  a = farthest(corners, corners[0])
+  b = farthest(corners, a)
+  lines = if printed.seams.is_empty() { printed.rings() } else { printed.seams }
+  spots = lines.flat_map(line => copy line)
+  var found = List<Tracing>()
+  for p in spots {
+    for q in spots {
+      if ((q - p).length() - (b - a).length()).abs() > tolerance / 4 { continue }
+      turn = v2((b - a).dot(q - p), (b - a).cross(q - p)).normalize_or_zero()
+      found.push(Tracing { made, edges, turn, shift: p - a.rotate(turn) })
+    }
+  }
+
+  found
+}
+
+fn farthest(points: [V2], from: V2) -> V2 {
+  points.max_by(point => (point - from).length()) else panic("there is a point")
+}
+
+fn outline(made: Piece) -> List<Int> {
+  List.filled_by(made.part.across.size, side => side).filter(side => made.part.across[side] is none)
+}
+
+fn Tracing.start(self, side: Int) -> V2 { @made.start(side).rotate(@turn) + @shift }
+
+fn Tracing.segment(self, side: Int) -> List<V2> { [@start(side), @start(next_side(side))] }
+
+fn Tracing.line(self, edge: NumberedEdge) -> List<V2> {
+  [@start(edge.bank.sides[0])] + edge.bank.sides.map(side => @start(next_side(side)))
+}
+
+fn Tracing.fault(self, printed: PrintedPiece, allowance: F64) -> Text? {
+  if printed.seams.size != if allowance > 0 { @edges.size } else { 0 } {
+    return "it has the wrong number of seam lines"
+  }
+
+  @cut_fault(printed.rings(), allowance)
+    else @edges.filter_map(edge => @edge_fault(edge, printed, allowance)).first()
+}
+
+// The line to cut along runs on the rim and an allowance outside the seams, and never in the piece.
+fn Tracing.cut_fault(self, rings: [List<V2>], allowance: F64) -> Text? {
+  seam_sides = @edges.flat_map(edge => edge.bank.sides)
+  seams = seam_sides.map(side => @segment(side))
+  rim = outline(@made).filter(side => not seam_sides.has(side)).map(side => @segment(side))
+  whole_outline = seams + rim
+  for ring in rings {
+    for i in 1..ring.size {
+      for at in [ring[i], ring[i].mix(ring[i - 1], 0.5)] {
+        if distance(at, rim) > tolerance and distance(at, seams) > 1.003 * allowance + tolerance {
+          return "the cut strays from it at {at}"
+        }
+
+        if is_inside(at, whole_outline) and distance(at, whole_outline) > tolerance {
+          return "the cut enters it at {at}"
+        }
+      }
+    }
+  }
+
+  var kept = List.filled_by(@made.flat.size, triangle => {
+    (@start(3 * triangle) + @start(3 * triangle + 1) + @start(3 * triangle + 2)) / 3
+  })
+
+  for ends in seams {
+    outward = (ends[0] - ends[1]).perpendicular().normalize_or_zero()
+    kept += [0.5, 0.99].map(share => ends[0].mix(ends[1], 0.5) + outward * (share * allowance))
+  }
+
+  lost = try kept.first_where(at => not is_inside(at, rings) and distance(at, rings) > tolerance)
+  "the material at {lost} is cut off"
+}
+
+fn Tracing.edge_fault(self, edge: NumberedEdge, printed: PrintedPiece, allowance: F64) -> Text? {
+  line = @line(edge)
+  if allowance > 0 and not printed.seams.any(seam => is_same_line(seam, line)) {
+    return "edge {edge.number} has no seam line"
+  }
+
+  if not [line[0], line[line.size - 1]].all(end => printed.dots.any(dot => is_at(dot, end))) {
+    return "edge {edge.number} lacks a dot"
+  }
+
+  others = @edges.filter(other => other.number != edge.number).map(other => @line(other))
+  is_numbered = printed.numbers.any(number => {
+    gap = distance(number.at, [line])
+    number.text == "{edge.number}" and gap < 8 and gap <= distance(number.at, others) + tolerance
+  })
+
+  if is_numbered { none } else { "edge {edge.number} isn't the nearest to its number" }
+}
+
+fn is_at(a: V2, b: V2) -> Bool { (a - b).length() <= tolerance }
+
+fn is_same_line(a: [V2], b: [V2]) -> Bool {
+  a.size == b.size and every i in 0..a.size { is_at(a[i], b[i]) }
+}
+
+// Whether each can be cut out without harming the other.
+fn are_clear(a: PrintedPiece, b: PrintedPiece) -> Bool {
+  [(a.rings(), b.rings()), (b.rings(), a.rings())].all(((rings, others)) => {
+    rings.all(ring => ring.all(at => not is_inside(at, others)))
+  })
+}
