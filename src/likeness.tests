@@ -11,25 +11,38 @@ const tolerance = 0.02  // In millimeters.
 
 pub fn expect_alike(sheet: Printout, whole: Pattern, allowance: F64) {
   expect sheet.pieces.size == whole.pieces.size
+  var notches = List<V3>(), is_all_traced = true
   for index, printed in sheet.pieces {
     made = whole.pieces[index]
     verdict = if made.is_ready() { "ready to cut" } else { "NOT READY" }
     expect printed.caption.starts_with("{piece_name(index)}: {verdict}")
     expect (if made.is_ready() { printed.warnings } else { printed.cuts }).is_empty()
 
-    // A piece that flips or overlaps has no inside to measure from.
     edges = whole.edges.filter(edge => edge.bank.piece == index)
     numbers = printed.numbers.map(number => number.text)
     expect numbers.sorted() == edges.map(edge => "{edge.number}").sorted()
-    if made.verdict is :flips | :overlaps(_, _) { continue }
+
+    // A piece that flips or overlaps has no inside to measure from.
+    if made.verdict is :flips | :overlaps(_, _) {
+      is_all_traced = false
+      continue
+    }
 
     // A symmetric piece can be traced in several ways, and one of them has to be right.
-    faults = tracings(made, edges, printed).map(tracing => tracing.fault(printed, allowance))
-    expect not faults.is_empty()
-    expect (if faults.has(none) { [] } else { faults }) == []
+    ways = tracings(made, edges, printed)
+    faults = ways.map(way => way.fault(printed, allowance))
+    right = faults.find(none) else fail Unlike { piece: index, faults }
+    notches += printed.notches.map(notch => ways[right].on_model(notch[0]))
     for other in sheet.pieces[..index] { expect are_clear(printed, other) }
   }
+
+  // Once the seams are joined, each notch meets another.
+  expect not is_all_traced or notches.all(notch => {
+    notches.count(other => (other - notch).length() <= tolerance) == 2
+  })
 }
+
+pub data Unlike { piece: Int, faults: List<Text?> }
 
 // A piece that's been laid over its picture by turning and sliding, so at full size and unmirrored.
 type Tracing { made: read Piece, edges: [NumberedEdge], turn: V2, shift: V2 }
@@ -68,6 +81,15 @@ fn Tracing.segment(self, side: Int) -> List<V2> { [@start(side), @start(next_sid
 
 fn Tracing.line(self, edge: NumberedEdge) -> List<V2> {
   [@start(edge.bank.sides[0])] + edge.bank.sides.map(side => @start(next_side(side)))
+}
+
+// The place on the model of a point on a seam.
+fn Tracing.on_model(self, point: V2) -> V3 {
+  side = @edges.flat_map(edge => edge.bank.sides).min_by(side => distance(point, [@segment(side)]))
+    else panic("a notch is on a seam")
+  (part, ends) = (@made.part, @segment(side))
+  along = (point - ends[0]).length() / (ends[1] - ends[0]).length()
+  part.points[part.starts[side]].mix(part.points[part.end(side)], along)
 }
 
 fn Tracing.fault(self, printed: PrintedPiece, allowance: F64) -> Text? {

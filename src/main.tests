@@ -4,6 +4,7 @@ import server/scenarios {
 }
 import ./model { Model }
 import ./printout { Printout, area, distance, length }
+import ./geometry { v3 }
 import ./likeness { expect_alike }
 import ./shapes { Kind, Material }
 
@@ -156,6 +157,12 @@ test "on a cramped piece, a number is still nearest to its own seam" with scenar
 
 test "the file shows a pattern with many darts" with scenarios {
   expect_shown(each(shapes.dome(16, 5), shapes.ball(10, 6)), "", 0.03, each(0.0, 5.0))
+}
+
+test "both banks get the same notches, however their lengths round" with scenarios {
+  // These steps add up to 45 from one end, and to a hair more from the other.
+  strip = shapes.grid(2, 3, (x, y) => v3(F64(20 * x), [0.0, 0.1, 0.3, 45.0][y], 0))
+  expect_shown(strip, "seam 2 11", 0.03, 5)
 }
 
 fn expect_shown(shape: Model, marked: Str, limit: F64, allowance: F64) {

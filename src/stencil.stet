@@ -113,7 +113,10 @@ fn Stencil.spot_along(self, sides: [Int], share: F64) -> (V2, V2) {
 // free for the seam's number.
 fn Stencil.joining_marks(self, sides: [Int]) -> List<Shape> {
   var shapes = [0.0, 1.0].map(share => dot(@spot_along(sides, share).0)), gaps = 1
-  while @made.part.total_length(sides) > notch_spacing * F64(gaps) { gaps += 2 }
+
+  // The other bank runs the other way, and its total mustn't round differently.
+  length = @made.part.total_length(sides.sorted_by(side => @made.part.length(side)))
+  while length > notch_spacing * F64(gaps) { gaps += 2 }
   for gap in 1..gaps {
     (spot, inward) = @spot_along(sides, F64(gap) / F64(gaps))
     shapes.push(:line(:mark, [spot, spot + inward * notch_length]))
