@@ -13,7 +13,7 @@ const notch_spacing = 45.0
 const notch_length = 2.5
 const number_heights: List<F64> = [4.5, 3.5, 2.5, 1.8]
 const caption_room = 6.0
-const padding = 2.0
+const padding = 3.0  // Enough for a notch that sticks out of a sliver.
 
 // A piece that's been turned to suit the paper, and the marks that are on it so far.
 type Stencil {
@@ -43,7 +43,9 @@ pub fn draw(whole: Pattern, piece: Int, allowance: F64, waste: fn(V2) -> F64) ->
     return Drawing { span: span_for(Extent.of([V2.zero()]), caption), shapes: [:label(caption)] }
   }
 
-  outermost = cut_lines.flat_map(line => copy line)
+  // Where a piece folds over, its outline may be outside its cutting line.
+  corners = outlines.flat_map(outline => outline.map(corner => corner.at))
+  outermost = cut_lines.flat_map(line => copy line) + corners
   turn = List
       .filled_by(180, degrees => direction(F64(degrees).to_radians()))
       .min_by(each_turn => waste(span_for(Extent.of(turned(outermost, each_turn)), caption)))

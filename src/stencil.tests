@@ -1,3 +1,4 @@
+import ./geometry { v3 }
 import ./polygon { area }
 import ./shapes
 
@@ -29,6 +30,17 @@ test "a piece that isn't ready has no line to cut along" {
   expect picture.strokes(:cut).is_empty()
   expect picture.labels()[0].text == "A: DO NOT CUT"
   expect picture.labels()[1].text.starts_with("A: NOT READY")
+}
+
+test "a piece that folds over stays in its own space, clear of those that are to be cut" {
+  var shape = shapes.ball(7, 5)
+  for edit vertex in shape.vertices { vertex = v3(0.1 * vertex.x, 0.2 * vertex.y, vertex.z) }
+  whole = shapes.pattern_of(shape, "protect within 30 of 21")
+  expect whole.pieces[0].verdict is :flips
+  picture = drawn(whole, 0, each(0.0, 5.0))
+  for line in Pen.all.flat_map(pen => picture.strokes(pen)) {
+    expect line.all(at => 0 <= at.x <= picture.span.x and 0 <= at.y <= picture.span.y)
+  }
 }
 
 test "the notches on a dart's two banks are the same distances from its tip" {
