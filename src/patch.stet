@@ -12,6 +12,19 @@ pub type Patch {
   pub readonly across: List<Int?>,  // None for a side on the outline.
   pub readonly lips: List<Int>,     // The sides of the cuts that have this patch on both banks.
 }
+  claim @starts.size == 3 * @triangles.size and @across.size == @starts.size
+  claim shares_ends(@across, @starts)
+
+// Whether the two sides of each uncut edge have the same two ends.
+spec fn shares_ends(across: [Int?], starts: [Int]) -> Bool {
+  across.size == starts.size and starts.size % 3 == 0 and every side, mate in across {
+    if mate is some(other) {
+      0 <= other < starts.size
+        and starts[side] == starts[next_side(other)]
+        and starts[other] == starts[next_side(side)]
+    }
+  }
+}
 
 // Returns the patches that these triangles fall into. `is_cut` is asked about edges of the mesh.
 pub fn divide(surface: Mesh, triangles: [Int], is_cut: fn(Int) -> Bool) -> List<Patch> {
@@ -39,35 +52,63 @@ fn number(triangles: [Int]) -> Map<Int, Int> {
 
 fn assemble(surface: Mesh, triangles: [Int], is_cut: fn(Int) -> Bool) -> Patch {
   numbers = number(triangles)
-  var made = Patch { triangles: copy triangles, points: [], starts: [], across: [], lips: [] }
-  var same_start = UnionFind()
-  for side in 0..3 * triangles.size {
-    made.across.push(none)
-    in_mesh = surface.across[made.mesh_side(side)] else continue
+  var across = List<Int?>.filled(3 * triangles.size, none), lips = List<Int>()
+  for side in 0..across.size {
+    in_mesh = surface.across[side_in_mesh(triangles, side)] else continue
     neighbor = numbers.get(in_mesh / 3) else continue
     if is_cut(surface.edge(in_mesh)) {
-      made.lips.push(side)
-      continue
+      lips.push(side)
+    } else {
+      across[side] = 3 * neighbor + in_mesh % 3
     }
-
-    other = 3 * neighbor + in_mesh % 3
-    made.across[side] = other
-    _ = same_start.union(side, next_side(other))
   }
 
   // A set's root is its lowest member, so it gets its point first.
-  for side, root in same_start.labels(made.across.size) {
+  roots = join_corners(across)
+  var points = List<V3>(), starts = List<Int>()
+  for side, root in roots {
+    invariant starts.size == side and every done in 0..side { starts[done] == starts[roots[done]] }
+
     if root == side {
-      made.points.push(surface.vertices[surface.starts[made.mesh_side(side)]])
+      points.push(surface.vertices[surface.starts[side_in_mesh(triangles, side)]])
     }
 
-    made.starts.push(if root == side { made.points.size - 1 } else { made.starts[root] })
+    starts.push(if root == side { points.size - 1 } else { starts[root] })
   }
 
-  made
+  Patch { triangles: copy triangles, points, starts, across, lips }
 }
 
-pub fn Patch.mesh_side(self, side: Int) -> Int { 3 * @triangles[side / 3] + side % 3 }
+// For each side, the lowest one that uncut edges make it share its start with.
+fn join_corners(across: [Int?]) -> List<Int> {
+  require across.size % 3 == 0
+  require every mate in across {
+    if mate is some(other) { 0 <= other < across.size }
+  }
+
+  claim shares_ends(across, result)
+  claim every side, root in result { 0 <= root <= side and result[root] == root }
+
+  var same_start = UnionFind()
+  for side, mate in across {
+    invariant every done in 0..side {
+      if across[done] is some(other) {
+        same_start.smallest_in_set(done) == same_start.smallest_in_set(next_side(other))
+          and same_start.smallest_in_set(other) == same_start.smallest_in_set(next_side(done))
+      }
+    }
+
+    other = mate else continue
+    _ = same_start.union(side, next_side(other))
+    _ = same_start.union(other, next_side(side))
+  }
+
+  same_start.labels(across.size)
+}
+
+fn side_in_mesh(triangles: [Int], side: Int) -> Int { 3 * triangles[side / 3] + side % 3 }
+
+pub fn Patch.mesh_side(self, side: Int) -> Int { side_in_mesh(@triangles, side) }
 
 pub fn Patch.end(self, side: Int) -> Int { @starts[next_side(side)] }
 

@@ -2,6 +2,7 @@
 // inspection takes nothing on trust from the solver, and measures the corners that are printed.
 import ./exact { Point, Triangle, find_overlap, none_overlap }
 import ./geometry { V2, V3 }
+import ./mesh { next_side }
 import ./patch { Patch }
 
 // The numbers are the patch's own triangles.
@@ -13,10 +14,22 @@ pub type Piece {
   pub readonly limit: F64,
   pub readonly verdict: Verdict,
 }
+  claim holds_together(@part, @flat)
   claim (@verdict is :ready) == is_sound(@part, @flat, @limit)
 
+// Each of the patch's triangles is on paper, and is joined there to each uncut neighbor.
+pub spec fn holds_together(part: Patch, flat: [Triangle]) -> Bool {
+  flat.size == part.triangles.size and every side, mate in part.across {
+    if mate is some(other) {
+      corner(flat, side) == corner(flat, next_side(other))
+        and corner(flat, other) == corner(flat, next_side(side))
+    }
+  }
+}
+
 pub spec fn is_sound(part: Patch, flat: [Triangle], limit: F64) -> Bool {
-  flat.all(triangle => triangle.is_face_up())
+  holds_together(part, flat)
+    and flat.all(triangle => triangle.is_face_up())
     and none_overlap(flat)
     and every i in 0..flat.size { strain(part.corners(i, part.points), flat[i]) <= limit }
 }
@@ -34,6 +47,8 @@ pub fn Piece.new(take part: Patch, positions: [V2], limit: F64) -> Piece {
 }
 
 fn inspect(part: Patch, flat: [Triangle], limit: F64) -> Verdict {
+  proved require holds_together(part, flat)
+
   claim (result is :ready) == is_sound(part, flat, limit)
 
   if not flat.all(triangle => triangle.is_face_up()) { return :flips }
@@ -74,7 +89,9 @@ pub fn Piece.worst_place(self) -> V3 {
 }
 
 // Where one of the patch's sides starts on paper.
-pub fn Piece.start(self, side: Int) -> V2 {
-  triangle = @flat[side / 3]
-  [triangle.a, triangle.b, triangle.c][side % 3].in_mm()
+pub fn Piece.start(self, side: Int) -> V2 { corner(@flat, side).in_mm() }
+
+fn corner(flat: [Triangle], side: Int) -> Point {
+  triangle = flat[side / 3]
+  [triangle.a, triangle.b, triangle.c][side % 3]
 }
