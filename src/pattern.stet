@@ -1,7 +1,8 @@
 // A finished pattern: the flat pieces, and the numbered edges that join them.
 import ./cuts { Cuts, is_inside }
+import ./geometry { V3 }
 import ./mesh { Mesh }
-import ./piece { Piece }
+import ./piece { Piece, strain }
 import ./plan { plan }
 import ./seams { NumberedEdge, Place, each_number_is_on_two, numbered_edges }
 
@@ -28,16 +29,56 @@ fn triangle_at(pieces: [Piece], place: Place) -> Int? {
 // `limit` is the share by which the material can stretch.
 pub fn Pattern.new(surface: Mesh, marks: Cuts, limit: F64) -> Pattern {
   claim result.homes.size == surface.triangle_count()
-  claim every made in result.pieces { obeys(made, surface, marks, limit) }
+  claim every made in result.pieces {
+    is_part_of(made, surface) and obeys(made, surface, marks, limit)
+  }
+
+  // No triangle of a ready piece needs more of this material than it can give to take the model's
+  // shape.
+  claim every made in result.pieces {
+    if made.is_ready() {
+      every i, triangle in made.part.triangles {
+        strain(surface.corners(triangle), made.flat[i]) <= limit
+      }
+    }
+  }
 
   var edges = copy marks
   pieces = plan(surface, edit edges, limit).sorted_by(made => -made.part.total_area())
+  if not pieces.all(made => is_part_of(made, surface)) { panic("a piece isn't the model's shape") }
   if not pieces.all(made => obeys(made, surface, marks, limit)) {
     panic("a piece ignores the marks")
   }
 
   homes = find_homes(pieces, surface.triangle_count()) else panic("a triangle was lost or repeated")
   Pattern { edges: numbered_edges(surface, pieces, homes), pieces, homes }
+}
+
+// Whether the shape that the piece was inspected against is the model's, and each two triangles
+// that it joins are neighbors there.
+fn is_part_of(made: Piece, surface: Mesh) -> Bool {
+  claim if result {
+    every i, triangle in made.part.triangles {
+      identical(made.part.corners(i, made.part.points), surface.corners(triangle))
+    }
+  }
+
+  part = made.part
+  for i, triangle in part.triangles {
+    ([a, b, c], [p, q, r]) = (part.corners(i, part.points), surface.corners(triangle))
+    if not (is_same(a, p) and is_same(b, q) and is_same(c, r)) { return false }
+  }
+
+  for side, across in part.across {
+    other = across else continue
+    if surface.across[part.mesh_side(side)] != part.mesh_side(other) { return false }
+  }
+
+  true
+}
+
+fn is_same(a: V3, b: V3) -> Bool {
+  a.x.bits() == b.x.bits() and a.y.bits() == b.y.bits() and a.z.bits() == b.z.bits()
 }
 
 // Whether the piece was inspected for this material, has every marked seam on its outline, and has

@@ -26,6 +26,14 @@ test "the final check notices a lost or repeated triangle, and marks that weren'
   expect not obeys(halves[0], surface, other_marks, 0.03)
 }
 
+test "the final check notices a piece of another model" {
+  surface = Mesh(shapes.sheet(4))
+  made = shapes.pattern_of(shapes.sheet(4)).pieces[0]
+  expect is_part_of(made, surface)
+  expect not is_part_of(made, each(Mesh(shapes.sheet(4), scale: 2), Mesh(shapes.crumpled(4, 1, 1))))
+  expect not obeys(made, surface, marks.parse("", surface, Map()), 0.02)
+}
+
 test "the rules hold for any shape, holes and marks" (
   kind: Kind,
   material: Material,
