@@ -4,7 +4,9 @@ import ./geometry { V3 }
 import ./mesh { Mesh }
 import ./piece { Piece, strain }
 import ./plan { plan }
-import ./seams { NumberedEdge, Place, each_number_is_on_two, numbered_edges }
+import ./seams {
+  NumberedEdge, Place, each_number_is_on_two, numbered_edges, numbers_show_the_joins,
+}
 
 pub type Pattern {
   pub readonly pieces: List<Piece>,  // The largest comes first.
@@ -29,6 +31,7 @@ fn triangle_at(pieces: [Piece], place: Place) -> Int? {
 // `limit` is the share by which the material can stretch.
 pub fn Pattern.new(surface: Mesh, marks: Cuts, limit: F64) -> Pattern {
   claim result.homes.size == surface.triangle_count()
+  claim numbers_show_the_joins(surface, result.pieces, result.edges)
   claim every made in result.pieces {
     is_part_of(made, surface) and obeys(made, surface, marks, limit)
   }

@@ -1,5 +1,6 @@
 // Pairs up the edges of the pieces, and numbers each pair.
 import ./mesh { Mesh }
+import ./patch { Patch }
 import ./piece { Piece }
 
 // A triangle or a side of one of the pieces.
@@ -15,9 +16,61 @@ pub data NumberedEdge { number: Int, bank: Bank }
 
 // `homes` says where each of the mesh's triangles is.
 pub fn numbered_edges(surface: Mesh, pieces: [Piece], homes: [Place]) -> List<NumberedEdge> {
-  claim each_number_is_on_two(result)
+  claim each_number_is_on_two(result), numbers_show_the_joins(surface, pieces, result)
 
-  number(Assembly { surface, pieces, homes }.seams())
+  seams = Assembly { surface, pieces, homes }.seams()
+  if not seams.all(seam => are_mates(surface, pieces, seam.first, seam.second)) {
+    panic("a seam's two banks don't join")
+  }
+
+  edges = number(seams)
+  for piece, made in pieces {
+    if not numbers_each_cut(surface, made, piece, edges) { panic("a cut doesn't have one number") }
+  }
+
+  edges
+}
+
+// Every cut has a number, and two edges that have the same one are the two that join.
+pub spec fn numbers_show_the_joins(surface: Mesh, pieces: [Piece], edges: [NumberedEdge]) -> Bool {
+  (every piece, made in pieces { numbers_each_cut(surface, made, piece, edges) })
+    and every j, second in edges {
+      every i in 0..j {
+        if edges[i].number == second.number {
+          are_mates(surface, pieces, edges[i].bank, second.bank)
+        }
+      }
+    }
+}
+
+// Whether each bank is an unbroken line, and the model has them side by side from end to end.
+fn are_mates(surface: Mesh, pieces: [Piece], first: Bank, second: Bank) -> Bool {
+  (one, other, size) = (pieces[first.piece].part, pieces[second.piece].part, first.sides.size)
+  size > 0
+    and second.sides.size == size
+    and is_unbroken(one, first.sides)
+    and is_unbroken(other, second.sides)
+    and every i, side in first.sides {
+      surface.across[one.mesh_side(side)] == other.mesh_side(second.sides[size - 1 - i])
+    }
+}
+
+fn is_unbroken(part: Patch, sides: [Int]) -> Bool {
+  every i in 1..sides.size { part.end(sides[i - 1]) == part.starts[sides[i]] }
+}
+
+// Whether the edges have each cut side of the piece once, and none of its rim or its inside.
+fn numbers_each_cut(surface: Mesh, made: Piece, piece: Int, edges: [NumberedEdge]) -> Bool {
+  var times = List.filled(made.part.across.size, 0)
+  for edge in edges {
+    if edge.bank.piece != piece { continue }
+    for side in edge.bank.sides { times[side] += 1 }
+  }
+
+  every side, across in made.part.across {
+    is_cut = across is none and surface.across[made.part.mesh_side(side)] is not none
+    times[side] == if is_cut { 1 } else { 0 }
+  }
 }
 
 pub spec fn each_number_is_on_two(edges: [NumberedEdge]) -> Bool {
@@ -26,6 +79,10 @@ pub spec fn each_number_is_on_two(edges: [NumberedEdge]) -> Bool {
 
 fn number(seams: [Seam]) -> List<NumberedEdge> {
   claim each_number_is_on_two(result), result.size == 2 * seams.size
+  claim every i, edge in result {
+    edge.number == i / 2 + 1
+      and edge.bank == if i % 2 == 0 { seams[i / 2].first } else { seams[i / 2].second }
+  }
 
   var edges = List<NumberedEdge>()
   for index, seam in seams {
