@@ -30,6 +30,8 @@ pub fn Drawing.add(edit self, other: Drawing, at: V2) {
 }
 
 pub fn Shape.moved(self, by: V2) -> Shape {
+  claim result.is_to_cut() == @is_to_cut()
+
   match self {
     :line(pen, points) => :line(pen, points.map(point => point + by))
     :ring(pen, points) => :ring(pen, points.map(point => point + by))
@@ -37,6 +39,10 @@ pub fn Shape.moved(self, by: V2) -> Shape {
     :label(label) => :label(Label { ..label, at: label.at + by })
   }
 }
+
+pub spec fn Shape.is_to_cut(self) -> Bool { self is :line(:cut, _) | :ring(:cut, _) }
+
+pub spec fn Shape.says(self, text: Str) -> Bool { self is :label(label) and label.text == text }
 
 pub fn Label.baseline(self) -> F64 { @at.y - 0.36 * @height }
 

@@ -61,6 +61,16 @@ fn main() -> u8 {
 }
 
 fn run(options: Options) -> Exit {
+  // Nothing is written until a pattern has passed its checks, for the material that she named.
+  claim before io.save(_, _) { Pattern.new returned _ }
+  claim before Pattern.new(_, _, limit) { limit == options.stretch / 100 }
+  claim never uses files except [files.read, io.save]
+
+  claim if succeeds {
+    last Pattern.new returned whole
+      and (result is :ready) == whole.pieces.all(made => made.is_ready())
+  }
+
   scale = options.unit.millimeters
   shape = formats.parse_model(read_input(options.model, options.out)) catch BadInput(e) {
     fail mistake(options.model, e.message)

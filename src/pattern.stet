@@ -87,6 +87,20 @@ fn is_same(a: V3, b: V3) -> Bool {
 // Whether the piece was inspected for this material, has every marked seam on its outline, and has
 // no outline inside a protected area.
 fn obeys(made: Piece, surface: Mesh, marks: Cuts, limit: F64) -> Bool {
+  // Protected neighbors stay joined, and neighbors across a marked seam don't.
+  claim if result {
+    every side, joined in made.part.across {
+      own = made.part.mesh_side(side)
+      if surface.across[own] is some(other) {
+        if joined is none {
+          marks.is_protected.get(own / 3) != true or marks.is_protected.get(other / 3) != true
+        } else {
+          marks.states[min(own, other)] is not :marked
+        }
+      }
+    }
+  }
+
   for side, across in made.part.across {
     in_mesh = made.part.mesh_side(side)
     if across is none and is_inside(surface, marks.is_protected, in_mesh) { return false }

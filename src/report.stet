@@ -37,6 +37,8 @@ pub fn describe_model(surface: Mesh) -> Text {
 }
 
 pub fn conclusion(whole: Pattern) -> Str {
+  claim result.starts_with("Every piece is ready") == whole.pieces.all(made => made.is_ready())
+
   if whole.is_ready() { return "Every piece is ready to cut." }
   "NOT READY: a protected area won't lie flat. Protect less of it, or use a stretchier material."
 }

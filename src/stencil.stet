@@ -26,6 +26,14 @@ type Stencil {
 
 // The piece is turned so that `waste` is least for the drawing's width and height.
 pub fn draw(whole: Pattern, piece: Int, allowance: F64, waste: fn(V2) -> F64) -> Drawing {
+  // Nothing in the drawing of a piece that isn't ready is a line to cut along.
+  claim if not whole.pieces[piece].is_ready() { not result.shapes.any(shape => shape.is_to_cut()) }
+
+  // Each of the piece's edges has its number in the drawing.
+  claim every edge in whole.edges {
+    if edge.bank.piece == piece { result.shapes.any(shape => shape.says("{edge.number}")) }
+  }
+
   made = whole.pieces[piece]
   edges = whole.edges.filter(edge => edge.bank.piece == piece)
   seam_sides = Set.of(edges.flat_map(edge => edge.bank.sides))
@@ -38,14 +46,9 @@ pub fn draw(whole: Pattern, piece: Int, allowance: F64, waste: fn(V2) -> F64) ->
   text = "{piece_name(piece)}: {status(made)}"
   caption = Label { text, at: v2(padding, 2), height: 2.8, color, is_centered: false }
 
-  // A closed surface that's protected all over has no outline.
-  if cut_lines.is_empty() {
-    return Drawing { span: span_for(Extent.of([V2.zero()]), caption), shapes: [:label(caption)] }
-  }
-
-  // Where a piece folds over, its outline may be outside its cutting line.
+  // A piece that folds over may stray outside its cutting line, and a closed one has no outline.
   corners = outlines.flat_map(outline => outline.map(corner => corner.at))
-  outermost = cut_lines.flat_map(line => copy line) + corners
+  outermost = cut_lines.flat_map(line => copy line) + corners + [made.start(0)]
   turn = List
       .filled_by(180, degrees => direction(F64(degrees).to_radians()))
       .min_by(each_turn => waste(span_for(Extent.of(turned(outermost, each_turn)), caption)))
@@ -54,25 +57,28 @@ pub fn draw(whole: Pattern, piece: Int, allowance: F64, waste: fn(V2) -> F64) ->
   var marked = Stencil { made, turn, seam_sides: seam_sides.keys() }
   marked.outlines = outlines.map(outline => outline.map(corner => corner.at.rotate(turn)))
   var shapes = cut_lines.map(line => Shape.ring(outline_pen(made), turned(line, turn)))
-  for edge in edges {
-    if allowance > 0 {
-      shapes.push(:line(:seam, marked.points_along(edge.bank.sides)))
-    }
+  for i, edge in edges {
+    invariant made.is_ready() or not shapes.any(shape => shape.is_to_cut())
+    invariant marked.labels.size == i
+    invariant every done in 0..i { marked.labels[done].text == "{edges[done].number}" }
 
-    shapes += marked.joining_marks(edge.bank.sides)
+    shapes += marked.edge_marks(edge.bank.sides, allowance)
     marked.labels.push(marked.place_number(edge.number, edge.bank.sides))
   }
 
   title = if made.is_ready() { piece_name(piece) } else { "{piece_name(piece)}: DO NOT CUT" }
   if marked.place_title(title) is some(label) { marked.labels.push(Label { ..label, color }) }
+  spec first = shapes.size
   shapes += marked.labels.map(label => Shape.label(label))
+  prove made.is_ready() or not shapes.any(shape => shape.is_to_cut())
+  prove every i, edge in edges { shapes[first + i].says("{edge.number}") }
 
   extent = Extent.of(turned(outermost, turn))
   shift = v2(padding, caption_room) - extent.low
-  Drawing {
-    span: span_for(extent, caption),
-    shapes: shapes.map(shape => shape.moved(shift)) + [:label(caption)],
-  }
+  placed = shapes.map(shape => shape.moved(shift)) + [Shape.label(caption)]
+  prove every i, edge in edges { placed[first + i].says("{edge.number}") }
+  prove every edge in edges { placed.any(shape => shape.says("{edge.number}")) }
+  Drawing { span: span_for(extent, caption), shapes: placed }
 }
 
 fn outline_pen(made: Piece) -> Pen {
@@ -111,9 +117,18 @@ fn Stencil.spot_along(self, sides: [Int], share: F64) -> (V2, V2) {
   )
 }
 
+fn Stencil.edge_marks(self, sides: [Int], allowance: F64) -> List<Shape> {
+  claim not result.any(shape => shape.is_to_cut())
+
+  marks = @joining_marks(sides)
+  if allowance > 0 { [Shape.line(:seam, @points_along(sides))] + marks } else { marks }
+}
+
 // A dot at each end of an edge, and notches between them. An odd number of gaps leaves the middle
 // free for the seam's number.
 fn Stencil.joining_marks(self, sides: [Int]) -> List<Shape> {
+  claim not result.any(shape => shape.is_to_cut())
+
   var shapes = [0.0, 1.0].map(share => dot(@spot_along(sides, share).0)), gaps = 1
 
   // The other bank runs the other way, and its total mustn't round differently.
@@ -135,6 +150,8 @@ fn dot(center: V2) -> Shape {
 // middle of its edge as there's room for. Only on a sliver does it go outside. It's never nearer to
 // another seam than to its own, even if that means printing it on the line.
 fn Stencil.place_number(self, number: Int, sides: [Int]) -> Label {
+  claim result.text == "{number}"
+
   for way in [1.0, -1.0] {
     for height in if way > 0 { number_heights[..] } else { number_heights.last_items(1) } {
       for share in [0.5, 0.42, 0.58, 0.25, 0.75] {
