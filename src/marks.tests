@@ -1,4 +1,4 @@
-import ./shapes
+import ./shapes { CornerCount }
 
 // The vertices are 1 to 5 in the first row and 21 to 25 in the last. The faces are 1 to 16.
 fn square() -> Mesh { Mesh(shapes.sheet(4), scale: 2) }
@@ -36,6 +36,29 @@ expect cut_by("seam around left eye\nprotect left eye") == [(7, 8), (7, 12), (8,
 expect protected_by("protect faces 1 6-8\nprotect faces 16") == [1, 6, 7, 8, 16]
 expect protected_by("protect within 9 of 13") == [6, 7, 10, 11]
 expect protected_by("protect within 11 of 0,0,0") == [1, 2, 5]
+
+test "an area has just the faces that it names, however many corners they have" (
+  faces: List<(CornerCount, Bool)>,
+) {
+  // The last face is always in it, since an empty area is refused.
+  all_faces = faces.map(((count, is_named)) => (Int(count), is_named)) + [(3, true)]
+  surface = Mesh(shapes.coins(all_faces.map(face => face.0)))
+  named = List.filled_by(all_faces.size, face => face).filter(face => all_faces[face].1)
+  area = each("badge", "faces {named.map(face => "{face + 1}").join(" ")}")
+  marked = parse("protect {area}", surface, Map.of_pairs([("badge", named)]))
+
+  // A triangle's face is told by where it is.
+  for triangle, is_protected in marked.is_protected {
+    face = (surface.corners(triangle)[0].x / 30).round().to_int() else panic("it's in the row")
+    expect is_protected == named.has(face)
+  }
+}
+
+test "a seam may name any copy of a vertex that the model repeats" {
+  // Vertices 1 and 10 are repeated as 9 and 18, where the tube closes.
+  tube = Mesh(shapes.tube(8, 1))
+  expect parse("seam 9 18", tube, Map()).states == parse("seam 1 10", tube, Map()).states
+}
 
 test "a mistake in the marks is reported with its line" {
   (text, message) = each(

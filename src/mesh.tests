@@ -1,5 +1,6 @@
+import math { tau }
 import ./obj
-import ./shapes
+import ./shapes { CornerCount }
 
 fn read(text: Str) -> Mesh { Mesh(obj.parse(text)) }
 
@@ -35,6 +36,29 @@ test "a concave face with corners in a line is covered exactly" {
   surface = read("v 0 0 0\nv 2 0 0\nv 4 0 0\nv 4 4 0\nv 2 1 0\nv 0 4 0\nf 1 2 3 4 5 6")
   areas = surface.areas_from_above()
   expect areas.size == 4 and areas.all(area => area > 0) and areas.sum() == 10
+}
+
+test "each face is covered by triangles that bear its number, or is counted as left out" (
+  counts: List<CornerCount>,
+) {
+  corner_counts = counts.map(count => Int(count)) + [3]
+  surface = Mesh(shapes.coins(corner_counts), scale: 2)
+  expect surface.collapsed_faces == counts.count(count => count < 3)
+  for face, count in corner_counts {
+    own = surface.triangles().filter(triangle => surface.faces[triangle] == face)
+    expect own.size == max(count - 2, 0)
+    expect own.all(
+      triangle => surface.corners(triangle).all(at => (at.x - F64(60 * face)).abs() < 21)
+    )
+    area = own.sum(triangle => surface.area_vector(triangle).z)
+    expect area.is_near(200 * F64(count) * (tau / F64(count)).sin(), 1e-6)
+  }
+}
+
+test "vertices that are a hair apart stay apart" {
+  near = each("1e-9 0 0", "0 1e-9 0", "0 0 1e-9")
+  expect read("{points}v {near}\nf 1 2 3\nf 2 7 4").rim_size() == 6
+  expect read("{points}v -0 0 0\nf 1 2 3\nf 2 7 4").rim_size() == 4
 }
 
 test "a face may be far from flat" {

@@ -73,6 +73,24 @@ fn around(step: Int, steps: Int, radius: F64, height: F64) -> V3 {
   v3(radius * angle.cos(), radius * angle.sin(), height)
 }
 
+// A row of flat faces that don't touch, each with that many corners on a circle of 10 mm in radius.
+// One of fewer than 3 repeats its corners, and so is just a line or a point.
+pub fn coins(corner_counts: [Int]) -> Model {
+  var shape = Model {}
+  for face, count in corner_counts {
+    first = shape.vertices.size
+    shape.faces.push(List.filled_by(max(count, 3), i => first + i))
+    shape.vertices += List.filled_by(
+      max(count, 3),
+      i => around(i, count, 10, 0) + v3(F64(30 * face), 0, 0),
+    )
+  }
+
+  shape
+}
+
+pub type CornerCount = Int where 1 <= it <= 12
+
 pub type Kind = dome | ball | tube | doughnut | saddle | crumpled(u8)
 
 // Each of the holes takes a face away.

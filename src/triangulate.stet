@@ -6,6 +6,12 @@ const min_height = 1e-6
 
 // Returns none if the face has no area, or crosses itself too badly to be divided.
 pub fn triangulate(vertices: [V3], face: [Int]) -> List<[Int; 3]>? {
+  // No corner is left over, and none is made up.
+  claim if result is some(made) {
+    made.size == max(face.size - 2, 0)
+      and made.all(triangle => triangle.all(vertex => face.has(vertex)))
+  }
+
   var normal = V3.zero()
   for i in 2..face.size {
     normal += area_vector(vertices[face[0]], vertices[face[i - 1]], vertices[face[i]])
