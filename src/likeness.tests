@@ -16,6 +16,8 @@ pub fn expect_alike(sheet: Printout, whole: Pattern, allowance: F64) {
     made = whole.pieces[index]
     verdict = if made.is_ready() { "ready to cut" } else { "NOT READY" }
     expect printed.caption.starts_with("{piece_name(index)}: {verdict}")
+    title = if made.is_ready() { piece_name(index) } else { "{piece_name(index)}: DO NOT CUT" }
+    expect printed.title is none or printed.title == title
     expect (if made.is_ready() { printed.warnings } else { printed.cuts }).is_empty()
 
     edges = whole.edges.filter(edge => edge.bank.piece == index)

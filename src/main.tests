@@ -175,6 +175,10 @@ fn expect_shown(shape: Model, marked: Str, limit: F64, allowance: F64) {
   })
 }
 
+test "with no marks, darts may go anywhere" with scenarios {
+  with_tool(() => expect_alike(printed("dome.obj"), shapes.pattern_of(shapes.dome(8, 3)), 5))
+}
+
 test "a piece that isn't ready is drawn, but not to be cut, and the exit code is 1" with scenarios {
   with_tool(() => {
     stiff = run_command("dome.obj --marks all.txt -o p.svg")

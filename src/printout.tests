@@ -24,6 +24,7 @@ pub data Printout { span: V2, pieces: List<PrintedPiece> = [], ruler: List<List<
 pub fn read(file: Str) -> Printout {
   tags = file.split('<').list()[1..]
   expect tags[0].starts_with("svg ") and tags.last() == "/svg>\n"
+  expect attribute(tags[0], "fill") == "none"  // Otherwise each ring would be solid black.
   [width, height] = [attribute(tags[0], "width"), attribute(tags[0], "height")]
   expect width.ends_with("mm") and height.ends_with("mm") and not file.contains("transform")
   span = v2(number(width.trim_suffix("mm")), number(height.trim_suffix("mm")))

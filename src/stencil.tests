@@ -25,6 +25,12 @@ test "a piece is drawn at full size, unmirrored, with an allowance on its seam" 
   expect picture.labels().map(label => label.text) == ["1", "A", "A: ready to cut, 0% strain"]
 }
 
+test "notches point into the piece, and a number is large where there's room" {
+  picture = drawn(shapes.pattern_of(shapes.sheet(6), "seam 4 46"), 0, 0)
+  depths = picture.strokes(:mark).map(notch => depth(picture.strokes(:cut), notch[1]).round_to(3))
+  expect depths == [2.5, 2.5] and picture.labels()[0].height == 4.5
+}
+
 test "a piece that isn't ready has no line to cut along" {
   picture = drawn(shapes.pattern_of(shapes.dome(8, 3), "protect faces 1-24"), 0, 5)
   expect picture.strokes(:cut).is_empty()
