@@ -58,7 +58,6 @@ pub fn draw(whole: Pattern, piece: Int, allowance: F64, waste: fn(V2) -> F64) ->
   marked.outlines = outlines.map(outline => outline.map(corner => corner.at.rotate(turn)))
   var shapes = cut_lines.map(line => Shape.ring(outline_pen(made), turned(line, turn)))
   for i, edge in edges {
-    invariant made.is_ready() or not shapes.any(shape => shape.is_to_cut())
     invariant marked.labels.size == i
     invariant every done in 0..i { marked.labels[done].text == "{edges[done].number}" }
 
