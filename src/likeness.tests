@@ -31,7 +31,7 @@ pub fn expect_alike(sheet: Printout, whole: Pattern, allowance: F64) {
     }
 
     // A symmetric piece can be traced in several ways, and one of them has to be right.
-    ways = tracings(made, edges, printed)
+    ways = tracings(made, edges, printed, allowance)
     faults = ways.map(way => way.fault(printed, allowance))
     right = faults.find(none) else fail Unlike { piece: index, faults }
     notches += printed.notches.map(notch => ways[right].on_model(notch[0]))
@@ -49,13 +49,22 @@ pub data Unlike { piece: Int, faults: List<Text?> }
 // A piece that's been laid over its picture by turning and sliding, so at full size and unmirrored.
 type Tracing { made: read Piece, edges: [NumberedEdge], turn: V2, shift: V2 }
 
-// The ways to lay two far corners of the piece on corners of its picture.
-fn tracings(made: Piece, edges: [NumberedEdge], printed: PrintedPiece) -> List<Tracing> {
-  sides = if edges.is_empty() { outline(made) } else { edges.flat_map(edge => edge.bank.sides) }
-  corners = sides.flat_map(side => [made.start(side), made.start(next_side(side))])
+// The ways to lay two far corners of the piece on corners of its picture, closest fit first.
+fn tracings(
+  made: Piece,
+  edges: [NumberedEdge],
+  printed: PrintedPiece,
+  allowance: F64,
+) -> List<Tracing> {
+  // A corner of the rim isn't drawn if an allowance covers it.
+  in_place = Tracing { made, edges, turn: v2(1, 0), shift: V2.zero() }
+  seams = edges.map(edge => in_place.line(edge))
+  corners = seams.flat_map(line => copy line) + outline(made)
+    .map(side => made.start(side))
+    .filter(at => distance(at, seams) > 1.01 * allowance)
   a = farthest(corners, corners[0])
   b = farthest(corners, a)
-  lines = if printed.seams.is_empty() { printed.rings() } else { printed.seams }
+  lines = printed.seams + printed.rings()
   spots = lines.flat_map(line => copy line)
   var found = List<Tracing>()
   for p in spots {
@@ -66,7 +75,7 @@ fn tracings(made: Piece, edges: [NumberedEdge], printed: PrintedPiece) -> List<T
     }
   }
 
-  found
+  found.sorted_by(way => corners.sum(at => distance(at.rotate(way.turn) + way.shift, lines)))
 }
 
 fn farthest(points: [V2], from: V2) -> V2 {
@@ -97,6 +106,11 @@ fn Tracing.on_model(self, point: V2) -> V3 {
 fn Tracing.fault(self, printed: PrintedPiece, allowance: F64) -> Text? {
   if printed.seams.size != if allowance > 0 { @edges.size } else { 0 } {
     return "it has the wrong number of seam lines"
+  }
+
+  lines = @edges.map(edge => @line(edge))
+  if printed.notches.any(notch => distance(notch[0], lines) > tolerance) {
+    return "a notch is off its seams"
   }
 
   @cut_fault(printed.rings(), allowance)

@@ -165,6 +165,21 @@ test "both banks get the same notches, however their lengths round" with scenari
   expect_shown(strip, "seam 2 11", 0.03, 5)
 }
 
+test "the file shows a piece that's nearly symmetric, or that has only a short seam"
+    with scenarios {
+  (shape, marked, limit, allowance) = each(
+    (shapes.scaled(shapes.tube(7, 3), 0.1, 1), "seam 11 8", 0.5, 1.5),
+    (shapes.scaled(shapes.sheet(5), 3, 1), "seam 34 28 25", 0.5, 0.0),
+    (
+      shapes.scaled(Kind.saddle.model([29, 41, 130, 109, 220, 5, 200, 218]), 0.1, 1),
+      "protect within 10 of 2\nseam 10 29\nseam 24 15",
+      0.0001,
+      12.0,
+    ),
+  )
+  expect_shown(shape, marked, limit, allowance)
+}
+
 fn expect_shown(shape: Model, marked: Str, limit: F64, allowance: F64) {
   whole = shapes.pattern_of(shape, marked, limit)
   with_tool(() => {

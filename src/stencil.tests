@@ -1,4 +1,3 @@
-import ./geometry { v3 }
 import ./polygon { area }
 import ./shapes
 
@@ -39,9 +38,7 @@ test "a piece that isn't ready has no line to cut along" {
 }
 
 test "a piece that folds over stays in its own space, clear of those that are to be cut" {
-  var shape = shapes.ball(7, 5)
-  for edit vertex in shape.vertices { vertex = v3(0.1 * vertex.x, 0.2 * vertex.y, vertex.z) }
-  whole = shapes.pattern_of(shape, "protect within 30 of 21")
+  whole = shapes.pattern_of(shapes.scaled(shapes.ball(7, 5), 0.1, 0.2), "protect within 30 of 21")
   expect whole.pieces[0].verdict is :flips
   picture = drawn(whole, 0, each(0.0, 5.0))
   for line in Pen.all.flat_map(pen => picture.strokes(pen)) {
