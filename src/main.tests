@@ -82,6 +82,20 @@ test "the allowance is in millimeters, and lies outside a whole seam line" with 
   })
 }
 
+test "a hole beside a slit is cut out, though the allowance reaches over it" with scenarios {
+  // The hole is 4 mm square, and 2 mm from the slit.
+  steps = [0.0, 50, 52, 56, 70, 100]
+  var plate = shapes.grid(5, 5, (x, y) => v3(steps[x], steps[y], 0))
+  _ = plate.faces.remove(12)
+  with_tool(() => {
+    write_file("plate.obj", shapes.to_obj(plate))
+    write_file("slit.txt", "seam 50,0,0 50,70,0")
+    [only] =
+      printed("plate.obj --marks slit.txt --allowance 10").pieces else panic("it's one piece")
+    expect only.black_lines().any(line => is_about(length(line), 16))
+  })
+}
+
 test "the marks' positions and distances are in the model's unit" with scenarios {
   (unit, millimeters) = each(("mm", 1.0), ("cm", 10.0), ("inch", 25.4))
   with_tool(() => {

@@ -9,6 +9,7 @@ pub data Words { text: Text, at: V2 }
 pub data PrintedPiece {
   caption: Text = "",
   cuts: List<List<V2>> = [],      // Solid black rings.
+  slits: List<List<V2>> = [],     // Solid black lines.
   warnings: List<List<V2>> = [],  // Dashed red rings.
   seams: List<List<V2>> = [],     // Dashed blue lines.
   notches: List<List<V2>> = [],   // Solid blue lines.
@@ -70,6 +71,7 @@ fn PrintedPiece.add_path(edit self, tag: Str, points: [V2]) {
   expect number(attribute(tag, "stroke-width")) >= 0.1
   match (attribute(tag, "stroke"), is_dashed, is_ring) {
     ("#000000", false, true) => @cuts.push(points)
+    ("#000000", false, false) => @slits.push(points)
     ("#cc0000", true, true) => @warnings.push(points)
     ("#1f4e9e", true, false) => @seams.push(points)
     ("#1f4e9e", false, false) => @notches.push(points)
@@ -141,3 +143,5 @@ pub fn is_inside(point: V2, lines: [List<V2>]) -> Bool {
 }
 
 pub fn PrintedPiece.rings(self) -> List<List<V2>> { @cuts + @warnings }
+
+pub fn PrintedPiece.black_lines(self) -> List<List<V2>> { @cuts + @slits }
