@@ -18,7 +18,7 @@ pub fn expect_alike(sheet: Printout, whole: Pattern, allowance: F64) {
     expect printed.caption.starts_with("{piece_name(index)}: {verdict}")
     title = if made.is_ready() { piece_name(index) } else { "{piece_name(index)}: DO NOT CUT" }
     expect printed.title is none or printed.title == title
-    expect (if made.is_ready() { printed.warnings } else { printed.cuts }).is_empty()
+    expect (if made.is_ready() { printed.warnings } else { printed.black_lines() }).is_empty()
 
     edges = whole.edges.filter(edge => edge.bank.piece == index)
     numbers = printed.numbers.map(number => number.text)
@@ -114,6 +114,7 @@ fn Tracing.fault(self, printed: PrintedPiece, allowance: F64) -> Text? {
   }
 
   @cut_fault(printed.rings(), allowance)
+    else @opening_fault(printed)
     else @edges.filter_map(edge => @edge_fault(edge, printed, allowance)).first()
 }
 
@@ -148,6 +149,32 @@ fn Tracing.cut_fault(self, rings: [List<V2>], allowance: F64) -> Text? {
 
   lost = try kept.first_where(at => not is_inside(at, rings) and distance(at, rings) > tolerance)
   "the material at {lost} is cut off"
+}
+
+// All of a ready piece's rim is cut, whatever allowance is near it, and no slit is anywhere else.
+fn Tracing.opening_fault(self, printed: PrintedPiece) -> Text? {
+  if not @made.is_ready() { return none }
+
+  seam_sides = @edges.flat_map(edge => edge.bank.sides)
+  rim = outline(@made).filter(side => not seam_sides.has(side)).map(side => @segment(side))
+  black = printed.black_lines()
+  if spots_along(rim).first_where(at => distance(at, black) > tolerance) is some(uncut) {
+    return "the rim isn't cut at {uncut}"
+  }
+
+  stray = try spots_along(printed.slits).first_where(at => distance(at, rim) > tolerance)
+  "a slit strays at {stray}"
+}
+
+fn spots_along(lines: [List<V2>]) -> List<V2> {
+  var spots = List<V2>()
+  for line in lines {
+    for i in 1..line.size {
+      spots += [0.0, 0.1, 0.5, 0.9, 1.0].map(share => line[i - 1].mix(line[i], share))
+    }
+  }
+
+  spots
 }
 
 fn Tracing.edge_fault(self, edge: NumberedEdge, printed: PrintedPiece, allowance: F64) -> Text? {

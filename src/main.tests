@@ -1,4 +1,5 @@
 // These tests run the real main on a simulated machine.
+import random
 import server/scenarios {
   CommandResult, check_all_or_nothing, check_concurrent, read_file, run_command, write_file,
 }
@@ -162,6 +163,21 @@ test "the file shows the pattern, for any shape, holes, marks and allowance" (
   }
 
   expect_shown(shape, marked, material.limit, margin.width)
+}
+
+test "the file shows a plate whose holes and slits are within an allowance of each other" (
+  seed: u64,
+) with scenarios {
+  var rng = random.new(seed)
+  var plate = shapes.crumpled(6, F64(rng.below(4)), seed), marked = ""
+  for _ in 0..4 { _ = plate.faces.remove(rng.below(plate.faces.size)) }
+  for _ in 0..3 {
+    line = "seam {1 + rng.below(49)} {1 + rng.below(49)}\n"
+    _ = marks.parse(line, Mesh(plate), Map()) catch _ { continue }
+    marked += line
+  }
+
+  expect_shown(plate, marked, 0.03, 1 + 24 * rng.float())
 }
 
 test "on a cramped piece, a number is still nearest to its own seam" with scenarios {
