@@ -50,7 +50,7 @@ fn trace_around(outline: [Corner], width: F64) -> List<V2> {
   line
 }
 
-fn outward(side: V2) -> V2 { -side.perpendicular().normalize_or_zero() }
+pub fn outward(side: V2) -> V2 { -side.perpendicular().normalize_or_zero() }
 
 // The way from one strip to the next, in widths from the corner between them.
 fn round_corner(arriving: V2, leaving: V2, width: F64) -> List<V2> {

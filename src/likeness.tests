@@ -56,7 +56,7 @@ fn tracings(
   printed: PrintedPiece,
   allowance: F64,
 ) -> List<Tracing> {
-  // A corner of the rim isn't drawn if an allowance covers it.
+  // An allowance may cover a corner of the rim, which is then on no ring.
   in_place = Tracing { made, edges, turn: v2(1, 0), shift: V2.zero() }
   seams = edges.map(edge => in_place.line(edge))
   corners = seams.flat_map(line => copy line) + outline(made)

@@ -8,6 +8,7 @@ import ./pattern { Pattern, piece_name }
 import ./piece { Piece, is_sound }
 import ./polygon { Extent, depth, distance_to_segment }
 import ./report { status }
+import ./slits
 
 const notch_spacing = 45.0
 const notch_length = 2.5
@@ -57,6 +58,10 @@ pub fn draw(whole: Pattern, piece: Int, allowance: F64, waste: fn(V2) -> F64) ->
   var marked = Stencil { made, turn, seam_sides: seam_sides.keys() }
   marked.outlines = outlines.map(outline => outline.map(corner => corner.at.rotate(turn)))
   var shapes = cut_lines.map(line => Shape.ring(outline_pen(made), turned(line, turn)))
+  if made.is_ready() and allowance > 0 {
+    shapes += slits.along_rim(outlines, cut_lines).map(line => Shape.line(:cut, turned(line, turn)))
+  }
+
   for i, edge in edges {
     invariant marked.labels.size == i
     invariant every done in 0..i { marked.labels[done].text == "{edges[done].number}" }

@@ -1,0 +1,51 @@
+// An allowance can reach across a narrow gap, and cover something that still has to be cut. A slit
+// is a line to cut along there. It has material on both sides, and never enters the piece.
+import ./allowance { Corner, outward }
+import ./geometry { V2 }
+import ./polygon { after, winding }
+
+// In millimeters. The rim is followed this far outside it, clear of the cutting line's rounding.
+const hair = 0.001
+const shortest_slit = 0.01
+
+// The parts of the model's rim that the cutting lines don't follow.
+pub fn along_rim(outlines: [List<Corner>], cut_lines: [List<V2>]) -> List<List<V2>> {
+  var slits = List<List<V2>>()
+  for outline in outlines {
+    for i, corner in outline {
+      if corner.is_seam { continue }
+      end = outline[(i + 1) % outline.size].at
+      shift = outward(end - corner.at) * hair
+      for (from, to) in split_by(cut_lines, corner.at + shift, end + shift) {
+        if winding(cut_lines, from.mix(to, 0.5)) > 0 { extend(edit slits, from, to) }
+      }
+    }
+  }
+
+  slits
+}
+
+// Divides a segment wherever a ring meets it, so that each part is all inside or all outside.
+fn split_by(rings: [List<V2>], from: V2, to: V2) -> List<(V2, V2)> {
+  var shares: List<F64> = [0, 1]
+  for ring in rings {
+    for i, a in ring {
+      b = after(ring, i)
+      if (to - from).cross(a - from) * (to - from).cross(b - from) > 0 { continue }
+      share = (a - from).cross(b - a) / (to - from).cross(b - a)
+      if 0 < share < 1 { shares.push(share) }
+    }
+  }
+
+  points = shares.sorted_by(share => share).map(share => from.mix(to, share))
+  List.filled_by(points.size - 1, i => (points[i], points[i + 1]))
+}
+
+// Carries the last slit on if it ends at `from`, and otherwise begins another.
+fn extend(edit slits: List<List<V2>>, from: V2, to: V2) {
+  if slits.last()?.last() is some(end) and (end - from).length() < shortest_slit {
+    slits[slits.size - 1].push(to)
+  } else if (to - from).length() >= shortest_slit {
+    slits.push([from, to])
+  }
+}
