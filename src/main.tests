@@ -97,6 +97,14 @@ test "a hole beside a slit is cut out, though the allowance reaches over it" wit
   })
 }
 
+test "a marked slit is cut, though there's no room for its allowances" with scenarios {
+  with_tool(() => {
+    write_file("slit.txt", "seam 3 18")
+    [only] = printed("sheet.obj --marks slit.txt").pieces else panic("it's one piece")
+    expect only.seams[0].all(at => distance(at, only.black_lines()) <= 0.01)
+  })
+}
+
 test "the marks' positions and distances are in the model's unit" with scenarios {
   (unit, millimeters) = each(("mm", 1.0), ("cm", 10.0), ("inch", 25.4))
   with_tool(() => {
