@@ -1,7 +1,8 @@
 // Compares a printout with the pattern that it should show. pattern.tests compares a pattern with
 // its model, so together they carry the rules from the model to the paper.
+import ./cuts { Cuts }
 import ./geometry { V2, V3, v2 }
-import ./mesh { next_side }
+import ./mesh { Mesh, next_side }
 import ./pattern { Pattern, piece_name }
 import ./piece { Piece }
 import ./printout { PrintedPiece, Printout, distance, is_inside }
@@ -9,7 +10,7 @@ import ./seams { NumberedEdge }
 
 const tolerance = 0.02  // In millimeters.
 
-pub fn expect_alike(sheet: Printout, whole: Pattern, allowance: F64) {
+pub fn expect_alike(sheet: Printout, whole: Pattern, surface: Mesh, marks: Cuts, allowance: F64) {
   expect sheet.pieces.size == whole.pieces.size
   var notches = List<V3>(), is_all_traced = true
   for index, printed in sheet.pieces {
@@ -32,7 +33,8 @@ pub fn expect_alike(sheet: Printout, whole: Pattern, allowance: F64) {
 
     // A symmetric piece can be traced in several ways, and one of them has to be right.
     ways = tracings(made, edges, printed, allowance)
-    faults = ways.map(way => way.fault(printed, allowance))
+    marked = marked_pairs(made, surface, marks)
+    faults = ways.map(way => way.fault(printed, allowance, marked))
     right = faults.find(none) else fail Unlike { piece: index, faults }
     notches += printed.notches.map(notch => ways[right].on_model(notch[0]))
     for other in sheet.pieces[..index] { expect are_clear(printed, other) }
@@ -41,6 +43,15 @@ pub fn expect_alike(sheet: Printout, whole: Pattern, allowance: F64) {
   // Once the seams are joined, each notch meets another.
   expect not is_all_traced or notches.all(notch => {
     notches.count(other => (other - notch).length() <= tolerance) == 2
+  })
+}
+
+// The two sides of each edge that the maker marked, if this piece has them both.
+fn marked_pairs(made: Piece, surface: Mesh, marks: Cuts) -> List<(Int, Int)> {
+  sides = Map.of(outline(made), side => (made.part.mesh_side(side), side))
+  sides.filter_map((in_mesh, side) => {
+    if marks.states[in_mesh] is not :marked { return none }
+    (side, try sides.get(try surface.across[in_mesh]))
   })
 }
 
@@ -103,7 +114,7 @@ fn Tracing.on_model(self, point: V2) -> V3 {
   part.points[part.starts[side]].mix(part.points[part.end(side)], along)
 }
 
-fn Tracing.fault(self, printed: PrintedPiece, allowance: F64) -> Text? {
+fn Tracing.fault(self, printed: PrintedPiece, allowance: F64, marked: [(Int, Int)]) -> Text? {
   if printed.seams.size != if allowance > 0 { @edges.size } else { 0 } {
     return "it has the wrong number of seam lines"
   }
@@ -114,7 +125,7 @@ fn Tracing.fault(self, printed: PrintedPiece, allowance: F64) -> Text? {
   }
 
   @cut_fault(printed.rings(), allowance)
-    else @opening_fault(printed)
+    else @opening_fault(printed, allowance, marked)
     else @edges.filter_map(edge => @edge_fault(edge, printed, allowance)).first()
 }
 
@@ -131,9 +142,7 @@ fn Tracing.cut_fault(self, rings: [List<V2>], allowance: F64) -> Text? {
           return "the cut strays from it at {at}"
         }
 
-        if is_inside(at, whole_outline) and distance(at, whole_outline) > tolerance {
-          return "the cut enters it at {at}"
-        }
+        if is_well_inside(at, whole_outline) { return "the cut enters it at {at}" }
       }
     }
   }
@@ -151,8 +160,14 @@ fn Tracing.cut_fault(self, rings: [List<V2>], allowance: F64) -> Text? {
   "the material at {lost} is cut off"
 }
 
-// All of a ready piece's rim is cut, whatever allowance is near it, and no slit is anywhere else.
-fn Tracing.opening_fault(self, printed: PrintedPiece) -> Text? {
+// All of a ready piece's rim and marked seams are cut, whatever allowance is near them. No slit is
+// anywhere else, or enters the piece.
+fn Tracing.opening_fault(
+  self,
+  printed: PrintedPiece,
+  allowance: F64,
+  marked: [(Int, Int)],
+) -> Text? {
   if not @made.is_ready() { return none }
 
   seam_sides = @edges.flat_map(edge => edge.bank.sides)
@@ -162,8 +177,34 @@ fn Tracing.opening_fault(self, printed: PrintedPiece) -> Text? {
     return "the rim isn't cut at {uncut}"
   }
 
-  stray = try spots_along(printed.slits).first_where(at => distance(at, rim) > tolerance)
+  // Where two spots that are joined face each other across spare paper, a cut runs between them.
+  whole_outline = outline(@made).map(side => @segment(side))
+  for (side, mate) in marked {
+    across = spots_along([@segment(mate).reversed()])
+    for i, at in spots_along([@segment(side)]) {
+      middle = at.mix(across[i], 0.5)
+      if (at - middle).length() > allowance or is_well_inside(middle, whole_outline) { continue }
+      if distance(middle, black) > tolerance and is_inside(middle, printed.cuts) {
+        return "a marked seam isn't cut at {middle}"
+      }
+    }
+  }
+
+  banks = @edges
+    .filter(
+      edge => marked.any(((side, mate)) => edge.bank.sides.has(side) or edge.bank.sides.has(mate))
+    )
+    .map(edge => @line(edge))
+  stray = try spots_along(printed.slits).first_where(at => {
+    is_well_inside(at, whole_outline)
+      or (distance(at, rim) > tolerance and distance(at, banks) > 3 * allowance)
+  })
+
   "a slit strays at {stray}"
+}
+
+fn is_well_inside(point: V2, lines: [List<V2>]) -> Bool {
+  is_inside(point, lines) and distance(point, lines) > tolerance
 }
 
 fn spots_along(lines: [List<V2>]) -> List<V2> {
