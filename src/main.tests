@@ -105,6 +105,14 @@ test "a marked slit is cut, though there's no room for its allowances" with scen
   })
 }
 
+test "a marked slit that ends at another seam is cut through that seam's allowance" with scenarios {
+  with_tool(() => {
+    write_file("slit.txt", "seam 2 22\nseam 12 14")
+    [slit] = printed("sheet.obj --marks slit.txt").pieces[0].slits else panic("it has one slit")
+    expect is_about(length(slit), 20 + 5)
+  })
+}
+
 test "the marks' positions and distances are in the model's unit" with scenarios {
   (unit, millimeters) = each(("mm", 1.0), ("cm", 10.0), ("inch", 25.4))
   with_tool(() => {

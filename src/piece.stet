@@ -91,6 +91,11 @@ pub fn Piece.worst_place(self) -> V3 {
 // Where one of the patch's sides starts on paper.
 pub fn Piece.start(self, side: Int) -> V2 { corner(@flat, side).in_mm() }
 
+// The points on paper of an unbroken run of sides.
+pub fn Piece.line_along(self, sides: [Int]) -> List<V2> {
+  [@start(sides[0])] + sides.map(side => @start(next_side(side)))
+}
+
 fn corner(flat: [Triangle], side: Int) -> Point {
   triangle = flat[side / 3]
   [triangle.a, triangle.b, triangle.c][side % 3]

@@ -52,13 +52,17 @@ pub fn depth(rings: [List<V2>], point: V2) -> F64 {
 }
 
 pub fn distance_to_segment(point: V2, from: V2, to: V2) -> F64 {
+  (nearest_on_segment(point, from, to) - point).length()
+}
+
+pub fn nearest_on_segment(point: V2, from: V2, to: V2) -> V2 {
   along = if from == to {
     0.0
   } else {
     (point - from).dot(to - from) / (to - from).length_squared()
   }
 
-  (from.mix(to, along.clamp(0, 1)) - point).length()
+  from.mix(to, along.clamp(0, 1))
 }
 
 test "a square with a square hole" {

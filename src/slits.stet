@@ -1,8 +1,9 @@
 // An allowance can reach across a narrow gap, and cover something that still has to be cut. A slit
 // is a line to cut along there. It has material on both sides, and never enters the piece.
+import arrays
 import ./allowance { Corner, outward }
 import ./geometry { V2 }
-import ./polygon { after, winding }
+import ./polygon { after, distance_to_segment, nearest_on_segment, winding }
 
 // In millimeters. The rim is followed this far outside it, clear of the cutting line's rounding.
 const hair = 0.001
@@ -23,6 +24,61 @@ pub fn along_rim(outlines: [List<Corner>], cut_lines: [List<V2>]) -> List<List<V
   }
 
   slits
+}
+
+// A seam that has both its banks on one piece. Each point of the first is joined to the same point
+// of the second.
+pub data Gap { first: List<V2>, second: List<V2> }
+
+// Parts the two banks, by cutting midway between them wherever their allowances meet.
+pub fn down_the_middle(
+  gap: Gap,
+  outlines: [List<V2>],
+  cut_lines: [List<V2>],
+  allowance: F64,
+) -> List<List<V2>> {
+  middle = List.filled_by(gap.first.size, i => gap.first[i].mix(gap.second[i], 0.5))
+
+  // The banks of a seam along just one edge can't move apart.
+  if gap.first == gap.second { return [middle] }
+
+  // Another seam's allowance may lie across either end, so the slit runs on to the cutting line.
+  [way_in, way_out] = arrays.map([middle[0], middle[middle.size - 1]], end => {
+    exit = nearest_on(cut_lines, end)
+    is_open = split_by(outlines, end, exit).size == 1 and (exit - end).length() <= 2 * allowance
+    if is_open { exit } else { end }
+  })
+
+  (line, rings) = ([way_in] + middle + [way_out], outlines + cut_lines)
+  var slits = List<List<V2>>()
+  for i in 1..line.size {
+    for (from, to) in split_by(rings, line[i - 1], line[i]) {
+      at = from.mix(to, 0.5)
+      is_spare = winding(cut_lines, at) > 0 and winding(outlines, at) == 0
+      if is_spare and gap.distance(at) <= 2 * allowance { extend(edit slits, from, to) }
+    }
+  }
+
+  slits
+}
+
+fn Gap.distance(self, point: V2) -> F64 {
+  var least = F64.infinity()
+  for i in 1..@first.size {
+    least = min(least, distance_to_segment(point, @first[i - 1], @first[i]))
+    least = min(least, distance_to_segment(point, @second[i - 1], @second[i]))
+  }
+
+  least
+}
+
+fn nearest_on(rings: [List<V2>], point: V2) -> V2 {
+  rings
+      .flat_map(
+        ring => List.filled_by(ring.size, i => nearest_on_segment(point, ring[i], after(ring, i)))
+      )
+      .min_by(spot => (spot - point).length())
+    else panic("a piece with a seam has a cutting line")
 }
 
 // Divides a segment wherever a ring meets it, so that each part is all inside or all outside.

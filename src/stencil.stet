@@ -8,7 +8,7 @@ import ./pattern { Pattern, piece_name }
 import ./piece { Piece, is_sound }
 import ./polygon { Extent, depth, distance_to_segment }
 import ./report { status }
-import ./slits
+import ./slits { Gap }
 
 const notch_spacing = 45.0
 const notch_length = 2.5
@@ -59,7 +59,8 @@ pub fn draw(whole: Pattern, piece: Int, allowance: F64, waste: fn(V2) -> F64) ->
   marked.outlines = outlines.map(outline => outline.map(corner => corner.at.rotate(turn)))
   var shapes = cut_lines.map(line => Shape.ring(outline_pen(made), turned(line, turn)))
   if made.is_ready() and allowance > 0 {
-    shapes += slits.along_rim(outlines, cut_lines).map(line => Shape.line(:cut, turned(line, turn)))
+    shapes += slits_in(whole, piece, outlines, cut_lines, allowance)
+      .map(line => Shape.line(:cut, turned(line, turn)))
   }
 
   for i, edge in edges {
@@ -85,6 +86,32 @@ pub fn draw(whole: Pattern, piece: Int, allowance: F64, waste: fn(V2) -> F64) ->
   Drawing { span: span_for(extent, caption), shapes: placed }
 }
 
+// The rim and the marked seams are cut even where an allowance covers them. A dart isn't.
+fn slits_in(
+  whole: Pattern,
+  piece: Int,
+  outlines: [List<Corner>],
+  cut_lines: [List<V2>],
+  allowance: F64,
+) -> List<List<V2>> {
+  (made, rings) = (whole.pieces[piece], outlines.map(outline => outline.map(corner => corner.at)))
+  var lines = slits.along_rim(outlines, cut_lines)
+  for pair in whole.edges.chunks(2) {
+    if not whole.marked.has(pair[0].number) or pair.any(edge => edge.bank.piece != piece) {
+      continue
+    }
+
+    gap = Gap {
+      first: made.line_along(pair[0].bank.sides),
+      second: made.line_along(pair[1].bank.sides).reversed(),
+    }
+
+    lines += slits.down_the_middle(gap, rings, cut_lines, allowance)
+  }
+
+  lines
+}
+
 fn outline_pen(made: Piece) -> Pen {
   // A solid black line means "cut here", to a person and to a cutting machine.
   claim (result is :cut) == is_sound(made.part, made.flat, made.limit)
@@ -100,10 +127,6 @@ fn span_for(extent: Extent, caption: Label) -> V2 {
 }
 
 fn Stencil.start(self, side: Int) -> V2 { @made.start(side).rotate(@turn) }
-
-fn Stencil.points_along(self, sides: [Int]) -> List<V2> {
-  [@start(sides[0])] + sides.map(side => @start(next_side(side)))
-}
 
 // The spot that's some share of the way along an edge, and the direction into the piece from there.
 // It's measured on the model, so that it meets its mate however the two banks are strained.
@@ -125,7 +148,11 @@ fn Stencil.edge_marks(self, sides: [Int], allowance: F64) -> List<Shape> {
   claim not result.any(shape => shape.is_to_cut())
 
   marks = @joining_marks(sides)
-  if allowance > 0 { [Shape.line(:seam, @points_along(sides))] + marks } else { marks }
+  if allowance > 0 {
+    [Shape.line(:seam, turned(@made.line_along(sides), @turn))] + marks
+  } else {
+    marks
+  }
 }
 
 // A dot at each end of an edge, and notches between them. An odd number of gaps leaves the middle

@@ -43,8 +43,9 @@ def triangle_area(corners):
     return math.sqrt((a + b + c) * (b + c - a) * (a + c - b) * (a + b - c)) / 4
 
 
-def paths(sheet, kind):
+def paths(sheet, kind, ending=""):
     steps = (path.get("d") for path in sheet.iter(SVG + "path") if path.get("class") == kind)
+    steps = (d for d in steps if d.endswith(ending))
     return [[tuple(map(float, step.split())) for step in d.strip("MZ").split("L")] for d in steps]
 
 
@@ -92,7 +93,7 @@ for number, (first, second) in by_number.items():
 
 # The paper to cut out is the model's area, and at most a strip along each seam line more. Strains
 # that grow and shrink an area nearly cancel. SVG's y points down, so a ring's area is negative.
-sides = [side for ring in paths(sheet, "cut") for side in zip(ring, ring[1:] + ring[:1])]
+sides = [side for ring in paths(sheet, "cut", "Z") for side in zip(ring, ring[1:] + ring[:1])]
 paper = -sum(a[0] * b[1] - a[1] * b[0] for a, b in sides) / 2
 strips = ALLOWANCE * sum(sum(side_lengths(line)) for line in seams)
 surface = sum(map(triangle_area, triangles))
