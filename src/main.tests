@@ -127,6 +127,31 @@ test "the marks' positions and distances are in the model's unit" with scenarios
   })
 }
 
+// A strip of 10 mm squares, each with a name of its own. Its marks put a seam around one of them.
+fn write_named_strip(keyword: Str, names: [List<u8>], chosen: Int) {
+  strip = shapes.grid(names.size, 1, (x, y) => v3(F64(10 * x), F64(10 * y), 0))
+  var file = shapes.to_obj(Model { vertices: strip.vertices }).into_bytes()
+  for face, name in names {
+    file += concat([keyword, " ", name, "\n", shapes.to_obj(Model { faces: [strip.faces[face]] })])
+  }
+
+  write_file("named.obj", file)
+  write_file("named.txt", concat(["seam around ", names[chosen], " # this one\n"]))
+}
+
+test "two materials whose names are nearly the same are two areas" with scenarios {
+  // The second pair are the Russian for "top" and "face", as older Windows programs write them.
+  names: List<List<u8>> = each(
+    [copy "Material #25".bytes, copy "Material #26".bytes],
+    [[0xe2, 0xe5, 0xf0, 0xf5], [0xeb, 0xe8, 0xf6, 0xee]],
+  )
+  with_tool(() => {
+    write_named_strip("usemtl", names + List.filled(2, copy "rest".bytes), 0)
+    outcome = run_command("named.obj --marks named.txt -o p.svg")
+    expect outcome.stdout.contains("Piece B: 2 triangles") and outcome.stdout.count("Seam") == 1
+  })
+}
+
 test "--stretch is the most that a ready piece stretches, in percent" with scenarios {
   // At best the faces grow one way by as much as they shrink the other, which is a strain of
   // (slant - 1) / (slant + 1). That's 2.82% for a slant of 1.058, and 3.01% for 1.062. The layout
