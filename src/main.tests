@@ -127,8 +127,8 @@ test "the marks' positions and distances are in the model's unit" with scenarios
   })
 }
 
-// A strip of 10 mm squares, each with a name of its own. Its marks put a seam around one of them.
-fn write_named_strip(keyword: Str, names: [List<u8>], chosen: Int) {
+// A strip of 10 mm squares, each with a name of its own. Its marks put a seam around the first.
+fn write_named_strip(keyword: Str, names: [List<u8>]) {
   strip = shapes.grid(names.size, 1, (x, y) => v3(F64(10 * x), F64(10 * y), 0))
   var file = shapes.to_obj(Model { vertices: strip.vertices }).into_bytes()
   for face, name in names {
@@ -136,7 +136,7 @@ fn write_named_strip(keyword: Str, names: [List<u8>], chosen: Int) {
   }
 
   write_file("named.obj", file)
-  write_file("named.txt", concat(["seam around ", names[chosen], " # this one\n"]))
+  write_file("named.txt", concat(["seam around ", names[0], " # this one\n"]))
 }
 
 test "two materials whose names are nearly the same are two areas" with scenarios {
@@ -146,9 +146,32 @@ test "two materials whose names are nearly the same are two areas" with scenario
     [[0xe2, 0xe5, 0xf0, 0xf5], [0xeb, 0xe8, 0xf6, 0xee]],
   )
   with_tool(() => {
-    write_named_strip("usemtl", names + List.filled(2, copy "rest".bytes), 0)
+    write_named_strip("usemtl", names + List.filled(2, copy "rest".bytes))
     outcome = run_command("named.obj --marks named.txt -o p.svg")
     expect outcome.stdout.contains("Piece B: 2 triangles") and outcome.stdout.count("Seam") == 1
+  })
+}
+
+test "an area is just the faces with its name, whatever bytes the names have" (seed: u64)
+    with scenarios {
+  var rng = random.new(seed), names = List<List<u8>>()
+  fragments: List<List<u8>> = ["1", "2", " #1", " #a", "#1", " b", "é", "\\"].map(
+    text => copy text.bytes
+  ) + [[0xfc], [0x93, 0xaa]]
+  while names.size < 6 {
+    var name = copy "part".bytes
+    for _ in 0..=rng.below(2) { name += fragments[rng.below(fragments.size)] }
+    names.push_unique(name)
+  }
+
+  // Each word of a `g` line is also a group, so there a name may rightly cover other faces.
+  is_a_word_of_another = names[1..].any(name => name.words().any(word => word == names[0]))
+  keyword = each("o", "usemtl", "g")
+  if keyword == "g" and is_a_word_of_another { return }
+  with_tool(() => {
+    write_named_strip(keyword, names)
+    report = run_command("named.obj --marks named.txt -o p.svg").stdout
+    expect report.contains("Piece A: 10 triangles") and report.contains("Piece B: 2 triangles")
   })
 }
 
