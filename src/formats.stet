@@ -1,5 +1,5 @@
 // Tells the formats of a model apart by their contents.
-import ./model { BadInput, Model }
+import ./model { BadInput, Model, decode }
 import ./obj
 import ./stl
 
@@ -9,7 +9,6 @@ pub fn parse_model(bytes: [u8]) -> Model {
     fail BadInput { message: "it isn't an OBJ file or a whole STL file" }
   }
 
-  // Only names and comments can be outside ASCII, and older programs don't write them in UTF-8.
-  text = bytes.utf8_lossy()
+  text = decode(bytes)
   if text.trim_start().starts_with("solid") { stl.parse_text(text) } else { obj.parse(text) }
 }

@@ -7,7 +7,7 @@ import ./drawing { ruler }
 import ./formats
 import ./marks
 import ./mesh { Mesh }
-import ./model { BadInput }
+import ./model { BadInput, decode }
 import ./packing
 import ./pattern { Pattern }
 import ./report { report }
@@ -78,7 +78,7 @@ fn run(options: Options) -> Exit {
 
   surface = Mesh(shape, scale) catch e { fail mistake(options.model, e.message) }
   marked = if options.marks is some(file) {
-    text = read_input(file, options.out).utf8_lossy()
+    text = decode(read_input(file, options.out))
     marks.parse(text, surface, shape.groups, scale) catch e { fail mistake(file, e.message) }
   } else {
     Cuts(surface, List.filled(surface.triangle_count(), false))

@@ -2,7 +2,7 @@
 import ./cuts { Cuts }
 import ./geometry { distance_to_triangle }
 import ./mesh { Mesh }
-import ./model { BadInput, bad_line, parse_number, parse_position, words_of }
+import ./model { BadInput, bad_line, name_in, parse_number, parse_position, words_of }
 import ./routes { Link, Routes }
 
 // What a mark can refer to.
@@ -17,9 +17,9 @@ pub fn parse(text: Str, surface: Mesh, groups: Map<Text, List<Int>>, scale: F64 
     words = words_of(line)
     match words {
       [] => {}
-      ["seam", "around", ..] => seams.push((index + 1, scene.border(scene.area(words[2..]))))
+      ["seam", "around", ..] => seams.push((index + 1, scene.border(scene.area(line, 2))))
       ["seam", ..] => seams.push((index + 1, scene.line_through(words[1..])))
-      ["protect", ..] => for triangle in scene.area(words[1..]) { is_protected[triangle] = true }
+      ["protect", ..] => for triangle in scene.area(line, 1) { is_protected[triangle] = true }
       else => fail BadInput { message: "a mark begins with seam or protect" }
     } catch e {
       fail bad_line(index + 1, e.message)
@@ -41,8 +41,10 @@ pub fn parse(text: Str, surface: Mesh, groups: Map<Text, List<Int>>, scale: F64 
   marked
 }
 
-// The triangles that `NAME`, `faces 3 7-9` or `within DISTANCE of POINT` describes.
-fn Scene.area(self, words: [Str]) -> Set<Int> {
+// The triangles that `NAME`, `faces 3 7-9` or `within DISTANCE of POINT` describes, after the
+// line's keywords.
+fn Scene.area(self, line: Str, keywords: Size) -> Set<Int> {
+  words = words_of(line)[keywords..]
   triangles = match words {
     ["within", distance, "of", point] => {
       radius = parse_number(distance) else fail BadInput { message: "{distance} isn't a distance" }
@@ -58,7 +60,9 @@ fn Scene.area(self, words: [Str]) -> Set<Int> {
       })
     }
     else => {
-      name = words.join(" ")
+      // If no name in the model has a # in it, any # can begin a comment.
+      may_have_hash = @groups.any((known, _) => known.contains("#"))
+      name = if may_have_hash { name_in(line, keywords) } else { words.join(" ") }
       group = @groups.get(name)
         else fail BadInput { message: "the model has no object, group or material \"{name}\"" }
       faces = Set.of(group)

@@ -33,6 +33,7 @@ expect cut_by("# nothing\n\n") == []
 expect cut_by("seam 3 13 15") == [(3, 8), (8, 13), (13, 14), (14, 15)]
 expect cut_by("seam 21,-3,0 19,21,5") == [(3, 8), (8, 13)]
 expect cut_by("seam around left eye\nprotect left eye") == [(7, 8), (7, 12), (8, 13), (12, 13)]
+expect protected_by("protect left eye #1 of 2") == [6]
 expect protected_by("protect faces 1 6-8\nprotect faces 16") == [1, 6, 7, 8, 16]
 expect protected_by("protect within 9 of 13") == [6, 7, 10, 11]
 expect protected_by("protect within 11 of 0,0,0") == [1, 2, 5]
@@ -51,6 +52,13 @@ test "an area has just the faces that it names, however many corners they have" 
   for triangle, is_protected in marked.is_protected {
     face = (surface.corners(triangle)[0].x / 30).round().to_int() else panic("it's in the row")
     expect is_protected == named.has(face)
+  }
+}
+
+test "a mistyped name with a # in it isn't taken for a shorter one" {
+  groups = Map<Text, List<Int>>.of_pairs([("Material", [0]), ("Material #25", [1])])
+  expect parse("protect Material #52", square(), groups) fails BadInput {
+    message: "line 1: the model has no object, group or material \"Material #52\"",
   }
 }
 

@@ -24,9 +24,30 @@ pub fn parse_position(words: [Str]) -> V3? {
   V3 { x: try parse_number(x), y: try parse_number(y), z: try parse_number(z) }
 }
 
+// Older programs don't write UTF-8. A byte that isn't is read as Latin-1, so that two names that
+// differ in the file still differ.
+pub fn decode(bytes: [u8]) -> Text {
+  var text = "", at = 0
+  while at < bytes.size {
+    (letter, size) = bytes.decode_char(at) else (Char(bytes[at]), 1)
+    text.push_char(letter)
+    at += size
+  }
+
+  text
+}
+
 // The words of a line, without a comment or the byte-order mark that some editors add.
-pub fn words_of(line: Str) -> List<Str> {
+pub fn words_of(line: Str) -> List<Str> { words_before(line, word => word.starts_with("#")) }
+
+// The name that a line ends with, after its keywords. Names such as "Material #25" are common, so
+// here only a # that stands alone begins a comment.
+pub fn name_in(line: Str, keywords: Size) -> Text {
+  words_before(line, word => word == "#")[keywords..].join(" ")
+}
+
+fn words_before(line: Str, is_comment: fn(Str) -> Bool) -> List<Str> {
   var words = line.trim_prefix("\u{feff}").words().list()
-  if words.find_where(word => word.starts_with("#")) is some(comment) { words.truncate(comment) }
+  if words.find_where(is_comment) is some(comment) { words.truncate(comment) }
   words
 }

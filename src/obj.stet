@@ -1,5 +1,5 @@
 // Reads Wavefront OBJ files: their vertices, faces and names. The rest doesn't affect the shape.
-import ./model { Model, bad_line, parse_position, words_of }
+import ./model { Model, bad_line, name_in, parse_position, words_of }
 
 pub fn parse(text: Str) -> Model {
   var shape = Model {}
@@ -25,8 +25,8 @@ pub fn parse(text: Str) -> Model {
         }
       }
       // The standard says that these are several names, but some programs mean one with spaces.
-      "g" => names[keyword] = rest.map(name => "{name}") + [rest.join(" ")]
-      "o" | "usemtl" => names[keyword] = [rest.join(" ")]
+      "g" => names[keyword] = rest.map(name => "{name}") + [name_in(line, 1)]
+      "o" | "usemtl" => names[keyword] = [name_in(line, 1)]
       else => {}
     }
   }
