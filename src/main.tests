@@ -322,6 +322,7 @@ test "a mistake is explained, and nothing is written" with scenarios {
     ("model.svg -o model.svg", 2, "model.svg: --out would overwrite it"),
     ("sheet.obj -o p.svg --stretch 0", 2, "has to be from 0.01 to 100"),
     ("sheet.obj -o p.svg --allowance -1", 2, "has to be from 0 to 1000"),
+    ("sheet.obj --marks all.txt --marks seam.txt -o p.svg", 2, "--marks was given twice"),
     ("sheet.obj -o nowhere/p.svg", 3, "no such file or folder"),
   )
   with_tool(() => {
