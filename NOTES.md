@@ -27,4 +27,5 @@
 - Where a marked seam's two allowances meet, it's cut midway between its banks, and so is any dart that continues it under the same number.
 - A seam's number is printed nearer to its own edge than to any other seam of the piece. It's inside the piece if there's room, and otherwise outside it or on the line.
 - `--stretch` is from 0.01 to 100, and `--allowance` from 0 to 1000.
+- An option that's given twice is refused, so there's at most one file of marks.
 - `--out` replaces an existing file, unless it's one of the inputs.

@@ -52,7 +52,7 @@ table Exit    | code: u8 {
 data Failure { exit: Exit, message: Text }
 
 fn main() -> u8 {
-  options = cli.read<Options>("flatpat") catch e { return cli.report(e) }
+  options = cli.read<Options>("flatpat", reject_repeats: true) catch e { return cli.report(e) }
   exit = run(options) catch failure {
     return io.report(failure.exit.code, "flatpat: {system.unquoted_line(failure.message)}")
   }
