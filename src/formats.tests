@@ -24,6 +24,8 @@ fn as_binary() -> List<u8> {
 
 expect parse_model(as_text) == parse_model(as_obj)
 expect parse_model(as_binary()) == parse_model(as_obj)
+expect parse_model("\u{feff}{as_text}") == parse_model(as_obj)
+expect parse_model(as_obj.replace("f 1 2", "f 1 2 \\\n")) == parse_model(as_obj)
 
 test "an STL file that was cut short is refused" {
   expect parse_model(as_binary()[..120]) fails BadInput {

@@ -314,6 +314,13 @@ test "a closed model that's protected all over gets only a caption, and isn't re
   })
 }
 
+test "marks whose lines end in CR aren't lost in their first comment" with scenarios {
+  with_tool(() => {
+    write_file("mac.txt", "# My marks\rprotect faces 1-24\r")
+    expect run_command("dome.obj --marks mac.txt -o p.svg").exit_code == 1
+  })
+}
+
 test "a mistake is explained, and nothing is written" with scenarios {
   (arguments, exit_code, message) = each(
     ("none.obj -o p.svg", 2, "none.obj: no such file or folder"),
