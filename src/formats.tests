@@ -1,3 +1,4 @@
+import random
 import ./mesh { Mesh }
 
 const as_obj = "v 0 0 0\nv 2 0 0\nv 0 1.5 -3\nf 1 2 3\n"
@@ -26,6 +27,22 @@ expect parse_model(as_text) == parse_model(as_obj)
 expect parse_model(as_binary()) == parse_model(as_obj)
 expect parse_model("\u{feff}{as_text}") == parse_model(as_obj)
 expect parse_model(as_obj.replace("f 1 2", "f 1 2 \\\n")) == parse_model(as_obj)
+
+test "a model reads the same, however its text is laid out" (seed: u64) {
+  var rng = random.new(seed), text = each("", "\u{feff}")
+  (plain, ending) = (each("g left eye\n{as_obj}", as_text), each("\n", "\r\n", "\r"))
+  may_wrap = plain != as_text
+  for line in plain.lines() {
+    for i, word in line.words().list() {
+      if i > 0 and may_wrap and rng.below(4) == 0 { text.add("\\{ending}") }
+      text.add(word + [" ", "\t", "  "][rng.below(3)])
+    }
+
+    text.add(["", "# from C:\\models \\", ending][rng.below(3)] + ending)
+  }
+
+  expect parse_model(text) == parse_model(plain)
+}
 
 test "an STL file that was cut short is refused" {
   expect parse_model(as_binary()[..120]) fails BadInput {
