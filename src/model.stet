@@ -24,6 +24,7 @@ pub fn parse_position(words: [Str]) -> V3? {
   V3 { x: try parse_number(x), y: try parse_number(y), z: try parse_number(z) }
 }
 
+// A file's text, with LF after each line, and without the byte-order mark that some editors add.
 // Older programs don't write UTF-8. A byte that isn't is read as Latin-1, so that two names that
 // differ in the file still differ.
 pub fn decode(bytes: [u8]) -> Text {
@@ -34,10 +35,10 @@ pub fn decode(bytes: [u8]) -> Text {
     at += size
   }
 
-  text
+  text.trim_prefix("\u{feff}").replace("\r\n", "\n").replace("\r", "\n")
 }
 
-// The words of a line, without a comment or the byte-order mark that some editors add.
+// The words of a line, without a comment.
 pub fn words_of(line: Str) -> List<Str> { words_before(line, word => word.starts_with("#")) }
 
 // The name that a line ends with, after its keywords. Names such as "Material #25" are common, so
@@ -46,6 +47,7 @@ pub fn name_in(line: Str, keywords: Size) -> Text {
   words_before(line, word => word == "#")[keywords..].join(" ")
 }
 
+// Files that were joined into one may have a byte-order mark on any line.
 fn words_before(line: Str, is_comment: fn(Str) -> Bool) -> List<Str> {
   var words = line.trim_prefix("\u{feff}").words().list()
   if words.find_where(is_comment) is some(comment) { words.truncate(comment) }

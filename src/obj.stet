@@ -4,19 +4,19 @@ import ./model { Model, bad_line, name_in, parse_position, words_of }
 pub fn parse(text: Str) -> Model {
   var shape = Model {}
   var names = Map<Text, List<Text>>()  // What the latest o, g and usemtl lines said.
-  for index, line in text.lines() {
+  for (line_number, line) in unwrap_lines(text) {
     words = words_of(line)
     keyword = words.first() else continue
     rest = words[1..]
     match keyword {
       "v" => {
         position = parse_position(rest.first_items(3))
-          else fail bad_line(index + 1, "a vertex needs three numbers")
+          else fail bad_line(line_number, "a vertex needs three numbers")
         shape.vertices.push(position)
       }
       "f" => {
         face = shape.faces.size
-        shape.faces.push(parse_face(rest, shape.vertices.size, index + 1))
+        shape.faces.push(parse_face(rest, shape.vertices.size, line_number))
         for _, given in names {
           for name in given {
             edit group = shape.groups.get_or_insert(name, [])
@@ -32,6 +32,22 @@ pub fn parse(text: Str) -> Model {
   }
 
   shape
+}
+
+// A line whose last word is a backslash goes on in the next. Each has the number where it ends.
+fn unwrap_lines(text: Str) -> List<(Int, Text)> {
+  var whole = List<(Int, Text)>(), carried = ""
+  lines = text.lines()
+  for index, line in lines {
+    words = words_of(line)
+    if words.last() == "\\" and index + 1 < lines.size {
+      carried.add("{words[..words.size - 1].join(" ")} ")
+    } else {
+      whole.push((index + 1, replace(edit carried, "") + line))
+    }
+  }
+
+  whole
 }
 
 // A corner is written as 7, 7/2 or 7/2/5. A negative number counts back from the latest vertex.

@@ -20,4 +20,5 @@ expect parse("v 1 2") fails BadInput { message: "line 1: a vertex needs three nu
 expect parse("v 1 2 nan") fails BadInput { message: "line 1: a vertex needs three numbers" }
 expect parse("{corners}f 1 2 5") fails BadInput { message: "line 5: there is no vertex 5" }
 expect parse("{corners}f 0 1 2") fails BadInput { message: "line 5: there is no vertex 0" }
+expect parse("{corners}f 1 2 3 \\\n") fails BadInput { message: "line 5: there is no vertex \\" }
 expect parse("f 1 2") fails BadInput { message: "line 1: a face needs at least three corners" }
