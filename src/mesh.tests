@@ -65,6 +65,17 @@ test "a face may be far from flat" {
   expect Mesh(shapes.crumpled(6, 20, 1)).triangle_count() == 72
 }
 
+test "two faces may meet along two edges" {
+  ridge = read("v -10 0 0\nv 10 0 0\nv 0 30 0\nv 0 -30 0\nv 0 0 4\nf 1 5 2 3\nf 2 5 1 4")
+  expect ridge.triangle_count() == 4 and ridge.rim_size() == 4
+}
+
+test "a square that's given again from behind is refused" {
+  expect read("v 0 0 0\nv 4 0 0\nv 4 4 0\nv 0 4 0\nf 1 2 3 4\nf 4 3 2 1") fails BadInput {
+    message: "face 2 repeats face 1",
+  }
+}
+
 const points = "v 0 0 0\nv 1 0 0\nv 0 1 0\nv 0 0 1\nv 1 2 3\nv 2 0 0\n"
 
 expect read("{points}f 1 2 3\nf 1 2 2\nf 4 4 4").collapsed_faces == 2
