@@ -1,4 +1,6 @@
 import math { tau }
+import random
+import ./geometry { v3 }
 import ./obj
 import ./shapes { CornerCount }
 
@@ -68,6 +70,42 @@ test "a face may be far from flat" {
 test "two faces may meet along two edges" {
   ridge = read("v -10 0 0\nv 10 0 0\nv 0 30 0\nv 0 -30 0\nv 0 0 4\nf 1 5 2 3\nf 2 5 1 4")
   expect ridge.triangle_count() == 4 and ridge.rim_size() == 4
+}
+
+test "a closed model stays closed when its edges are divided and bent" (seed: u64) {
+  var rng = random.new(seed), shape = shapes.doughnut(7, 5)
+  reach = each(1e-5, 0.05)
+  for _ in 0..rng.below(30) {
+    face = shape.faces[rng.below(shape.faces.size)]
+    at = rng.below(face.size)
+    (from, to) = (shape.vertices[face[at]], shape.vertices[face[(at + 1) % face.size]])
+    bend = v3(rng.float(), rng.float(), rng.float()) * (to - from).length() * reach
+    shape.vertices.push(from.mix(to, 0.5) + bend)
+    for edit other in shape.faces {
+      ends = List.filled_by(other.size, i => {
+        (shape.vertices[other[i]], shape.vertices[other[(i + 1) % other.size]])
+      })
+
+      if ends.find_where(edge => edge == (from, to) or edge == (to, from)) is some(i) {
+        other.insert(i + 1, shape.vertices.size - 1)
+      }
+    }
+  }
+
+  expect Mesh(shape).rim_size() == 0
+}
+
+test "a repeated face is refused, from whichever corner and whichever way round" (
+  count: CornerCount,
+  start: u8,
+  is_reversed: Bool,
+) {
+  var shape = shapes.coins([max(count, 3)])
+  corners = shape.faces[0].size
+  var again = List.filled_by(corners, i => (i + Int(start)) % corners)
+  if is_reversed { again.reverse() }
+  shape.faces.push(again)
+  expect Mesh(shape) fails BadInput { message: "face 2 repeats face 1" }
 }
 
 test "a square that's given again from behind is refused" {
