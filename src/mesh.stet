@@ -35,7 +35,7 @@ pub fn Mesh.new(shape: Model, scale: F64 = 1) -> Mesh {
   }
 
   var surface = Mesh { vertices, welded: weld(vertices), face_count: shape.faces.size }
-  for index, face in shape.faces { surface.add_face(index, face) }
+  surface.add_faces(shape.faces.map(face => surface.welded_corners(face)))
   if surface.faces.is_empty() { fail BadInput { message: "there are no triangles in it" } }
 
   surface.link_sides()
@@ -78,21 +78,40 @@ fn weld(vertices: [V3]) -> List<Int> {
   welded
 }
 
-fn Mesh.add_face(edit self, index: Int, face: [Int]) {
+fn Mesh.welded_corners(self, face: [Int]) -> List<Int> {
   var corners = face.map(vertex => @welded[vertex])
   corners.dedup()
   if corners.first() == corners.last() { _ = corners.pop() }
-  if corners.size < 3 {
-    @collapsed_faces += 1
-    return
+  corners
+}
+
+fn Mesh.add_faces(edit self, faces: [List<Int>]) {
+  var faces_at = List.filled(@vertices.size, List<Int>()), first_with = Map<List<Int>, Int>()
+  for index, corners in faces {
+    for vertex in corners { faces_at[vertex].push(index) }
   }
 
-  triangles = triangulate(@vertices, corners)
-    else fail BadInput { message: "face {index + 1} has no area or crosses itself" }
-  for triangle in triangles {
-    @faces.push(index)
-    @starts.extend(triangle)
+  for index, corners in faces {
+    if corners.size < 3 {
+      @collapsed_faces += 1
+      continue
+    }
+
+    first = first_with.get_or_insert(corners.sorted(), index)
+    if first != index { fail repeat(index, first) }
+    triangles = triangulate(@vertices, corners, (a, b) => {
+      faces_at[a].any(other => other != index and faces_at[b].has(other))
+    }) else fail BadInput { message: "face {index + 1} has no area or crosses itself" }
+
+    for triangle in triangles {
+      @faces.push(index)
+      @starts.extend(triangle)
+    }
   }
+}
+
+fn repeat(face: Int, first: Int) -> BadInput {
+  BadInput { message: "face {face + 1} repeats face {first + 1}" }
 }
 
 fn Mesh.link_sides(edit self) {
@@ -107,7 +126,7 @@ fn Mesh.link_sides(edit self) {
     }
 
     if @end(next_side(first)) == @end(next_side(side)) {
-      fail BadInput { message: "face {@faces[side / 3] + 1} repeats face {@faces[first / 3] + 1}" }
+      fail repeat(@faces[side / 3], @faces[first / 3])
     }
 
     @across[first] = side

@@ -4,8 +4,14 @@ import ./geometry { V3, area_vector }
 // A triangle that's thinner than this, in millimeters, has no shape to preserve.
 const min_height = 1e-6
 
-// Returns none if the face has no area, or crosses itself too badly to be divided.
-pub fn triangulate(vertices: [V3], face: [Int]) -> List<[Int; 3]>? {
+// Returns none if the face has no area, or crosses itself too badly to be divided. `is_shared` says
+// whether another face has both of two vertices. That face may join them too, so a diagonal between
+// them is a last resort.
+pub fn triangulate(
+  vertices: [V3],
+  face: [Int],
+  is_shared: fn(Int, Int) -> Bool,
+) -> List<[Int; 3]>? {
   // No corner is left over, and none is made up.
   claim if result is some(made) {
     made.size == max(face.size - 2, 0)
@@ -25,7 +31,14 @@ pub fn triangulate(vertices: [V3], face: [Int]) -> List<[Int; 3]>? {
       (vertices[before] - vertices[after]).length()
     })
 
-    ear = try order.first_where(i => can_clip(vertices, left, corner_at(left, i), normal))
+    unshared = order.first_where(i => {
+      corner = corner_at(left, i)
+      (left.size == 3 or not is_shared(corner[0], corner[2]))
+        and can_clip(vertices, left, corner, normal)
+    })
+
+    ear = try (unshared
+      else order.first_where(i => can_clip(vertices, left, corner_at(left, i), normal)))
     triangles.push(corner_at(left, ear))
     _ = left.remove(ear)
   }
