@@ -57,6 +57,17 @@ test "each face is covered by triangles that bear its number, or is counted as l
   }
 }
 
+test "a tube and a ball are closed, though rounding leaves their ends a hair apart" {
+  // The sine of a whole turn is 2e-16, and not 0.
+  spin = shapes.grid(8, 4, (x, y) => v3((tau * F64(x) / 8).cos(), (tau * F64(x) / 8).sin(), F64(y)))
+  expect Mesh(spin, scale: 50).rim_size() == 16
+  ball = spin.vertices.map(at => {
+    v3(at.x, at.y, 0) * (tau * at.z / 8).sin() - v3(0, 0, (tau * at.z / 8).cos())
+  })
+
+  expect Mesh(Model { ..spin, vertices: ball }, scale: 50).rim_size() == 0
+}
+
 test "vertices that are a hair apart stay apart" {
   near = each("1e-9 0 0", "0 1e-9 0", "0 0 1e-9")
   expect read("{points}v {near}\nf 1 2 3\nf 2 7 4").rim_size() == 6
