@@ -2,7 +2,7 @@ import math { tau }
 import random
 import ./geometry { v3 }
 import ./obj
-import ./shapes { CornerCount }
+import ./shapes { CornerCount, Kind }
 
 fn read(text: Str) -> Mesh { Mesh(obj.parse(text)) }
 
@@ -66,6 +66,22 @@ test "a tube and a ball are closed, though rounding leaves their ends a hair apa
   })
 
   expect Mesh(Model { ..spin, vertices: ball }, scale: 50).rim_size() == 0
+}
+
+test "rounding in the copies of a vertex doesn't change a model's rim" (kind: Kind, seed: u64) {
+  var rng = random.new(seed), rounded = Model {}
+  (shape, error) = (kind.model([u8.wrap(seed)]), each(1e-14, 1e-5, 5e-4))
+  for face in shape.faces {
+    rounded.faces.push(List.filled_by(face.size, i => rounded.vertices.size + i))
+    for vertex in face {
+      shift = v3(rng.float() - 0.5, rng.float() - 0.5, rng.float() - 0.5) * error
+      rounded.vertices.push(shape.vertices[vertex] + shift * F64(rng.below(2)))
+    }
+  }
+
+  (exact, surface) = (Mesh(shape), Mesh(rounded))
+  expect surface.triangle_count() == exact.triangle_count()
+    and surface.rim_size() == exact.rim_size()
 }
 
 test "vertices that are a hair apart stay apart" {
