@@ -15,7 +15,7 @@
 6. What I print is full size.
 
 ## Other rules
-- Vertices that are in exactly the same place are one vertex. A face that this leaves with fewer than three corners is no triangle: it's left out, and the report counts it.
+- Vertices that are in the same place are one vertex, and so are two on open edges that are within 0.001 mm. A face that this leaves with fewer than three corners is no triangle: it's left out, and the report counts it.
 - A face that's wound the other way from most of its surface is turned round.
 - A model is refused if a face has no area (it's under a millionth of a millimeter thick) or repeats another, if more than two faces share an edge, or if it's one-sided, like a Möbius strip.
 - A vertex more than 20 m from the origin is refused. That's a wrong unit, and exact arithmetic needs some range.

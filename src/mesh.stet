@@ -5,6 +5,7 @@
 import ./geometry { V3, area_vector }
 import ./model { BadInput, Model }
 import ./triangulate { triangulate }
+import ./weld { weld }
 
 // No costume is this large, and it keeps a flat piece within the range that's checked exactly.
 const max_meters = 20.0
@@ -34,7 +35,7 @@ pub fn Mesh.new(shape: Model, scale: F64 = 1) -> Mesh {
     }
   }
 
-  var surface = Mesh { vertices, welded: weld(vertices), face_count: shape.faces.size }
+  var surface = Mesh { vertices, welded: weld(vertices, shape.faces), face_count: shape.faces.size }
   surface.add_faces(shape.faces.map(face => surface.welded_corners(face)))
   if surface.faces.is_empty() { fail BadInput { message: "there are no triangles in it" } }
 
@@ -65,17 +66,6 @@ pub fn Mesh.corners(self, triangle: Int) -> [V3; 3] {
 pub fn Mesh.area_vector(self, triangle: Int) -> V3 {
   [a, b, c] = @corners(triangle)
   area_vector(a, b, c)
-}
-
-// Exporters repeat a vertex for each face or texture that uses it, which would leave gaps.
-fn weld(vertices: [V3]) -> List<Int> {
-  var first_at = Map<(u64, u64, u64), Int>(), welded = List<Int>()
-  for index, vertex in vertices {
-    at = vertex + 0  // This turns -0 into 0.
-    welded.push(first_at.get_or_insert((at.x.bits(), at.y.bits(), at.z.bits()), index))
-  }
-
-  welded
 }
 
 fn Mesh.welded_corners(self, face: [Int]) -> List<Int> {

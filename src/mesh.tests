@@ -84,8 +84,12 @@ test "rounding in the copies of a vertex doesn't change a model's rim" (kind: Ki
     and surface.rim_size() == exact.rim_size()
 }
 
-test "vertices that are a hair apart stay apart" {
-  near = each("1e-9 0 0", "0 1e-9 0", "0 0 1e-9")
+test "fine detail is kept where the surface has no crack" {
+  expect Mesh(shapes.ball(8, 4), scale: 1e-6).triangle_count() == 48
+}
+
+test "vertices that are over a micrometer apart stay apart" {
+  near = each("0.0011 0 0", "0 0.0011 0", "0 0 0.0011")
   expect read("{points}v {near}\nf 1 2 3\nf 2 7 4").rim_size() == 6
   expect read("{points}v -0 0 0\nf 1 2 3\nf 2 7 4").rim_size() == 4
 }

@@ -1,0 +1,65 @@
+// Finds the vertices that are copies of one another. Exporters repeat a vertex for each face or
+// texture that uses it, which would leave cracks in the surface.
+import ./geometry { V3 }
+
+// In millimeters. Rounding can leave two copies this far apart, and no pattern could show the gap.
+const max_crack = 0.001
+
+// For each vertex, the first copy of it. Only a vertex on an open edge is moved to close a crack,
+// so that fine detail elsewhere is kept.
+pub fn weld(vertices: [V3], faces: [List<Int>]) -> List<Int> {
+  exact = first_in_same_place(vertices)
+  var moved_to = List.filled_by(vertices.size, vertex => vertex)
+  var kept = Map<[Int; 3], List<Int>>()
+  for vertex in on_open_edges(faces, exact) {
+    at = vertices[vertex]
+    near = cells_around(at).flat_map(cell => copy (kept.get(cell) else []))
+    if near.filter(other => (vertices[other] - at).length() <= max_crack).min() is some(first) {
+      moved_to[vertex] = first
+    } else {
+      kept.get_or_insert(cell_of(at), []).push(vertex)
+    }
+  }
+
+  exact.map(vertex => moved_to[vertex])
+}
+
+fn first_in_same_place(vertices: [V3]) -> List<Int> {
+  var first_at = Map<(u64, u64, u64), Int>(), firsts = List<Int>()
+  for index, vertex in vertices {
+    at = vertex + 0  // This turns -0 into 0.
+    firsts.push(first_at.get_or_insert((at.x.bits(), at.y.bits(), at.z.bits()), index))
+  }
+
+  firsts
+}
+
+// The ends of the edges that have only one face, in rising order.
+fn on_open_edges(faces: [List<Int>], firsts: [Int]) -> List<Int> {
+  var uses = Map<(Int, Int), Int>()
+  for face in faces {
+    for i, vertex in face {
+      (from, to) = (firsts[vertex], firsts[face[(i + 1) % face.size]])
+      if from != to { uses.increment((min(from, to), max(from, to))) }
+    }
+  }
+
+  var ends = Set<Int>()
+  for (from, to), count in uses {
+    if count == 1 { ends.extend([from, to]) }
+  }
+
+  ends.keys().sorted()
+}
+
+// Space is divided into cubes, each as wide as a crack can be.
+fn cell_of(at: V3) -> [Int; 3] { [step_of(at.x), step_of(at.y), step_of(at.z)] }
+
+fn step_of(length: F64) -> Int {
+  (length / max_crack).floor().to_int() else panic("a mesh's vertices are near the origin")
+}
+
+fn cells_around(at: V3) -> List<[Int; 3]> {
+  [x, y, z] = cell_of(at)
+  List.filled_by(27, i => [x + i % 3 - 1, y + i / 3 % 3 - 1, z + i / 9 - 1])
+}
