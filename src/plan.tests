@@ -31,6 +31,15 @@ test "a dome gets darts only if the material needs them, and more if it's stiffe
   expect 0 == lengths[0] and lengths[0] < lengths[1] < lengths[2]
 }
 
+// A slit along one edge has the same two ends on both banks, so it can't open.
+fn has_idle_slit(pieces: [Piece]) -> Bool {
+  pieces.any(made => made.part.outlines().any(sides => sides.size == 2))
+}
+
+test "a plain dome gets no slit that can't open" {
+  expect not has_idle_slit(pieces_of(shapes.dome(32, 10), 0.03))
+}
+
 test "a cone gets one dart, to its point" {
   pieces = pieces_of(shapes.dome(8, 1), 0.03)
   expect is_one_ready_piece(pieces) and pieces[0].part.lips.size == 2
