@@ -2,6 +2,8 @@
 // the work of an earlier one.
 import ./cuts { Cuts, keeps_marks }
 import ./drafts { Job }
+import ./geometry { V2 }
+import ./patch { divide }
 import ./piece { Piece }
 
 // Two pieces are joined only along at least this share of one's outline, since a neck would tear.
@@ -33,7 +35,28 @@ pub fn mend(
     }
   }
 
-  bench.pieces.values()
+  var mended = List<Piece>()
+  for _, made in bench.pieces { mended.push(close_idle_slits(job, edit edges, made)) }
+  mended
+}
+
+// Closing a dart's root can leave its tip behind, as a slit along one edge. That has the same two
+// ends on both banks, so it can't open, and the piece lies just as it did without it.
+fn close_idle_slits(job: Job, edit edges: Cuts, made: Piece) -> Piece {
+  claim keeps_marks(old edges, edges)
+
+  idle = made.part.outlines()
+    .filter(sides => sides.size == 2)
+    .map(sides => job.surface.edge(made.part.mesh_side(sides[0])))
+    .filter(edge => edges.states[edge] is :added)
+  if idle.is_empty() { return made }
+
+  for edge in idle { edges.close(edge) }
+  [part] = divide(job.surface, made.part.triangles, edge => edges.is_cut(edge))
+    else panic("closing a cut doesn't divide a piece")
+  var positions = List.filled(part.points.size, V2.zero())
+  for side, point in part.starts { positions[point] = made.start(side) }
+  Piece(part, positions, job.limit)
 }
 
 fn Bench.put(edit self, take made: Piece) {
