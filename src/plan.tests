@@ -1,3 +1,4 @@
+import ./geometry { v3 }
 import ./marks
 import ./model { Model }
 import ./shapes
@@ -55,6 +56,16 @@ test "every piece of an unprotected shape ends up ready" {
     shapes.crumpled(6, 20, 1),
   )
   expect pieces_of(shape, each(0.0001, 0.03, 1.0)).all(made => made.is_ready())
+}
+
+test "a long sliver lies flat" {
+  (length, middle) = each((600.0, 300.0), (800.0, 100.0))
+  sliver = Model {
+    vertices: [v3(0, 0, 0), v3(length, 0, 0), v3(middle, 2e-6, 0)],
+    faces: [[0, 1, 2]],
+  }
+
+  expect is_one_ready_piece(pieces_of(sliver, 0.03))
 }
 
 test "a protected area that can't lie flat is cut out whole, and is the only piece that isn't ready" {
