@@ -1,3 +1,4 @@
+import random
 import ./geometry { v3 }
 import ./marks
 import ./model { Model }
@@ -66,6 +67,30 @@ test "a long sliver lies flat" {
   }
 
   expect is_one_ready_piece(pieces_of(sliver, 0.03))
+}
+
+test "every piece is ready, however long and thin the model's slivers are" (seed: u64) {
+  var rng = random.new(seed)
+  length = each(30.0, 600.0, 9000.0)
+  var shape = Model { vertices: [v3(0, 0, 0), v3(length, 0, 0)] }
+
+  // Each face stands on a side of the one before. Most are as thin as a face may be.
+  var a = 0, b = 1
+  for _ in 0..=rng.below(4) {
+    (from, to) = (shape.vertices[a], shape.vertices[b])
+    height = if rng.below(3) == 0 {
+      length * rng.float() / 4 + 1
+    } else {
+      2e-6 + 1e-5 * rng.float()
+    }
+
+    up = v3(0, 0, 1).cross(to - from).normalize_or_zero()
+    shape.vertices.push(from.mix(to, 0.3 + 0.4 * rng.float()) + up * height)
+    shape.faces.push([a, b, shape.vertices.size - 1])
+    if rng.below(2) == 0 { a = shape.vertices.size - 1 } else { b = shape.vertices.size - 1 }
+  }
+
+  expect pieces_of(shape, each(0.005, 0.03)).all(made => made.is_ready())
 }
 
 test "a protected area that can't lie flat is cut out whole, and is the only piece that isn't ready" {
