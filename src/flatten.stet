@@ -2,7 +2,8 @@
 import ./energy { Load, Membrane }
 import ./geometry { V2, v2 }
 import ./laplacian { Laplacian, Spring }
-import ./patch { Patch }
+import ./mesh { next_side }
+import ./patch { Patch, Reach }
 
 const max_steps = 150
 const steps_remembered = 6
@@ -60,7 +61,8 @@ fn unroll(part: Patch, membrane: Membrane, stiffness: Laplacian) -> List<V2> {
   border = part.outlines().flat_map(sides => sides.map(side => side / 3))
   middle = if border.is_empty() { 0 } else { part.farthest_from(border) }
   var turns = List.filled(part.triangles.size, v2(1, 0))
-  for reach in part.spread([middle]) {
+  order = part.spread([middle])
+  for reach in order {
     entry = reach.entry else continue
     exit = part.across[entry] else panic("it was entered from a neighbor")
     (own, wanted) = (inward(membrane, entry), -inward(membrane, exit).rotate(turns[exit / 3]))
@@ -74,7 +76,25 @@ fn unroll(part: Patch, membrane: Membrane, stiffness: Laplacian) -> List<V2> {
     }
   }
 
-  stiffness.solve(forces)
+  // A long sliver can spoil the solver's answer by rounding, and even make it infinite.
+  (fitted, hinged) = (stiffness.solve(forces), hinge(part, membrane, order, turns))
+  if membrane.load(fitted).energy <= membrane.load(hinged).energy { fitted } else { hinged }
+}
+
+// Puts each point where the first triangle to reach it has it.
+fn hinge(part: Patch, membrane: Membrane, order: [Reach], turns: [V2]) -> List<V2> {
+  var flat = List.filled(part.points.size, V2.zero()), is_placed = List.filled(flat.size, false)
+  is_placed[part.starts[3 * order[0].triangle]] = true
+  for reach in order {
+    entry = reach.entry else (3 * reach.triangle)
+    for side in [entry, next_side(entry)] {
+      if replace(edit is_placed[part.end(side)], true) { continue }
+      heading = -inward(membrane, side).perpendicular().rotate(turns[reach.triangle])
+      flat[part.end(side)] = flat[part.starts[side]] + heading * part.length(side)
+    }
+  }
+
+  flat
 }
 
 // The direction from a side into its triangle, in that triangle's own plane.
