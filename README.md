@@ -29,30 +29,31 @@ Write one on each line. A `#` with a space on each side starts a comment, and so
 A POINT is a vertex's number, counting from 1, or a position such as `0,0,100`, which means the nearest vertex. An AREA is the name of an object, group or material in the OBJ file, or `faces 3 7-9`, or `within DISTANCE of POINT`. Positions and distances are in the model's unit.
 
 ## Using the pattern
-The pattern is one sheet. Print it at 100%, in poster mode if it's larger than your paper, and measure its 100 mm ruler. The printed side is the outside.
+The pattern is one sheet. Print it at 100%, in poster mode if it's larger than your paper, and measure its 100 mm ruler. The printed side is the outside, which is the side that the model's faces point to.
 
-Cut along the solid black lines. Join the two edges that have the same number along their dashed blue lines, matching the dots and notches. A piece in dashed red is **not** ready to cut, and its caption says why.
+Cut along the solid black lines, including any that run into a piece. Join the two edges that have the same number along their dashed blue lines, matching the dots and notches. A piece in dashed red is **not** ready to cut, and its caption says why.
 
 ## What's proved, checked and tested
 The proofs and the checks cover the pattern in memory, from the model's triangles to each piece's drawing. Reading your files comes before that, and writing the SVG comes after it, and both are only tested.
 
 Proved:
-- A piece is called ready just when all its triangles are face up, no two overlap, and each one's measured strain is within the limit. That limit is your `--stretch`. Flips and overlaps are decided exactly. The formula that measures strain is only tested.
+- A piece is called ready just when all its triangles are face up, no two overlap, and each one's measured strain is within the limit. Flips and overlaps are decided exactly. The formula that measures strain is only tested.
 - Each of a piece's triangles is laid flat, and it's joined there at both ends of every edge that isn't cut.
-- The drawing of a piece that isn't ready has no line to cut along. The report says that every piece is ready just when every piece is.
+- The drawing of a piece that isn't ready has no line to cut along. The report's last line says that every piece is ready just when every piece is.
 - Each seam number is given to exactly two edges, and is in the drawing of each one's piece. Where it's drawn is only tested.
 - The planner's record of cuts never cuts a protected edge or closes a marked seam.
 
 Checked on every run. If a check fails, the command stops, and it's proved that nothing is saved before they pass:
 - Every triangle is in exactly one piece.
-- A piece's strain is measured against the model's own triangles, and those that it joins are neighbors on the model.
+- A piece's strain is measured against the model's own triangles and held to your `--stretch`. The triangles that it joins are neighbors on the model.
 - Every cut has one number, and the two edges with that number are the two that join.
 - The finished pieces have no cut inside a protected area, and have every marked seam.
 
 Only tested:
-- Reading models and marks: dividing faces into triangles, which triangles an area has, and the way that a seam takes.
-- The flattening, the choice of darts, that only a wholly protected piece is left unready, and the exit codes.
-- The SVG file. The tests read it back and trace each piece over its picture, for generated shapes, marks and allowances. That checks its size, its cutting line and allowance, its seam lines, dots and notches, that each number is nearest to its own edge, and that pieces are clear of each other. A piece that flips or overlaps isn't traced. The units, the ruler and the limit are compared with figures worked out by hand.
+- Reading models and marks: closing cracks, dividing faces into triangles, which triangles an area has, and the way that a seam takes.
+- The flattening, the choice of darts, and the exit codes.
+- That only a wholly protected piece is left unready. There's one known exception: with `--stretch` near 0.01, a triangle about 0.00001 mm thick can be.
+- The SVG file. The tests read it back and trace each piece over its picture, for generated shapes, marks and allowances. That checks its size, its cutting line and allowance, that the rim and the marked seams are cut, its seam lines, dots and notches, that each number is nearest to its own edge, and that pieces are clear of each other. A piece that flips or overlaps isn't traced. The units, the ruler and the limit are compared with figures worked out by hand.
 - A model of 20,000 triangles, whose file test/large.py measures. That script needs Python 3.10 or later.
 
 The search for darts is greedy, so a pattern may not be symmetric or have the fewest cuts.
