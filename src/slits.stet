@@ -1,6 +1,5 @@
 // An allowance can reach across a narrow gap, and cover something that still has to be cut. A slit
 // is a line to cut along there. It has material on both sides, and never enters the piece.
-import arrays
 import ./allowance { Corner, outward }
 import ./geometry { V2 }
 import ./polygon { after, distance_to_segment, nearest_on_segment, winding }
@@ -43,13 +42,13 @@ pub fn down_the_middle(
   if gap.first == gap.second { return [middle] }
 
   // Another seam's allowance may lie across either end, so the slit runs on to the cutting line.
-  [way_in, way_out] = arrays.map([middle[0], middle[middle.size - 1]], end => {
+  ways_out = [middle[0], middle[middle.size - 1]].map(end => {
     exit = nearest_on(cut_lines, end)
     is_open = split_by(outlines, end, exit).size == 1 and (exit - end).length() <= 2 * allowance
     if is_open { exit } else { end }
   })
 
-  (line, rings) = ([way_in] + middle + [way_out], outlines + cut_lines)
+  (line, rings) = ([ways_out[0]] + middle + [ways_out[1]], outlines + cut_lines)
   var slits = List<List<V2>>()
   for i in 1..line.size {
     for (from, to) in split_by(rings, line[i - 1], line[i]) {
