@@ -113,6 +113,48 @@ test "a marked slit that ends at another seam is cut through that seam's allowan
   })
 }
 
+// A low pyramid with no base.
+const peak = """
+  v 50 0 0\nv 0 50 0\nv -50 0 0\nv 0 -50 0\nv 0 0 10
+  f 1 2 5\nf 2 3 5\nf 3 4 5\nf 4 1 5
+  """
+
+test "a narrow dart is cut midway between its banks" with scenarios {
+  with_tool(() => {
+    write_file("peak.obj", peak)
+    stdout = """
+      Model: 4 triangles, 100 x 100 x 10 mm
+      Piece A: 4 triangles, ready to cut, 0% strain
+      Seam 1: joins A to itself, 51 mm
+      Every piece is ready to cut.
+
+      """
+    expect run_command("peak.obj --stretch 0.1 -o p.svg") == CommandResult { stdout }
+    [only] = printout.read(read_file("p.svg") else "").pieces else panic("it's one piece")
+    (first, second) = (only.seams[0], only.seams[1])
+    middle = [first[0].mix(second[1], 0.5), first[1].mix(second[0], 0.5)]
+    expect distance(middle[0].mix(middle[1], each(0.0, 0.3, 0.9, 1.0)), only.black_lines()) <= 0.01
+  })
+}
+
+test "a plain dome's darts are cut right to their tips" with scenarios {
+  with_tool(() => {
+    write_file("plain.obj", shapes.to_obj(shapes.dome(12, 4)))
+    var misses = List<F64>()
+    for piece in printed("plain.obj").pieces {
+      // A dart's two banks come one after the other, and meet at its tip.
+      for i in 1..piece.seams.size {
+        if piece.numbers[i - 1].text != piece.numbers[i].text { continue }
+        (first, second) = (piece.seams[i - 1], piece.seams[i])
+        tip = first.first_where(at => second.has(at)) else panic("the banks meet")
+        misses.push(distance(tip, piece.black_lines()).round_to(2))
+      }
+    }
+
+    expect misses == List.filled(10, 0.0)
+  })
+}
+
 test "the marks' positions and distances are in the model's unit" with scenarios {
   (unit, millimeters) = each(("mm", 1.0), ("cm", 10.0), ("inch", 25.4))
   with_tool(() => {
