@@ -1,8 +1,7 @@
 // Compares a printout with the pattern that it should show. pattern.tests compares a pattern with
 // its model, so together they carry the rules from the model to the paper.
-import ./cuts { Cuts }
 import ./geometry { V2, V3, v2 }
-import ./mesh { Mesh, next_side }
+import ./mesh { next_side }
 import ./pattern { Pattern, piece_name }
 import ./piece { Piece }
 import ./printout { PrintedPiece, Printout, distance, is_inside }
@@ -10,7 +9,7 @@ import ./seams { NumberedEdge }
 
 const tolerance = 0.02  // In millimeters.
 
-pub fn expect_alike(sheet: Printout, whole: Pattern, surface: Mesh, marks: Cuts, allowance: F64) {
+pub fn expect_alike(sheet: Printout, whole: Pattern, allowance: F64) {
   expect sheet.pieces.size == whole.pieces.size
   var notches = List<V3>(), is_all_traced = true
   for index, printed in sheet.pieces {
@@ -33,8 +32,7 @@ pub fn expect_alike(sheet: Printout, whole: Pattern, surface: Mesh, marks: Cuts,
 
     // A symmetric piece can be traced in several ways, and one of them has to be right.
     ways = tracings(made, edges, printed, allowance)
-    marked = marked_pairs(made, surface, marks)
-    faults = ways.map(way => way.fault(printed, allowance, marked))
+    faults = ways.map(way => way.fault(printed, allowance))
     right = faults.find(none) else fail Unlike { piece: index, faults }
     notches += printed.notches.map(notch => ways[right].on_model(notch[0]))
     for other in sheet.pieces[..index] { expect are_clear(printed, other) }
@@ -43,15 +41,6 @@ pub fn expect_alike(sheet: Printout, whole: Pattern, surface: Mesh, marks: Cuts,
   // Once the seams are joined, each notch meets another.
   expect not is_all_traced or notches.all(notch => {
     notches.count(other => (other - notch).length() <= tolerance) == 2
-  })
-}
-
-// The two sides of each edge that the maker marked, if this piece has them both.
-fn marked_pairs(made: Piece, surface: Mesh, marks: Cuts) -> List<(Int, Int)> {
-  sides = Map.of(outline(made), side => (made.part.mesh_side(side), side))
-  sides.filter_map((in_mesh, side) => {
-    if marks.states[in_mesh] is not :marked { return none }
-    (side, try sides.get(try surface.across[in_mesh]))
   })
 }
 
@@ -114,7 +103,7 @@ fn Tracing.on_model(self, point: V2) -> V3 {
   part.points[part.starts[side]].mix(part.points[part.end(side)], along)
 }
 
-fn Tracing.fault(self, printed: PrintedPiece, allowance: F64, marked: [(Int, Int)]) -> Text? {
+fn Tracing.fault(self, printed: PrintedPiece, allowance: F64) -> Text? {
   if printed.seams.size != if allowance > 0 { @edges.size } else { 0 } {
     return "it has the wrong number of seam lines"
   }
@@ -125,7 +114,7 @@ fn Tracing.fault(self, printed: PrintedPiece, allowance: F64, marked: [(Int, Int
   }
 
   @cut_fault(printed.rings(), allowance)
-    else @opening_fault(printed, allowance, marked)
+    else @opening_fault(printed, allowance)
     else @edges.filter_map(edge => @edge_fault(edge, printed, allowance)).first()
 }
 
@@ -160,14 +149,9 @@ fn Tracing.cut_fault(self, rings: [List<V2>], allowance: F64) -> Text? {
   "the material at {lost} is cut off"
 }
 
-// All of a ready piece's rim and marked seams are cut, whatever allowance is near them. No slit is
-// anywhere else, or enters the piece.
-fn Tracing.opening_fault(
-  self,
-  printed: PrintedPiece,
-  allowance: F64,
-  marked: [(Int, Int)],
-) -> Text? {
+// All of a ready piece's rim is cut, and each seam that joins it to itself, whatever allowance is
+// near them. No slit is anywhere else, or enters the piece.
+fn Tracing.opening_fault(self, printed: PrintedPiece, allowance: F64) -> Text? {
   if not @made.is_ready() { return none }
 
   seam_sides = @edges.flat_map(edge => edge.bank.sides)
@@ -179,22 +163,20 @@ fn Tracing.opening_fault(
 
   // Where two spots that are joined face each other across spare paper, a cut runs between them.
   whole_outline = outline(@made).map(side => @segment(side))
-  for (side, mate) in marked {
-    across = spots_along([@segment(mate).reversed()])
-    for i, at in spots_along([@segment(side)]) {
-      middle = at.mix(across[i], 0.5)
+  var banks = List<List<V2>>()
+  for i, edge in @edges {
+    mate = @edges[..i].first_where(other => other.number == edge.number) else continue
+    banks += [@line(edge), @line(mate)]
+    across = spots_along([@line(mate).reversed()])
+    for j, at in spots_along([@line(edge)]) {
+      middle = at.mix(across[j], 0.5)
       if (at - middle).length() > allowance or is_well_inside(middle, whole_outline) { continue }
       if distance(middle, black) > tolerance and is_inside(middle, printed.cuts) {
-        return "a marked seam isn't cut at {middle}"
+        return "seam {edge.number} isn't cut at {middle}"
       }
     }
   }
 
-  banks = @edges
-    .filter(
-      edge => marked.any(((side, mate)) => edge.bank.sides.has(side) or edge.bank.sides.has(mate))
-    )
-    .map(edge => @line(edge))
   stray = try spots_along(printed.slits).first_where(at => {
     is_well_inside(at, whole_outline)
       or (distance(at, rim) > tolerance and distance(at, banks) > 3 * allowance)

@@ -318,22 +318,19 @@ test "the file shows a piece that's nearly symmetric, or that has only a short s
 
 fn expect_shown(shape: Model, marked: Str, limit: F64, allowance: F64) {
   surface = Mesh(shape)
-  wanted = marks.parse(marked, surface, Map())
-  whole = Pattern(surface, wanted, limit)
+  whole = Pattern(surface, marks.parse(marked, surface, Map()), limit)
   with_tool(() => {
     write_file("any.obj", shapes.to_obj(shape))
     write_file("any.txt", marked)
     arguments = "any.obj --marks any.txt --stretch {100 * limit} --allowance {allowance}"
     sheet = printed(arguments, if whole.is_ready() { 0 } else { 1 })
-    expect_alike(sheet, whole, surface, wanted, allowance)
+    expect_alike(sheet, whole, allowance)
   })
 }
 
 test "with no marks, darts may go anywhere" with scenarios {
-  surface = Mesh(shapes.dome(8, 3))
-  unmarked = marks.parse("", surface, Map())
-  whole = Pattern(surface, unmarked, 0.03)
-  with_tool(() => expect_alike(printed("dome.obj"), whole, surface, unmarked, 5))
+  whole = shapes.pattern_of(shapes.dome(8, 3))
+  with_tool(() => expect_alike(printed("dome.obj"), whole, 5))
 }
 
 test "a piece that isn't ready is drawn, but not to be cut, and the exit code is 1" with scenarios {
