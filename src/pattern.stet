@@ -12,7 +12,6 @@ pub type Pattern {
   pub readonly pieces: List<Piece>,  // The largest comes first.
   pub readonly homes: List<Place>,   // Where each of the mesh's triangles is.
   pub readonly edges: List<NumberedEdge>,
-  pub readonly marked: Set<Int>,  // The numbers of the seams that the maker marked any part of.
 }
   claim each_number_is_on_two(@edges)
   claim each_triangle_is_in_one(@pieces, @homes)
@@ -56,11 +55,7 @@ pub fn Pattern.new(surface: Mesh, marks: Cuts, limit: F64) -> Pattern {
 
   homes = find_homes(pieces, surface.triangle_count()) else panic("a triangle was lost or repeated")
   numbered = numbered_edges(surface, pieces, homes)
-  marked = numbered.filter(edge => edge.bank.sides.any(side => {
-    marks.states[surface.edge(pieces[edge.bank.piece].part.mesh_side(side))] is :marked
-  }))
-
-  Pattern { pieces, homes, edges: numbered, marked: Set.of(marked.map(edge => edge.number)) }
+  Pattern { pieces, homes, edges: numbered }
 }
 
 // Whether the shape that the piece was inspected against is the model's, and each two triangles

@@ -86,7 +86,7 @@ pub fn draw(whole: Pattern, piece: Int, allowance: F64, waste: fn(V2) -> F64) ->
   Drawing { span: span_for(extent, caption), shapes: placed }
 }
 
-// The rim and the marked seams are cut even where an allowance covers them. A dart isn't.
+// The rim and the seams are cut even where an allowance covers them.
 fn slits_in(
   whole: Pattern,
   piece: Int,
@@ -97,9 +97,7 @@ fn slits_in(
   (made, rings) = (whole.pieces[piece], outlines.map(outline => outline.map(corner => corner.at)))
   var lines = slits.along_rim(outlines, cut_lines)
   for pair in whole.edges.chunks(2) {
-    if not whole.marked.has(pair[0].number) or pair.any(edge => edge.bank.piece != piece) {
-      continue
-    }
+    if pair.any(edge => edge.bank.piece != piece) { continue }
 
     gap = Gap {
       first: made.line_along(pair[0].bank.sides),
