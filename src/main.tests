@@ -155,6 +155,34 @@ test "a plain dome's darts are cut right to their tips" with scenarios {
   })
 }
 
+// A plate of 100 mm, whose first face has these corners, counterclockwise from the bottom left.
+fn plate_with(corners: Str, other_faces: Str) -> Text {
+  "v 0 0 0\nv 100 0 0\nv 100 100 0\nv 0 100 0\n{corners}\nf 5 6 7 8\n{other_faces}"
+}
+
+test "a hole or a slot is cut for the piece that goes in it, though it's narrow" with scenarios {
+  sides = "f 6 2 3 7\nf 3 4 8 7\nf 4 1 5 8\n"
+  (plate, triangles, seam_length) = each(
+    (plate_with("v 46 46 0\nv 54 46 0\nv 54 54 0\nv 46 54 0", "f 1 2 6 5\n{sides}"), 8, 32),
+    (plate_with("v 47 0 0\nv 53 0 0\nv 53 60 0\nv 47 60 0", sides), 6, 126),
+  )
+  with_tool(() => {
+    write_file("plate.obj", plate)
+    write_file("inset.txt", "seam around faces 1")
+    stdout = """
+      Model: {triangles + 2} triangles, 100 x 100 x 0 mm
+      Piece A: {triangles} triangles, ready to cut, 0% strain
+      Piece B: 2 triangles, ready to cut, 0% strain
+      Seam 1: joins A to B, {seam_length} mm
+      Every piece is ready to cut.
+
+      """
+    expect run_command("plate.obj --marks inset.txt -o p.svg") == CommandResult { stdout }
+    large = printout.read(read_file("p.svg") else "").pieces[0]
+    expect large.seams[0].all(at => distance(at, large.black_lines()) <= 10)
+  })
+}
+
 test "the marks' positions and distances are in the model's unit" with scenarios {
   (unit, millimeters) = each(("mm", 1.0), ("cm", 10.0), ("inch", 25.4))
   with_tool(() => {
