@@ -4,7 +4,7 @@ import ./geometry { V2, V3, v2 }
 import ./mesh { next_side }
 import ./pattern { Pattern, piece_name }
 import ./piece { Piece }
-import ./printout { PrintedPiece, Printout, distance, is_inside }
+import ./printout { PrintedPiece, Printout, distance, is_inside, length, nearest }
 import ./seams { NumberedEdge }
 
 const tolerance = 0.02  // In millimeters.
@@ -149,8 +149,8 @@ fn Tracing.cut_fault(self, rings: [List<V2>], allowance: F64) -> Text? {
   "the material at {lost} is cut off"
 }
 
-// All of a ready piece's rim is cut, and each seam that joins it to itself, whatever allowance is
-// near them. No slit is anywhere else, or enters the piece.
+// All of a ready piece's rim and seams are cut, whatever allowance is near them. No slit enters the
+// piece, or takes any of an allowance that has room.
 fn Tracing.opening_fault(self, printed: PrintedPiece, allowance: F64) -> Text? {
   if not @made.is_ready() { return none }
 
@@ -163,10 +163,8 @@ fn Tracing.opening_fault(self, printed: PrintedPiece, allowance: F64) -> Text? {
 
   // Where two spots that are joined face each other across spare paper, a cut runs between them.
   whole_outline = outline(@made).map(side => @segment(side))
-  var banks = List<List<V2>>()
   for i, edge in @edges {
     mate = @edges[..i].first_where(other => other.number == edge.number) else continue
-    banks += [@line(edge), @line(mate)]
     across = spots_along([@line(mate).reversed()])
     for j, at in spots_along([@line(edge)]) {
       middle = at.mix(across[j], 0.5)
@@ -177,12 +175,39 @@ fn Tracing.opening_fault(self, printed: PrintedPiece, allowance: F64) -> Text? {
     }
   }
 
+  for ends in seam_sides.map(side => @segment(side)) {
+    outward = (ends[0] - ends[1]).perpendicular().normalize_or_zero()
+    for at in spots_along([ends]) {
+      if not faces_a_cut(at, outward, 2 * allowance, black, whole_outline) {
+        return "a seam isn't cut near {at}"
+      }
+    }
+
+    // There's room if a disc of twice the allowance can touch the side, away from its ends.
+    middle = ends[0].mix(ends[1], 0.5)
+    has_room = length(ends) > allowance
+      and distance(middle + outward * (2 * allowance), whole_outline) > 2 * allowance - 1e-9
+    if has_room and distance(middle + outward * (allowance / 2), printed.slits) < allowance / 4 {
+      return "the allowance at {middle} is slit"
+    }
+  }
+
   stray = try spots_along(printed.slits).first_where(at => {
-    is_well_inside(at, whole_outline)
-      or (distance(at, rim) > tolerance and distance(at, banks) > 3 * allowance)
+    is_well_inside(at, whole_outline) or distance(at, whole_outline) > 3 * allowance
   })
 
   "a slit strays at {stray}"
+}
+
+// Whether there's a black line within `reach` of a point, on its outer side and not beyond the
+// piece.
+fn faces_a_cut(at: V2, outward: V2, reach: F64, black: [List<V2>], piece: [List<V2>]) -> Bool {
+  black.any(line => any i in 1..line.size {
+    spot = nearest(at, line[i - 1], line[i])
+    (spot - at).length() <= reach + tolerance
+      and (spot - at).dot(outward) >= -tolerance
+      and not spots_along([[at, spot]]).any(between => is_well_inside(between, piece))
+  })
 }
 
 fn is_well_inside(point: V2, lines: [List<V2>]) -> Bool {

@@ -314,6 +314,16 @@ test "the file shows a plate whose holes and slits are within an allowance of ea
   expect_shown(plate, marked, 0.03, 1 + 24 * rng.float())
 }
 
+test "the file shows a plate with insets of any shape, for any allowance" (seed: u64)
+    with scenarios {
+  var rng = random.new(seed), steps: List<F64> = [0]
+  for i in 0..6 { steps.push(steps[i] + [1.0, 4, 9, 25][rng.below(4)]) }
+  slant = F64(rng.below(3))
+  plate = shapes.grid(6, 6, (x, y) => v3(steps[x] + slant * steps[y], steps[y], 0))
+  faces = List.filled_by(1 + rng.below(14), _ => "{1 + rng.below(36)}")
+  expect_shown(plate, "seam around faces {faces.join(" ")}", 0.03, [0.5, 2, 5, 30][rng.below(4)])
+}
+
 test "on a cramped piece, a number is still nearest to its own seam" with scenarios {
   marked = "protect within 16 of 4\nseam 14 7\nseam 13 8"
   expect_shown(shapes.crumpled(5, 10, 10), marked, 0.03, 1.5)

@@ -119,13 +119,17 @@ pub fn distance(point: V2, lines: [List<V2>]) -> F64 {
   var least = F64.infinity()
   for line in lines {
     for i in 1..line.size {
-      (from, step) = (line[i - 1], line[i] - line[i - 1])
-      along = if step == V2.zero() { 0.0 } else { (point - from).dot(step) / step.dot(step) }
-      least = min(least, (from + step * along.clamp(0, 1) - point).length())
+      least = min(least, (nearest(point, line[i - 1], line[i]) - point).length())
     }
   }
 
   least
+}
+
+pub fn nearest(point: V2, from: V2, to: V2) -> V2 {
+  step = to - from
+  along = if step == V2.zero() { 0.0 } else { (point - from).dot(step) / step.dot(step) }
+  from + step * along.clamp(0, 1)
 }
 
 // Whether a ray from the point crosses the lines an odd number of times.
