@@ -5,8 +5,8 @@ import ./geometry { V2 }
 import ./polygon { after, distance_to_segment, nearest_on_segment, winding }
 
 // In millimeters. The rim is followed this far outside it, clear of the cutting line's rounding.
-const hair = 0.001
-const shortest_slit = 0.01
+pub const hair = 0.001
+pub const shortest_slit = 0.01
 
 // The parts of the model's rim that the cutting lines don't follow.
 pub fn along_rim(outlines: [List<Corner>], cut_lines: [List<V2>]) -> List<List<V2>> {
@@ -81,7 +81,7 @@ fn nearest_on(rings: [List<V2>], point: V2) -> V2 {
 }
 
 // Divides a segment wherever a ring meets it, so that each part is all inside or all outside.
-fn split_by(rings: [List<V2>], from: V2, to: V2) -> List<(V2, V2)> {
+pub fn split_by(rings: [List<V2>], from: V2, to: V2) -> List<(V2, V2)> {
   var shares: List<F64> = [0, 1]
   for ring in rings {
     for i, a in ring {

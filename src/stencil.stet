@@ -4,6 +4,7 @@ import ./allowance { Corner, cutting_lines }
 import ./drawing { Drawing, Label, Pen, Shape, black, red }
 import ./geometry { V2, direction, v2 }
 import ./mesh { next_side }
+import ./opening { open_seams }
 import ./pattern { Pattern, piece_name }
 import ./piece { Piece, is_sound }
 import ./polygon { Extent, depth, distance_to_segment }
@@ -107,7 +108,7 @@ fn slits_in(
     lines += slits.down_the_middle(gap, rings, cut_lines, allowance)
   }
 
-  lines
+  open_seams(outlines, cut_lines, lines, allowance)
 }
 
 fn outline_pen(made: Piece) -> Pen {
