@@ -183,6 +183,19 @@ test "a hole or a slot is cut for the piece that goes in it, though it's narrow"
   })
 }
 
+test "a keyhole's neck is cut through, though it's near a cutting line at each end" with scenarios {
+  // The neck is 6 mm wide and 4 mm long. It leads from the rim to a hole that's 40 mm square.
+  (xs, ys) = ([0.0, 30, 47, 53, 70, 100], [0.0, 4, 44, 100])
+  with_tool(() => {
+    write_file("plate.obj", shapes.to_obj(shapes.grid(5, 3, (x, y) => v3(xs[x], ys[y], 0))))
+    write_file("key.txt", "seam around faces 3 7-9")
+    large = printed("plate.obj --marks key.txt").pieces[0]
+    expect large.cuts.size == 2 and large.slits.any(slit => {
+      large.cuts.all(ring => slit.any(at => distance(at, [ring]) <= 0.01))
+    })
+  })
+}
+
 test "the marks' positions and distances are in the model's unit" with scenarios {
   (unit, millimeters) = each(("mm", 1.0), ("cm", 10.0), ("inch", 25.4))
   with_tool(() => {
