@@ -1,5 +1,6 @@
 // Compares a printout with the pattern that it should show. pattern.tests compares a pattern with
 // its model, so together they carry the rules from the model to the paper.
+import graph { UnionFind }
 import ./geometry { V2, V3, v2 }
 import ./mesh { next_side }
 import ./pattern { Pattern, piece_name }
@@ -192,11 +193,31 @@ fn Tracing.opening_fault(self, printed: PrintedPiece, allowance: F64) -> Text? {
     }
   }
 
+  // The piece keeps apart what's outside it and what's in each hole. If anything else keeps two
+  // black lines apart, it's paper that still joins one edge to another.
+  if count_networks(black) > @made.part.outlines().size { return "a gap is still bridged" }
+
   stray = try spots_along(printed.slits).first_where(at => {
     is_well_inside(at, whole_outline) or distance(at, whole_outline) > 3 * allowance
   })
 
   "a slit strays at {stray}"
+}
+
+// How many sets the lines fall into, if those that touch are in one.
+fn count_networks(lines: [List<V2>]) -> Int {
+  var networks = UnionFind(), count = lines.size
+  for i, line in lines {
+    for j, other in lines {
+      if networks.find(i) == networks.find(j) { continue }
+      if line.any(at => distance(at, [other]) <= tolerance) {
+        _ = networks.union(i, j)
+        count -= 1
+      }
+    }
+  }
+
+  count
 }
 
 // Whether there's a black line within `reach` of a point, on its outer side and not beyond the
