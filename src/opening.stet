@@ -1,22 +1,24 @@
-// Adds the slits that it takes to open every seam of a piece, after the lines that follow its
-// allowance, its rim and the middle of its darts. What those leave shut is a narrow hole or slot.
+// Adds the slits that it takes to open every seam of a piece, to the lines that follow its
+// allowance, its rim and the middle of its darts.
+//
+// A seam is open once each part of it faces a cut nearby, and all the cuts on that side of its
+// outline are joined up. Paper that bridged a gap would keep two of them apart.
 import ./allowance { Corner, outward }
 import ./geometry { V2 }
 import ./polygon { after, depth, nearest_on_segment }
 import ./slits { hair, shortest_slit, split_by }
 
-// A straight part of a line that's cut.
-data Stroke { from: V2, to: V2 }
+// A straight part of a line that's cut. Those that are joined up are in the same network.
+data Stroke { from: V2, to: V2, network: Int }
 
 // A straight part of an outline, and the stroke that it faces, if one is within reach.
 data Stretch { from: V2, to: V2, stroke: Int? }
 
-type Opening {
-  piece: [List<V2>],
-  reach: F64,
-  strokes: List<Stroke> = [],
-  slits: List<List<V2>> = [],
-}
+// A straight way from one line to a stroke of another. Both are known by a stroke.
+data Link { from: V2, to: V2, start: Int, end: Int }
+
+// The cuts on the outer side of one of the piece's outlines.
+type Opening { piece: [List<V2>], reach: F64, strokes: List<Stroke> = [], slits: List<List<V2>> }
 
 // Returns `slits` and the others that are needed.
 pub fn open_seams(
@@ -25,35 +27,77 @@ pub fn open_seams(
   slits: [List<V2>],
   allowance: F64,
 ) -> List<List<V2>> {
-  piece = outlines.map(outline => outline.map(corner => corner.at))
-
   // It's a little under twice the allowance, so that it's no more than that once it's printed.
-  var opening = Opening { piece, reach: max(1.95 * allowance, 2 * shortest_slit) }
-  for ring in cut_lines { opening.note(ring + [ring[0]]) }
-  for slit in slits { opening.cut(slit) }
+  reach = max(1.95 * allowance, 2 * shortest_slit)
+  piece = outlines.map(outline => outline.map(corner => corner.at))
+  (rings_by, slits_by) = (by_outline(piece, cut_lines), by_outline(piece, slits))
+  var all = List<List<V2>>()
   for i, outline in outlines {
-    if outline.any(corner => corner.is_seam) { opening.follow(piece[i]) }
+    var opening = Opening { piece, reach, slits: slits_by[i] }
+    if outline.any(corner => corner.is_seam) {
+      opening.join(rings_by[i])
+      opening.follow(piece[i])
+    }
+
+    all += opening.slits
   }
 
-  opening.slits
+  all
 }
 
-fn Opening.note(edit self, line: [V2]) {
-  for i in 1..line.size { @strokes.push(Stroke { from: line[i - 1], to: line[i] }) }
+// The lines that are beside each outline.
+fn by_outline(piece: [List<V2>], lines: [List<V2>]) -> List<List<List<V2>>> {
+  var beside = List.filled(piece.size, List<List<V2>>())
+  for line in lines {
+    nearest = piece.find_min_by(outline => depth([copy outline], line[0].mix(line[1], 0.5)).abs())
+      else panic("a piece with a cutting line has an outline")
+    beside[nearest].push(line)
+  }
+
+  beside
 }
 
-fn Opening.cut(edit self, line: [V2]) {
-  @note(line)
-  @slits.push(copy line)
+// Takes in the lines that are cut already, and joins them up by the shortest straight ways. A slit
+// is carried on from one of its ends, and a ring is joined to another from any of its corners.
+fn Opening.join(edit self, rings: [List<V2>]) {
+  lines = rings.map(ring => ring + [ring[0]]) + @slits
+  firsts = lines.map(line => @note(line))
+  var links = List<Link>()
+  for i, line in lines {
+    is_ring = i < rings.size
+    sources: List<List<V2>> = if is_ring { [line] } else { [[line[0]], [line[line.size - 1]]] }
+    for j, other in if is_ring { lines[..rings.size] } else { lines[..] } {
+      if i == j { continue }
+      links += sources.map(points => @shortest_link(points, firsts[i], firsts[j], other.size - 1))
+    }
+  }
+
+  for link in links.sorted_by(link => link.length()) {
+    if @are_joined(link.start, link.end) or not @is_clear(link.from, link.to) { continue }
+    @cut([link.from, link.to], [link.start, link.end])
+  }
+}
+
+fn Opening.shortest_link(self, points: [V2], start: Int, first: Int, count: Int) -> Link {
+  var best = Link { from: points[0], to: @strokes[first].from, start, end: first }
+  for from in points {
+    for end in first..first + count {
+      link = Link { from, to: @strokes[end].nearest(from), start, end }
+      if link.length() < best.length() { best = link }
+    }
+  }
+
+  best
 }
 
 // Goes round an outline, and cuts along it wherever it faces no stroke. Each such slit runs on at
-// both ends to the strokes there, so that what filled the gap falls out.
+// both ends to the strokes there, so that what filled the gap falls out. This also joins any
+// networks that no straight way could.
 fn Opening.follow(edit self, outline: [V2]) {
   var stretches = List<Stretch>()
   for i, from in outline { stretches += @stretches(from, after(outline, i)) }
   first = stretches.find_where(stretch => stretch.stroke is not none)
-    else return @cut(outline + [outline[0]])
+    else return @cut(outline + [outline[0]], [])
 
   var path = List<V2>(), behind = 0
   for i in first..=first + stretches.size {
@@ -63,8 +107,9 @@ fn Opening.follow(edit self, outline: [V2]) {
       continue
     }
 
-    if path.size > 1 {
-      @cut([@strokes[behind].nearest(path[0])] + path + [@strokes[ahead].nearest(stretch.from)])
+    if i > first and (path.size > 1 or not @are_joined(behind, ahead)) {
+      (way_in, way_out) = (@strokes[behind].nearest(path[0]), @strokes[ahead].nearest(stretch.from))
+      @cut([way_in] + path + [way_out], [behind, ahead])
     }
 
     path = [stretch.to]
@@ -114,5 +159,37 @@ fn Opening.is_clear(self, from: V2, to: V2) -> Bool {
     [0.3, 0.6].all(share => depth(@piece, a.mix(b, share)) < hair / 10)
   })
 }
+
+// Adds a line's strokes as a network of their own, and returns the first.
+fn Opening.note(edit self, line: [V2]) -> Int {
+  first = @strokes.size
+  for i in 1..line.size {
+    @strokes.push(Stroke { from: line[i - 1], to: line[i], network: first })
+  }
+
+  first
+}
+
+// Cuts along a line that meets these strokes.
+fn Opening.cut(edit self, line: [V2], met: [Int]) {
+  (network, merged) = (@note(line), met.map(stroke => @strokes[stroke].network))
+  for edit stroke in @strokes {
+    if merged.has(stroke.network) { stroke.network = network }
+  }
+
+  if line.all(point => (point - line[0]).length() < shortest_slit) { return }
+  for edit slit in @slits {
+    if slit.first() == line[0] { slit.reverse() }
+    if slit.last() == line[0] { return slit.extend(line[1..]) }
+  }
+
+  @slits.push(copy line)
+}
+
+fn Opening.are_joined(self, stroke: Int, other: Int) -> Bool {
+  @strokes[stroke].network == @strokes[other].network
+}
+
+fn Link.length(self) -> F64 { (@to - @from).length() }
 
 fn Stroke.nearest(self, point: V2) -> V2 { nearest_on_segment(point, @from, @to) }

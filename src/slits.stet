@@ -2,7 +2,7 @@
 // is a line to cut along there. It has material on both sides, and never enters the piece.
 import ./allowance { Corner, outward }
 import ./geometry { V2 }
-import ./polygon { after, distance_to_segment, nearest_on_segment, winding }
+import ./polygon { after, distance_to_segment, winding }
 
 // In millimeters. The rim is followed this far outside it, clear of the cutting line's rounding.
 pub const hair = 0.001
@@ -41,17 +41,10 @@ pub fn down_the_middle(
   // The banks of a seam along just one edge can't move apart.
   if gap.first == gap.second { return [middle] }
 
-  // Another seam's allowance may lie across either end, so the slit runs on to the cutting line.
-  ways_out = [middle[0], middle[middle.size - 1]].map(end => {
-    exit = nearest_on(cut_lines, end)
-    is_open = split_by(outlines, end, exit).size == 1 and (exit - end).length() <= 2 * allowance
-    if is_open { exit } else { end }
-  })
-
-  (line, rings) = ([ways_out[0]] + middle + [ways_out[1]], outlines + cut_lines)
+  rings = outlines + cut_lines
   var slits = List<List<V2>>()
-  for i in 1..line.size {
-    for (from, to) in split_by(rings, line[i - 1], line[i]) {
+  for i in 1..middle.size {
+    for (from, to) in split_by(rings, middle[i - 1], middle[i]) {
       at = from.mix(to, 0.5)
       is_spare = winding(cut_lines, at) > 0 and winding(outlines, at) == 0
       if is_spare and gap.distance(at) <= 2 * allowance { extend(edit slits, from, to) }
@@ -69,15 +62,6 @@ fn Gap.distance(self, point: V2) -> F64 {
   }
 
   least
-}
-
-fn nearest_on(rings: [List<V2>], point: V2) -> V2 {
-  rings
-      .flat_map(
-        ring => List.filled_by(ring.size, i => nearest_on_segment(point, ring[i], after(ring, i)))
-      )
-      .min_by(spot => (spot - point).length())
-    else panic("a piece with a seam has a cutting line")
 }
 
 // Divides a segment wherever a ring meets it, so that each part is all inside or all outside.
