@@ -196,6 +196,17 @@ test "a keyhole's neck is cut through, though it's near a cutting line at each e
   })
 }
 
+test "a shallow notch is cut, though all of it is near the line across its mouth" with scenarios {
+  // It's 6 mm wide and 8 mm deep.
+  with_tool(() => {
+    corners = "v 47 0 0\nv 53 0 0\nv 53 8 0\nv 47 8 0"
+    write_file("plate.obj", plate_with(corners, "f 6 2 3 7\nf 3 4 8 7\nf 4 1 5 8\n"))
+    write_file("inset.txt", "seam around faces 1")
+    large = printed("plate.obj --marks inset.txt").pieces[0]
+    expect large.seams[0].all(at => distance(at, large.black_lines()) <= 6.01)
+  })
+}
+
 test "the marks' positions and distances are in the model's unit" with scenarios {
   (unit, millimeters) = each(("mm", 1.0), ("cm", 10.0), ("inch", 25.4))
   with_tool(() => {
