@@ -184,6 +184,15 @@ fn Tracing.opening_fault(self, printed: PrintedPiece, allowance: F64) -> Text? {
       }
     }
 
+    for at in [0.1, 0.5, 0.9].map(share => ends[0].mix(ends[1], share)) {
+      way = way_across(at, outward, 1.9 * allowance, whole_outline) else continue
+      is_cut =
+        black.any(line => any i in 1..line.size { meeting(way, line[i - 1..=i]) is not none })
+      if not is_cut and way.all(end => distance(end, black) > tolerance) {
+        return "the gap at {at} is filled"
+      }
+    }
+
     // There's room if a disc of twice the allowance can touch the side, away from its ends.
     middle = ends[0].mix(ends[1], 0.5)
     has_room = length(ends) > allowance
@@ -202,6 +211,25 @@ fn Tracing.opening_fault(self, printed: PrintedPiece, allowance: F64) -> Text? {
   })
 
   "a slit strays at {stray}"
+}
+
+// The way straight out from a seam to an edge that's within `reach` and 60 degrees of facing it.
+fn way_across(at: V2, outward: V2, reach: F64, sides: [List<V2>]) -> List<V2>? {
+  ahead = sides.filter_map(side => {
+    facing = (side[1] - side[0]).perpendicular().normalize_or_zero().dot(outward)
+    if facing <= 0 { return none }
+    (try meeting([at, at + outward * reach], side), facing)
+  })
+
+  (spot, facing) = try ahead.min_by(hit => (hit.0 - at).length())
+  if facing > 0.5 { [at, spot] } else { none }
+}
+
+// Where two segments cross.
+fn meeting(first: [V2], second: [V2]) -> V2? {
+  (step, other, between) = (first[1] - first[0], second[1] - second[0], second[0] - first[0])
+  shares = [between.cross(other) / step.cross(other), between.cross(step) / step.cross(other)]
+  if shares.all(share => 0 <= share <= 1) { first[0] + step * shares[0] } else { none }
 }
 
 // How many sets the lines fall into, if those that touch are in one.
