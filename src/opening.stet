@@ -6,7 +6,11 @@
 import ./allowance { Corner, outward }
 import ./geometry { V2 }
 import ./polygon { after, depth, nearest_on_segment }
-import ./slits { hair, shortest_slit, split_by }
+import ./slits { crossing, hair, shortest_slit, split_by }
+
+// Two sides have a gap between them, and not just a corner, if they're within about 60 degrees of
+// facing each other. This is that angle's cosine.
+const least_facing = 0.45
 
 // A straight part of a line that's cut. Those that are joined up are in the same network.
 data Stroke { from: V2, to: V2, network: Int }
@@ -37,6 +41,7 @@ pub fn open_seams(
     if outline.any(corner => corner.is_seam) {
       opening.join(rings_by[i])
       opening.follow(piece[i])
+      opening.snip_notches(piece[i])
     }
 
     all += opening.slits
@@ -115,6 +120,42 @@ fn Opening.follow(edit self, outline: [V2]) {
     path = [stretch.to]
     behind = ahead
   }
+}
+
+// A notch may be so shallow that all of it faces the line across its mouth. It's opened by a snip
+// from there to the deeper end of a wall.
+fn Opening.snip_notches(edit self, outline: [V2]) {
+  for i, from in outline {
+    to = after(outline, i)
+    spots = [0.02, 0.5, 0.98].map(share => from.mix(to, share))
+    if not spots.any(spot => @is_bridged(outline, spot, outward(to - from))) { continue }
+    stretches = @stretches(from, to)
+    snips = [(from, stretches[0]), (to, stretches[stretches.size - 1])].filter_map(
+      ((end, part)) => {
+        stroke = try part.stroke
+        Link { from: end, to: @strokes[stroke].nearest(end), start: stroke, end: stroke }
+      }
+    )
+
+    snip = snips.max_by(link => link.length()) else continue
+    @cut([snip.from, snip.to], [snip.end])
+  }
+}
+
+// Whether uncut paper leads straight out from a spot on the outline to a side that faces it.
+fn Opening.is_bridged(self, outline: [V2], spot: V2, front: V2) -> Bool {
+  var walls = List<(F64, F64)>()
+  for i, from in outline {
+    to = after(outline, i)
+    share = crossing(spot, spot + front * @reach, from, to) else continue
+    facing = -outward(to - from).dot(front)
+    if facing > 0 { walls.push((share * @reach, facing)) }
+  }
+
+  (width, facing) = walls.min_by(wall => wall.0) else return false
+  (near, far) = (spot - front * hair, spot + front * (width + hair))
+  facing > least_facing
+    and @strokes.all(stroke => crossing(near, far, stroke.from, stroke.to) is none)
 }
 
 // Halves a side until each part faces one stroke, or is too short for that to matter.

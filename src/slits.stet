@@ -69,15 +69,20 @@ pub fn split_by(rings: [List<V2>], from: V2, to: V2) -> List<(V2, V2)> {
   var shares: List<F64> = [0, 1]
   for ring in rings {
     for i, a in ring {
-      b = after(ring, i)
-      if (to - from).cross(a - from) * (to - from).cross(b - from) > 0 { continue }
-      share = (a - from).cross(b - a) / (to - from).cross(b - a)
-      if 0 < share < 1 { shares.push(share) }
+      share = crossing(from, to, a, after(ring, i)) else continue
+      shares.push(share)
     }
   }
 
   points = shares.sorted_by(share => share).map(share => from.mix(to, share))
   List.filled_by(points.size - 1, i => (points[i], points[i + 1]))
+}
+
+// The share of the way along a segment where the one from a to b meets it, unless that's at an end.
+pub fn crossing(from: V2, to: V2, a: V2, b: V2) -> F64? {
+  if (to - from).cross(a - from) * (to - from).cross(b - from) > 0 { return none }
+  share = (a - from).cross(b - a) / (to - from).cross(b - a)
+  if 0 < share < 1 { share } else { none }
 }
 
 // Carries the last slit on if it ends at `from`, and otherwise begins another.
