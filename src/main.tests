@@ -348,6 +348,12 @@ test "the file shows a plate with insets of any shape, for any allowance" (seed:
   expect_shown(plate, "seam around faces {faces.join(" ")}", 0.03, [0.5, 2, 5, 30][rng.below(4)])
 }
 
+test "a slit doesn't run on along a hole's wall, and into the piece" with scenarios {
+  steps = [0.0, 1, 11, 15, 40, 41, 42]
+  plate = shapes.grid(6, 6, (x, y) => v3(steps[x], steps[y], 0))
+  expect_shown(plate, "seam around faces 4 9 11 32", 0.01, 1.5)
+}
+
 test "on a cramped piece, a number is still nearest to its own seam" with scenarios {
   marked = "protect within 16 of 4\nseam 14 7\nseam 13 8"
   expect_shown(shapes.crumpled(5, 10, 10), marked, 0.03, 1.5)

@@ -6,7 +6,7 @@
 import ./allowance { Corner, outward }
 import ./geometry { V2 }
 import ./polygon { after, depth, nearest_on_segment }
-import ./slits { crossing, hair, shortest_slit, split_by }
+import ./slits { crossing, hair, shortest_slit, stays_out }
 
 // Two sides have a gap between them, and not just a corner, if they're within about 60 degrees of
 // facing each other. This is that angle's cosine.
@@ -78,7 +78,7 @@ fn Opening.join(edit self, rings: [List<V2>]) {
   }
 
   for link in links.sorted_by(link => link.length()) {
-    if @are_joined(link.start, link.end) or not @is_clear(link.from, link.to) { continue }
+    if @are_joined(link.start, link.end) or not stays_out(@piece, link.from, link.to) { continue }
     @cut([link.from, link.to], [link.start, link.end])
   }
 }
@@ -189,15 +189,7 @@ fn Opening.stroke_facing(self, from: V2, to: V2) -> Int? {
   }
 
   near.sorted_by(pair => pair).map(pair => pair.1).first_where(index => {
-    [from, to].all(end => @is_clear(end, @strokes[index].nearest(end)))
-  })
-}
-
-// Whether a straight cut stays out of the piece. It may run along an outline.
-fn Opening.is_clear(self, from: V2, to: V2) -> Bool {
-  // One point of a part could happen to be beside the tip of a slit.
-  split_by(@piece, from, to).all(((a, b)) => {
-    [0.3, 0.6].all(share => depth(@piece, a.mix(b, share)) < hair / 10)
+    [from, to].all(end => stays_out(@piece, end, @strokes[index].nearest(end)))
   })
 }
 

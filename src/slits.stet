@@ -2,7 +2,7 @@
 // is a line to cut along there. It has material on both sides, and never enters the piece.
 import ./allowance { Corner, outward }
 import ./geometry { V2 }
-import ./polygon { after, distance_to_segment, winding }
+import ./polygon { after, depth, distance_to_segment, nearest_on_segment, winding }
 
 // In millimeters. The rim is followed this far outside it, clear of the cutting line's rounding.
 pub const hair = 0.001
@@ -64,8 +64,24 @@ fn Gap.distance(self, point: V2) -> F64 {
   least
 }
 
+// Whether a straight cut stays out of the piece. It may run along an outline.
+pub fn stays_out(outlines: [List<V2>], from: V2, to: V2) -> Bool {
+  // A cut that runs along a side can enter the piece at its corner, without quite crossing it.
+  var stops = split_by(outlines, from, to).map(part => part.1)
+  for outline in outlines {
+    for corner in outline {
+      if distance_to_segment(corner, from, to) < hair {
+        stops.push(nearest_on_segment(corner, from, to))
+      }
+    }
+  }
+
+  stops = [from] + stops.sorted_by(stop => (stop - from).length())
+  every i in 1..stops.size { depth(outlines, stops[i - 1].mix(stops[i], 0.5)) < hair / 10 }
+}
+
 // Divides a segment wherever a ring meets it, so that each part is all inside or all outside.
-pub fn split_by(rings: [List<V2>], from: V2, to: V2) -> List<(V2, V2)> {
+fn split_by(rings: [List<V2>], from: V2, to: V2) -> List<(V2, V2)> {
   var shares: List<F64> = [0, 1]
   for ring in rings {
     for i, a in ring {
