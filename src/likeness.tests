@@ -166,15 +166,28 @@ fn Tracing.opening_fault(self, printed: PrintedPiece, allowance: F64) -> Text? {
   whole_outline = outline(@made).map(side => @segment(side))
   for i, edge in @edges {
     mate = @edges[..i].first_where(other => other.number == edge.number) else continue
-    across = spots_along([@line(mate).reversed()])
-    for j, at in spots_along([@line(edge)]) {
-      middle = at.mix(across[j], 0.5)
-      if (at - middle).length() > allowance or is_well_inside(middle, whole_outline) { continue }
-      if distance(middle, black) > tolerance and is_inside(middle, printed.cuts) {
-        return "seam {edge.number} isn't cut at {middle}"
+    for k, side in edge.bank.sides.reversed() {
+      other = mate.bank.sides[k]
+      (near, far) = (spots_along([@segment(side)]), spots_along([@segment(other).reversed()]))
+      between = spots_along(List.filled_by(near.size, j => [near[j], far[j]]))
+      if between.any(at => is_well_inside(at, whole_outline)) { continue }
+      for j, at in near {
+        middle = at.mix(far[j], 0.5)
+        half = (at - middle).length()
+        if half > allowance or (half > tolerance and is_inside(middle, whole_outline)) { continue }
+        if distance(middle, black) > tolerance and is_inside(middle, printed.cuts) {
+          return "seam {edge.number} isn't cut at {middle}"
+        }
       }
     }
   }
+
+  // These are the places where a disc that's a little wider than two allowances can't touch the
+  // outline.
+  tight = whole_outline.flat_map(ends => spots_along([ends]).filter(at => {
+    center = at + (ends[0] - ends[1]).perpendicular().normalize_or_zero() * (1.1 * allowance)
+    distance(center, whole_outline) < 1.09 * allowance
+  }))
 
   for ends in seam_sides.map(side => @segment(side)) {
     outward = (ends[0] - ends[1]).perpendicular().normalize_or_zero()
@@ -193,10 +206,9 @@ fn Tracing.opening_fault(self, printed: PrintedPiece, allowance: F64) -> Text? {
       }
     }
 
-    // There's room if a disc of twice the allowance can touch the side, away from its ends.
+    // A slit that opens a tight place may run on across the allowance beside it.
     middle = ends[0].mix(ends[1], 0.5)
-    has_room = length(ends) > allowance
-      and distance(middle + outward * (2 * allowance), whole_outline) > 2 * allowance - 1e-9
+    has_room = length(ends) > allowance and tight.all(at => distance(at, [ends]) > 3 * allowance)
     if has_room and distance(middle + outward * (allowance / 2), printed.slits) < allowance / 4 {
       return "the allowance at {middle} is slit"
     }

@@ -354,6 +354,10 @@ test "a slit doesn't run on along a hole's wall, and into the piece" with scenar
   expect_shown(plate, "seam around faces 4 9 11 32", 0.01, 1.5)
 }
 
+test "what's midway between two far banks isn't cut, if it's just an allowance" with scenarios {
+  expect_shown(shapes.ball(10, 6), "seam 73 10\nseam around faces 7 48 58", 0.03, 1.5)
+}
+
 test "on a cramped piece, a number is still nearest to its own seam" with scenarios {
   marked = "protect within 16 of 4\nseam 14 7\nseam 13 8"
   expect_shown(shapes.crumpled(5, 10, 10), marked, 0.03, 1.5)

@@ -47,21 +47,22 @@ pub fn down_the_middle(
     for (from, to) in split_by(rings, middle[i - 1], middle[i]) {
       at = from.mix(to, 0.5)
       is_spare = winding(cut_lines, at) > 0 and winding(outlines, at) == 0
-      if is_spare and gap.distance(at) <= 2 * allowance { extend(edit slits, from, to) }
+      if is_spare and [from, at, to].any(point => gap.has(point, outlines, 2 * allowance)) {
+        extend(edit slits, from, to)
+      }
     }
   }
 
   slits
 }
 
-fn Gap.distance(self, point: V2) -> F64 {
-  var least = F64.infinity()
-  for i in 1..@first.size {
-    least = min(least, distance_to_segment(point, @first[i - 1], @first[i]))
-    least = min(least, distance_to_segment(point, @second[i - 1], @second[i]))
-  }
-
-  least
+// Whether both banks are within reach of a point, and in plain sight. If they're at two ends of the
+// piece, what's midway between them is in no gap of theirs.
+fn Gap.has(self, point: V2, outlines: [List<V2>], reach: F64) -> Bool {
+  [@first[..], @second[..]].all(bank => any i in 1..bank.size {
+    spot = nearest_on_segment(point, bank[i - 1], bank[i])
+    (spot - point).length() <= reach and stays_out(outlines, spot, point)
+  })
 }
 
 // Whether a straight cut stays out of the piece. It may run along an outline.
