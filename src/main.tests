@@ -358,6 +358,12 @@ test "what's midway between two far banks isn't cut, if it's just an allowance" 
   expect_shown(shapes.ball(10, 6), "seam 73 10\nseam around faces 7 48 58", 0.03, 1.5)
 }
 
+test "a slit is joined up, though the nearest cutting line is behind the piece" with scenarios {
+  var plate = shapes.scaled(shapes.crumpled(7, 8, 18758), 1.018940742988725, 0.25704488200080355)
+  for face in [41, 40, 16, 7, 5] { _ = plate.faces.remove(face) }
+  expect_shown(plate, "seam 62 27\nseam around faces 7 15 37\nseam 42 8", 0.01, 40)
+}
+
 test "on a cramped piece, a number is still nearest to its own seam" with scenarios {
   marked = "protect within 16 of 4\nseam 14 7\nseam 13 8"
   expect_shown(shapes.crumpled(5, 10, 10), marked, 0.03, 1.5)

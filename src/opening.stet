@@ -38,9 +38,10 @@ pub fn open_seams(
   var all = List<List<V2>>()
   for i, outline in outlines {
     var opening = Opening { piece, reach, slits: slits_by[i] }
+    opening.join(rings_by[i])
     if outline.any(corner => corner.is_seam) {
-      opening.join(rings_by[i])
       opening.follow(piece[i])
+      opening.join_strays()
       opening.snip_notches(piece[i])
     }
 
@@ -77,17 +78,36 @@ fn Opening.join(edit self, rings: [List<V2>]) {
     }
   }
 
+  @cut_links(links)
+}
+
+// A slit is still alone if the nearest part of every other line is hidden behind the piece, and no
+// side needed it. It's joined to whatever is in sight.
+fn Opening.join_strays(edit self) {
+  for start in 0..@strokes.size {
+    if @are_joined(start, 0) { continue }
+    @cut_links([@strokes[start].from, @strokes[start].to].flat_map(from => {
+      List.filled_by(@strokes.size, end => @link(from, start, end))
+    }))
+  }
+}
+
+fn Opening.cut_links(edit self, links: [Link]) {
   for link in links.sorted_by(link => link.length()) {
     if @are_joined(link.start, link.end) or not stays_out(@piece, link.from, link.to) { continue }
     @cut([link.from, link.to], [link.start, link.end])
   }
 }
 
+fn Opening.link(self, from: V2, start: Int, end: Int) -> Link {
+  Link { from, to: @strokes[end].nearest(from), start, end }
+}
+
 fn Opening.shortest_link(self, points: [V2], start: Int, first: Int, count: Int) -> Link {
-  var best = Link { from: points[0], to: @strokes[first].from, start, end: first }
+  var best = @link(points[0], start, first)
   for from in points {
     for end in first..first + count {
-      link = Link { from, to: @strokes[end].nearest(from), start, end }
+      link = @link(from, start, end)
       if link.length() < best.length() { best = link }
     }
   }
