@@ -364,6 +364,11 @@ test "a slit is joined up, though the nearest cutting line is behind the piece" 
   expect_shown(plate, "seam 62 27\nseam around faces 7 15 37\nseam 42 8", 0.01, 40)
 }
 
+test "a notch is cut, though its walls face each other for only a short way" with scenarios {
+  saddle = shapes.scaled(shapes.saddle(5), 1.067289638421831, 0.43184397698856814)
+  expect_shown(saddle, "seam around faces 3 8 11 13 17 21\nseam around faces 11 16 25", 0.01, 5)
+}
+
 test "on a cramped piece, a number is still nearest to its own seam" with scenarios {
   marked = "protect within 16 of 4\nseam 14 7\nseam 13 8"
   expect_shown(shapes.crumpled(5, 10, 10), marked, 0.03, 1.5)

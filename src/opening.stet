@@ -143,39 +143,40 @@ fn Opening.follow(edit self, outline: [V2]) {
 }
 
 // A notch may be so shallow that all of it faces the line across its mouth. It's opened by a snip
-// from there to the deeper end of a wall.
+// from there to the deeper end of a wall, and to its other end if that isn't enough.
 fn Opening.snip_notches(edit self, outline: [V2]) {
   for i, from in outline {
     to = after(outline, i)
-    spots = [0.02, 0.5, 0.98].map(share => from.mix(to, share))
-    if not spots.any(spot => @is_bridged(outline, spot, outward(to - from))) { continue }
+    if not @is_bridged(outline, from, to) { continue }
     stretches = @stretches(from, to)
-    snips = [(from, stretches[0]), (to, stretches[stretches.size - 1])].filter_map(
-      ((end, part)) => {
-        stroke = try part.stroke
-        Link { from: end, to: @strokes[stroke].nearest(end), start: stroke, end: stroke }
-      }
-    )
+    var snips = List<Link>()
+    for (end, stretch) in [(from, stretches[0]), (to, stretches[stretches.size - 1])] {
+      if stretch.stroke is some(stroke) { snips.push(@link(end, stroke, stroke)) }
+    }
 
-    snip = snips.max_by(link => link.length()) else continue
-    @cut([snip.from, snip.to], [snip.end])
+    for snip in snips.sorted_by(link => -link.length()) {
+      if @is_bridged(outline, from, to) { @cut([snip.from, snip.to], [snip.end]) }
+    }
   }
 }
 
-// Whether uncut paper leads straight out from a spot on the outline to a side that faces it.
-fn Opening.is_bridged(self, outline: [V2], spot: V2, front: V2) -> Bool {
-  var walls = List<(F64, F64)>()
-  for i, from in outline {
-    to = after(outline, i)
-    share = crossing(spot, spot + front * @reach, from, to) else continue
-    facing = -outward(to - from).dot(front)
-    if facing > 0 { walls.push((share * @reach, facing)) }
+// Whether uncut paper leads straight out from a side to another that faces it. It's looked for at
+// the ends and the middle of the part where they face each other.
+fn Opening.is_bridged(self, outline: [V2], from: V2, to: V2) -> Bool {
+  front = outward(to - from)
+  for i, a in outline {
+    b = after(outline, i)
+    if -front.dot(outward(b - a)) <= least_facing { continue }
+    for share in [0.001, 0.5, 0.999] {
+      near = nearest_on_segment(a, from, to).mix(nearest_on_segment(b, from, to), share)
+      width = @reach * (crossing(near, near + front * @reach, a, b) else continue)
+      (start, end) = (near - front * hair, near + front * (width + hair))
+      is_cut = @strokes.any(stroke => crossing(start, end, stroke.from, stroke.to) is not none)
+      if not is_cut and stays_out(@piece, near, near + front * width) { return true }
+    }
   }
 
-  (width, facing) = walls.min_by(wall => wall.0) else return false
-  (near, far) = (spot - front * hair, spot + front * (width + hair))
-  facing > least_facing
-    and @strokes.all(stroke => crossing(near, far, stroke.from, stroke.to) is none)
+  false
 }
 
 // Halves a side until each part faces one stroke, or is too short for that to matter.
