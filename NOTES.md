@@ -30,7 +30,7 @@
 - A protected area that won't lie flat even by itself is cut out whole and marked not ready. The pattern is still written. If that area is a whole closed surface, it has no outline, and only its caption is drawn.
 - Only seams get an allowance. The model's rim gets none, and is cut even where a seam's allowance reaches over it.
 - Where the two allowances of a seam that joins a piece to itself meet, it's cut midway between its banks, right to its tip.
-- Where a hole or a slot is so narrow that its allowances leave a seam with no cutting line within twice their width, it's cut along the seam line, and has no allowance there.
+- Where allowances fill a hole or a slot that takes another piece, it's cut along its seam line, and has no allowance there. Its last stretch before open paper, a short neck, a shallow notch and an inside corner of about 60° or less get a straight cut through the allowance instead.
 - A seam's number is printed nearer to its own edge than to any other seam of the piece. It's inside the piece if there's room, and otherwise outside it or on the line. On a very rough model, two numbers may overlap.
 - `--stretch` is from 0.01 to 100, and `--allowance` from 0 to 1000.
 - An option that's given twice is refused, so there's at most one file of marks.

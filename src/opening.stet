@@ -116,8 +116,8 @@ fn Opening.shortest_link(self, points: [V2], start: Int, first: Int, count: Int)
 }
 
 // Goes round an outline, and cuts along it wherever it faces no stroke. Each such slit runs on at
-// both ends to the strokes there, so that what filled the gap falls out. This also joins any
-// networks that no straight way could.
+// both ends to the strokes there, so that what filled the gap falls out. A wedge needs just a snip
+// into its corner. This also joins any networks that no straight way could.
 fn Opening.follow(edit self, outline: [V2]) {
   var stretches = List<Stretch>()
   for i, from in outline { stretches += @stretches(from, after(outline, i)) }
@@ -134,7 +134,10 @@ fn Opening.follow(edit self, outline: [V2]) {
 
     if i > first and (path.size > 1 or not @are_joined(behind, ahead)) {
       (way_in, way_out) = (@strokes[behind].nearest(path[0]), @strokes[ahead].nearest(stretch.from))
-      @cut([way_in] + path + [way_out], [behind, ahead])
+      is_wedge = path.size == 3
+        and (way_out - way_in).length() < shortest_slit
+        and stays_out(@piece, path[1], way_in)
+      @cut(if is_wedge { [path[1], way_in] } else { [way_in] + path + [way_out] }, [behind, ahead])
     }
 
     path = [stretch.to]
