@@ -221,6 +221,31 @@ test "the marks' positions and distances are in the model's unit" with scenarios
   })
 }
 
+test "a protected spot is where she says, however far that is from a vertex" with scenarios {
+  with_tool(() => {
+    write_file("square.obj", "v 0 0 0\nv 100 0 0\nv 100 100 0\nv 0 100 0\nf 1 2 4\nf 2 3 4\n")
+    command = "square.obj --marks square.txt -o p.svg"
+    (marked, message) = each(
+      ("protect within 30 of 49,49,0\nseam 2 4\n", "line 2: this seam crosses a protected area"),
+      ("protect within 10 of 0,0,40\n", "line 1: this area is empty"),
+    )
+    write_file("square.txt", marked)
+    refused = run_command(command)
+    expect refused.exit_code == 2 and refused.stdout == "" and refused.stderr.contains(message)
+
+    write_file("square.txt", "protect within 5 of 70,10,0\nseam 2 4\n")
+    stdout = """
+      Model: 2 triangles, 100 x 100 x 0 mm
+      Piece A: 1 triangle, ready to cut, 0% strain
+      Piece B: 1 triangle, ready to cut, 0% strain
+      Seam 1: joins A to B, 141.4 mm
+      Every piece is ready to cut.
+
+      """
+    expect run_command(command) == CommandResult { stdout }
+  })
+}
+
 // A strip of 10 mm squares, each with a name of its own. Its marks put a seam around the first.
 fn write_named_strip(keyword: Str, names: [List<u8>]) {
   strip = shapes.grid(names.size, 1, (x, y) => v3(F64(10 * x), F64(10 * y), 0))
