@@ -1,4 +1,7 @@
-import ./shapes { CornerCount }
+import random
+import ./geometry { V3, v3 }
+import ./pattern { Pattern }
+import ./shapes { CornerCount, Kind, Material }
 
 // The vertices are 1 to 5 in the first row and 21 to 25 in the last. The faces are 1 to 16.
 fn square() -> Mesh { Mesh(shapes.sheet(4), scale: 2) }
@@ -55,6 +58,85 @@ test "an area has just the faces that it names, however many corners they have" 
   }
 }
 
+// A position near the surface, and usually far from any vertex.
+fn spot_near(surface: Mesh, edit rng: random.Rng) -> V3 {
+  [a, b, c] = surface.corners(rng.below(surface.triangle_count()))
+  a.mix(b, rng.float()).mix(c, rng.float()) + v3(rng.float(), rng.float(), rng.float()) * 5
+}
+
+test "an area has just the triangles that reach within its distance of its spot" (
+  kind: Kind,
+  seed: u64,
+) {
+  var rng = random.new(seed)
+  (scale, shape) = (each(1.0, 25.4), kind.model([]))
+  (spot, radius) = (spot_near(Mesh(shape), edit rng), 9 + 30 * rng.float())
+  (surface, area) = (Mesh(shape, scale), "within {radius} of {spot.x},{spot.y},{spot.z}")
+  is_protected = parse("protect {area}", surface, Map(), scale).is_protected
+  for triangle, is_in_area in is_protected {
+    // The triangle is covered with points, and no part of it is farther than `step` from them all.
+    [a, b, c] = surface.corners(triangle)
+    step = ((b - a).length() + (c - a).length()) / scale / 20
+    var nearest = F64.infinity()
+    for i in 0..=20 {
+      for j in 0..=20 - i {
+        point = a + (b - a) * (F64(i) / 20) + (c - a) * (F64(j) / 20)
+        nearest = min(nearest, (point / scale - spot).length())
+      }
+    }
+
+    expect if is_in_area { nearest <= radius + step } else { nearest > radius }
+  }
+
+  if is_protected.all(is_in_area => is_in_area) { return }
+  around = parse("seam around {area}", surface, Map(), scale)
+  for side, across in surface.across {
+    other = across else continue
+    expect around.is_cut(surface.edge(side)) == (is_protected[side / 3] != is_protected[other / 3])
+  }
+}
+
+test "no seam passes nearer to a protected spot than the distance that she gave" (
+  kind: Kind,
+  material: Material,
+  seed: u64,
+) {
+  var rng = random.new(seed)
+  surface = Mesh(kind.model([]))
+  (spot, radius) = (spot_near(surface, edit rng), 9 + 30 * rng.float())
+  var text = "protect within {radius} of {spot.x},{spot.y},{spot.z}\n"
+  for _ in 0..4 {
+    line = "seam {1 + rng.below(surface.welded.size)} {1 + rng.below(surface.welded.size)}\n"
+    _ = parse(text + line, surface, Map()) catch _ { continue }
+    text += line
+  }
+
+  whole = Pattern(surface, parse(text, surface, Map()), material.limit)
+  for edge in whole.edges {
+    part = whole.pieces[edge.bank.piece].part
+    for side in edge.bank.sides {
+      (from, to) = (part.points[part.starts[side]], part.points[part.end(side)])
+      expect every i in 0..=50 { (from.mix(to, F64(i) / 50) - spot).length() > radius }
+    }
+  }
+}
+
+test "a triangle that's at just that distance is in the area, however the numbers round" (
+  tenths: u8,
+) {
+  (scale, offset) = (each(1.0, 10.0, 25.4), Int(tenths) % 50)
+  surface = Mesh(shapes.sheet(4), scale)
+  (distance, x) = ("{offset / 10}.{offset % 10}", "1{offset / 10}.{offset % 10}")
+
+  // The seam is on the line where x is 10.
+  expect parse(
+    "protect within {distance} of {x},13.7,0\nseam 2 22",
+    surface,
+    Map(),
+    scale,
+  ) fails BadInput { message: "line 2: this seam crosses a protected area" }
+}
+
 test "a mistyped name with a # in it isn't taken for a shorter one" {
   groups = Map<Text, List<Int>>.of_pairs([("Material", [0]), ("Material #25", [1])])
   expect parse("protect Material #52", square(), groups) fails BadInput {
@@ -79,6 +161,9 @@ test "a mistake in the marks is reported with its line" {
     ("protect faces 9-17", "line 1: there is no face 9-17"),
     ("protect nose", "line 1: the model has no object, group or material \"nose\""),
     ("protect within -1 of 3", "line 1: this area is empty"),
+    ("seam around within 1 of 20,20,2", "line 1: this area is empty"),
+    ("protect within 1 of 1e308,-1e308,0", "line 1: this area is empty"),
+    ("protect within 1 of 26", "line 1: 26 isn't one of the model's vertices, or a position x,y,z"),
     ("\ncut 1 2", "line 2: a mark begins with seam or protect"),
   )
   expect read(text) fails BadInput { message }
