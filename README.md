@@ -26,7 +26,7 @@ Write one on each line. A `#` with a space on each side starts a comment, and so
 | `seam around AREA` | Cut along an area's border |
 | `protect AREA` | Never cut inside this area |
 
-A POINT is a vertex's number, counting from 1, or a position such as `0,0,100`, which means the nearest vertex. An AREA is the name of an object, group or material in the OBJ file, or `faces 3 7-9`, or `within DISTANCE of POINT`. Positions and distances are in the model's unit.
+A POINT is a vertex's number, counting from 1, or a position such as `0,0,100`. A `seam` line goes through the vertex that's nearest to a position. An AREA is the name of an object, group or material in the OBJ file, or `faces 3 7-9`, or `within DISTANCE of POINT`. That last is every triangle with any part at or within that distance of that very point, and it's refused if there's none. Positions and distances are in the model's unit.
 
 ## Using the pattern
 The pattern is one sheet. Print it at 100%, in poster mode if it's larger than your paper, and measure its 100 mm ruler. The printed side is the outside, which is the side that the model's faces point to.

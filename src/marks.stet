@@ -1,9 +1,12 @@
 // Reads the maker's marks: the seams that she wants, and the areas that must stay unbroken.
 import ./cuts { Cuts }
-import ./geometry { distance_to_triangle }
+import ./geometry { V3, distance_to_triangle }
 import ./mesh { Mesh }
 import ./model { BadInput, bad_line, name_in, parse_number, parse_position, words_of }
 import ./routes { Link, Routes }
+
+// In millimeters. A triangle that's at just an area's distance may be measured this much farther.
+const rounding = 1e-9
 
 // What a mark can refer to.
 type Scene { surface: read Mesh, groups: read Map<Text, List<Int>>, scale: F64 }
@@ -48,9 +51,9 @@ fn Scene.area(self, line: Str, keywords: Size) -> Set<Int> {
   triangles = match words {
     ["within", distance, "of", point] => {
       radius = parse_number(distance) else fail BadInput { message: "{distance} isn't a distance" }
-      center = @surface.vertices[@vertex(point)]
+      center = @position(point)
       @triangles_where(triangle => {
-        distance_to_triangle(center, @surface.corners(triangle)) <= radius * @scale
+        distance_to_triangle(center, @surface.corners(triangle)) <= radius * @scale + rounding
       })
     }
     ["faces", _, ..] => {
@@ -86,16 +89,25 @@ fn Scene.face_range(self, word: Str) -> (Int, Int) {
   }
 }
 
-// The vertex that a number names, or the nearest one to a position such as 0,1.5,-2.
+// The vertex that a number names, or the nearest one to a position.
 fn Scene.vertex(self, word: Str) -> Int {
-  if word.to_int() is some(number) and 1 <= number <= @surface.welded.size {
-    return @surface.welded[number - 1]
-  }
+  if @numbered_vertex(word) is some(vertex) { return vertex }
+  position = @position(word)
+  @surface.starts.min_by(vertex => (@surface.vertices[vertex] - position).length())
+    else panic("a mesh has a triangle")
+}
 
+// Where a vertex's number or a position such as 0,1.5,-2 is, in millimeters.
+fn Scene.position(self, word: Str) -> V3 {
+  if @numbered_vertex(word) is some(vertex) { return @surface.vertices[vertex] }
   position = parse_position(word.split(',').list())
     else fail BadInput { message: "{word} isn't one of the model's vertices, or a position x,y,z" }
-  @surface.starts.min_by(vertex => (@surface.vertices[vertex] - position * @scale).length())
-    else panic("a mesh has a triangle")
+  position * @scale
+}
+
+fn Scene.numbered_vertex(self, word: Str) -> Int? {
+  number = try word.to_int()
+  if 1 <= number <= @surface.welded.size { @surface.welded[number - 1] } else { none }
 }
 
 fn Scene.border(self, area: Set<Int>) -> List<Int> {
