@@ -468,6 +468,35 @@ test "marks whose lines end in CR aren't lost in their first comment" with scena
   })
 }
 
+test "a text STL file in capitals is read" with scenarios {
+  with_tool(() => {
+    write_file(
+      "plate.stl",
+      """
+        SOLID PLATE\nFACET NORMAL 0 0 1\nOUTER LOOP
+        VERTEX 0 0 0\nVERTEX 1.0E+02 0 0\nVERTEX 0 50 0
+        ENDLOOP\nENDFACET\nENDSOLID PLATE
+
+        """,
+    )
+    stdout = """
+      Model: 1 triangle, 100 x 50 x 0 mm
+      Piece A: 1 triangle, ready to cut, 0% strain
+      Every piece is ready to cut.
+
+      """
+    expect run_command("plate.stl -o p.svg") == CommandResult { stdout }
+  })
+}
+
+test "marks that were saved as UTF-16 are read" with scenarios {
+  with_tool(() => {
+    write_file("wide.txt", concat([[0xff, 0xfe], "s\0e\0a\0m\0 \02\0 \02\02\0"]))
+    plain = run_command("sheet.obj --marks seam.txt -o p.svg")
+    expect run_command("sheet.obj --marks wide.txt -o q.svg") == plain
+  })
+}
+
 test "a mistake is explained, and nothing is written" with scenarios {
   (arguments, exit_code, message) = each(
     ("none.obj -o p.svg", 2, "none.obj: no such file or folder"),
