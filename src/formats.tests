@@ -44,6 +44,12 @@ test "a model reads the same, however its text is laid out" (seed: u64) {
   expect parse_model(text) == parse_model(plain)
 }
 
+test "a text STL file reads the same in any mix of cases" (seed: u64) {
+  var rng = random.new(seed)
+  mixed = as_text.bytes.map(letter => if rng.below(2) == 0 { letter } else { letter.upper_ascii() })
+  expect parse_model(mixed) == parse_model(as_text)
+}
+
 test "an STL file that was cut short is refused" {
   expect parse_model(as_binary()[..120]) fails BadInput {
     message: "it isn't an OBJ file or a whole STL file",
