@@ -24,6 +24,7 @@
 - A face that's wound the other way from most of its surface is turned round.
 - A model is refused if a face has no area (it's under a millionth of a millimeter thick) or repeats another, if more than two faces share an edge, or if it's one-sided, like a Möbius strip.
 - A vertex more than 20 m from the origin is refused. That's a wrong unit, and exact arithmetic needs some range.
+- A text STL file's keywords may be in any mix of cases. A model in UTF-16 is refused, though marks may be in it.
 - A name may have a `#` in it, as `Material #25` does, and needn't be UTF-8. An object, a group and a material with the same name are one area. `g Helmet Visor` puts faces in `Helmet Visor`, and also in `Helmet` and `Visor`.
 - A seam that cuts nothing, such as one along the rim, is refused, and so is an empty area.
 - A piece is split in two where a dart can't help, as on a saddle, where its banks would overlap.

@@ -18,7 +18,7 @@ The model is an OBJ or STL file. Cuts follow its edges. A few thousand triangles
 It exits with 0 if every piece is ready to cut, 1 if one isn't, 2 for a mistake in the input, and 3 if the output couldn't be written.
 
 ## Marks
-Write one on each line. A `#` with a space on each side starts a comment, and so does one at the start of a line.
+Write one on each line, in UTF-8, or in UTF-16 with a byte-order mark. A `#` with a space on each side starts a comment, and so does one at the start of a line.
 
 | Mark | Meaning |
 |-|-|

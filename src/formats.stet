@@ -10,5 +10,6 @@ pub fn parse_model(bytes: [u8]) -> Model {
   }
 
   text = decode(bytes)
-  if text.trim_start().starts_with("solid") { stl.parse_text(text) } else { obj.parse(text) }
+  is_stl = text.trim_start().first_bytes(5).lower_ascii() == "solid"
+  if is_stl { stl.parse_text(text) } else { obj.parse(text) }
 }

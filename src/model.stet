@@ -25,9 +25,25 @@ pub fn parse_position(words: [Str]) -> V3? {
 }
 
 // A file's text, with LF after each line, and without the byte-order mark that some editors add.
+pub fn decode(bytes: [u8]) -> Text {
+  text = match bytes {
+    [0xff, 0xfe, ..] => from_utf16(bytes[2..], pair => pair.le16(0))
+    [0xfe, 0xff, ..] => from_utf16(bytes[2..], pair => pair.be16(0))
+    else => from_utf8(bytes)
+  }
+
+  text.trim_prefix("\u{feff}").replace("\r\n", "\n").replace("\r", "\n")
+}
+
+// Half a unit at the end becomes the replacement character, so that a word that was cut short isn't
+// taken for another.
+fn from_utf16(bytes: [u8], unit_of: fn([u8]) -> u16?) -> Text {
+  Text.from_utf16(bytes.chunks(2).map(pair => unit_of(pair) else 0xfffd))
+}
+
 // Older programs don't write UTF-8. A byte that isn't is read as Latin-1, so that two names that
 // differ in the file still differ.
-pub fn decode(bytes: [u8]) -> Text {
+fn from_utf8(bytes: [u8]) -> Text {
   var text = "", at = 0
   while at < bytes.size {
     (letter, size) = bytes.decode_char(at) else (Char(bytes[at]), 1)
@@ -35,7 +51,7 @@ pub fn decode(bytes: [u8]) -> Text {
     at += size
   }
 
-  text.trim_prefix("\u{feff}").replace("\r\n", "\n").replace("\r", "\n")
+  text
 }
 
 // The words of a line, without a comment.

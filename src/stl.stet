@@ -36,7 +36,7 @@ pub fn parse_text(text: Str) -> Model {
   var shape = Model {}, has_ended = false
   for index, line in text.lines() {
     words = words_of(line)
-    keyword = words.first() else continue
+    keyword = words.first()?.lower_ascii() else continue
     has_ended = keyword == "endsolid"
     if keyword == "vertex" {
       vertex =
