@@ -461,6 +461,20 @@ test "a closed model that's protected all over gets only a caption, and isn't re
   })
 }
 
+test "a triangle that's too thin to lay flat isn't blamed on a protected area" with scenarios {
+  with_tool(() => {
+    write_file("sliver.obj", "v 0 0 0\nv 600 0 0\nv 360 0.000002 0\nf 1 2 3\n")
+    stdout = """
+      Model: 1 triangle, 600 x 0 x 0 mm
+      Piece A: 1 triangle, NOT READY, 0.01% strain is over the limit
+      NOT READY: a triangle is too thin to lay flat. Use a larger --stretch.
+
+      """
+    outcome = run_command("sliver.obj --stretch 0.01 -o p.svg")
+    expect outcome == CommandResult { exit_code: 1, stdout }
+  })
+}
+
 test "marks whose lines end in CR aren't lost in their first comment" with scenarios {
   with_tool(() => {
     write_file("mac.txt", "# My marks\rprotect faces 1-24\r")
