@@ -1,3 +1,4 @@
+import ./obj
 import ./shapes
 
 test "the report names each seam's own pieces, and its length on the model" {
@@ -19,6 +20,35 @@ test "one piece that isn't ready is enough to say so, with its strain in percent
   expect whole.pieces.any(made => made.is_ready())
   expect lines.count(line => line.contains("% strain is over the limit")) == 1
   expect lines[lines.size - 1].starts_with("NOT READY")
+}
+
+test "the last line blames a protected area just when an unready piece has some of one" {
+  // No part touches another. The plate is always ready, and the sliver and the cone never are.
+  (has_sliver, has_cone) = (each(false, true), each(false, true))
+  (is_plate_protected, is_sliver_protected) = (each(false, true), each(false, true))
+  var model = "v 0 50 0\nv 50 50 0\nv 0 90 0\ng plate\nf 1 2 3\n"
+  var marked = if is_plate_protected { "protect plate\n" } else { "" }
+  if has_sliver {
+    model += "v 0 0 0\nv 600 0 0\nv 360 0.000002 0\ng sliver\nf -3 -2 -1\n"
+    if is_sliver_protected { marked += "protect sliver\n" }
+  }
+
+  if has_cone {
+    model += "v 0 0 50\nv 30 0 50\nv 0 30 50\nv 10 10 70\n"
+    model += "g cone\nf -4 -3 -1\nf -3 -2 -1\nf -2 -4 -1\n"
+    marked += "protect cone\n"
+  }
+
+  shape = obj.parse(model)
+  last = report(Mesh(shape), shapes.pattern_of(shape, marked, 0.0001)).lines().last()
+  expect last
+    == if has_cone or (has_sliver and is_sliver_protected) {
+      "NOT READY: a protected area won't lie flat. Protect less of it, or use a stretchier material."
+    } else if has_sliver {
+      "NOT READY: a triangle is too thin to lay flat. Use a larger --stretch."
+    } else {
+      "Every piece is ready to cut."
+    }
 }
 
 expect percent(0.031234) == "3.12%"
