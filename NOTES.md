@@ -29,6 +29,7 @@
 - A seam that cuts nothing, such as one along the rim, is refused, and so is an empty area.
 - A piece is split in two where a dart can't help, as on a saddle, where its banks would overlap.
 - A protected area that won't lie flat even by itself is cut out whole and marked not ready. The pattern is still written. If that area is a whole closed surface, it has no outline, and only its caption is drawn.
+- If a piece is unready, the report's last line blames a protected area when an unready piece has a protected triangle, and otherwise a triangle that's too thin.
 - Only seams get an allowance. The model's rim gets none, and is cut even where a seam's allowance reaches over it.
 - Where the two allowances of a seam that joins a piece to itself meet, it's cut midway between its banks, right to its tip.
 - Where allowances fill a hole or a slot that takes another piece, it's cut along its seam line, and has no allowance there. Its last stretch before open paper, a short neck, a shallow notch and an inside corner of about 60° or less get a straight cut through the allowance instead.

@@ -12,6 +12,7 @@ pub type Pattern {
   pub readonly pieces: List<Piece>,  // The largest comes first.
   pub readonly homes: List<Place>,   // Where each of the mesh's triangles is.
   pub readonly edges: List<NumberedEdge>,
+  pub readonly is_protected: List<Bool>,  // For each of the mesh's triangles.
 }
   claim each_number_is_on_two(@edges)
   claim each_triangle_is_in_one(@pieces, @homes)
@@ -30,7 +31,7 @@ fn triangle_at(pieces: [Piece], place: Place) -> Int? {
 
 // `limit` is the share by which the material can stretch.
 pub fn Pattern.new(surface: Mesh, marks: Cuts, limit: F64) -> Pattern {
-  claim result.homes.size == surface.triangle_count()
+  claim result.homes.size == surface.triangle_count(), result.is_protected == marks.is_protected
   claim numbers_show_the_joins(surface, result.pieces, result.edges)
   claim every made in result.pieces {
     is_part_of(made, surface) and obeys(made, surface, marks, limit)
@@ -55,7 +56,7 @@ pub fn Pattern.new(surface: Mesh, marks: Cuts, limit: F64) -> Pattern {
 
   homes = find_homes(pieces, surface.triangle_count()) else panic("a triangle was lost or repeated")
   numbered = numbered_edges(surface, pieces, homes)
-  Pattern { pieces, homes, edges: numbered }
+  Pattern { pieces, homes, edges: numbered, is_protected: marks.is_protected }
 }
 
 // Whether the shape that the piece was inspected against is the model's, and each two triangles

@@ -18,7 +18,7 @@ const fuss_of_a_piece = 4.0
 data Trial { edges: List<Int>, merit: F64, parts: List<Draft> }
 
 // `limit` is the share by which the material can stretch. A piece is left unready only if it's
-// protected all over.
+// protected all over, or is a triangle that's too thin to lay flat.
 pub fn plan(surface: Mesh, edit edges: Cuts, limit: F64) -> List<Piece> {
   claim keeps_marks(old edges, edges)
 

@@ -39,8 +39,22 @@ pub fn describe_model(surface: Mesh) -> Text {
 pub fn conclusion(whole: Pattern) -> Str {
   claim result.starts_with("Every piece is ready") == whole.pieces.all(made => made.is_ready())
 
+  // It never blames a protected area unless a piece that isn't ready has some of one.
+  claim if result.starts_with("NOT READY: a protected") {
+    any made in whole.pieces {
+      not made.is_ready()
+        and any triangle in made.part.triangles { whole.is_protected.get(triangle) == true }
+    }
+  }
+
   if whole.is_ready() { return "Every piece is ready to cut." }
-  "NOT READY: a protected area won't lie flat. Protect less of it, or use a stretchier material."
+  for made in whole.pieces {
+    if not made.is_ready() and made.part.triangles.any(triangle => whole.is_protected[triangle]) {
+      return "NOT READY: a protected area won't lie flat. Protect less of it, or use a stretchier material."
+    }
+  }
+
+  "NOT READY: a triangle is too thin to lay flat. Use a larger --stretch."
 }
 
 fn count_triangles(count: Int) -> Text { count.with_noun("triangle", "triangles") }
