@@ -12,6 +12,10 @@ import ./slits { crossing, hair, shortest_slit, stays_out }
 // facing each other. This is that angle's cosine.
 const least_facing = 0.45
 
+// If this many of the nearest strokes are all behind the piece, a side is taken to be in a gap, and
+// is cut along. With a wide allowance, it would be slow to try the rest.
+const most_tries = 8
+
 // A straight part of a line that's cut. Those that are joined up are in the same network.
 data Stroke { from: V2, to: V2, network: Int }
 
@@ -40,9 +44,11 @@ pub fn open_seams(
     var opening = Opening { piece, reach, slits: slits_by[i] }
     opening.join(rings_by[i])
     if outline.any(corner => corner.is_seam) {
-      opening.follow(piece[i])
+      ring = piece[i]
+      sides = List.filled_by(ring.size, j => opening.stretches(ring[j], after(ring, j)))
+      opening.follow(ring, sides.flat_map(side => copy side))
       opening.join_strays()
-      opening.snip_notches(piece[i])
+      opening.snip_notches(ring, sides)
     }
 
     all += opening.slits
@@ -118,9 +124,7 @@ fn Opening.shortest_link(self, points: [V2], start: Int, first: Int, count: Int)
 // Goes round an outline, and cuts along it wherever it faces no stroke. Each such slit runs on at
 // both ends to the strokes there, so that what filled the gap falls out. A wedge needs just a snip
 // into its corner. This also joins any networks that no straight way could.
-fn Opening.follow(edit self, outline: [V2]) {
-  var stretches = List<Stretch>()
-  for i, from in outline { stretches += @stretches(from, after(outline, i)) }
+fn Opening.follow(edit self, outline: [V2], stretches: [Stretch]) {
   first = stretches.find_where(stretch => stretch.stroke is not none)
     else return @cut(outline + [outline[0]], [])
 
@@ -147,18 +151,17 @@ fn Opening.follow(edit self, outline: [V2]) {
 
 // A notch may be so shallow that all of it faces the line across its mouth. It's opened by a snip
 // from there to the deeper end of a wall, and to its other end if that isn't enough.
-fn Opening.snip_notches(edit self, outline: [V2]) {
-  for i, from in outline {
-    to = after(outline, i)
-    if not @is_bridged(outline, from, to) { continue }
-    stretches = @stretches(from, to)
+fn Opening.snip_notches(edit self, outline: [V2], sides: [List<Stretch>]) {
+  for side in sides {
+    (first, last) = (side[0], side[side.size - 1])
     var snips = List<Link>()
-    for (end, stretch) in [(from, stretches[0]), (to, stretches[stretches.size - 1])] {
+    for (end, stretch) in [(first.from, first), (last.to, last)] {
       if stretch.stroke is some(stroke) { snips.push(@link(end, stroke, stroke)) }
     }
 
     for snip in snips.sorted_by(link => -link.length()) {
-      if @is_bridged(outline, from, to) { @cut([snip.from, snip.to], [snip.end]) }
+      if not @is_bridged(outline, first.from, last.to) { break }
+      @cut([snip.from, snip.to], [snip.end])
     }
   }
 }
@@ -212,7 +215,7 @@ fn Opening.stroke_facing(self, from: V2, to: V2) -> Int? {
     }
   }
 
-  near.sorted_by(pair => pair).map(pair => pair.1).first_where(index => {
+  near.sorted_by(pair => pair).first_items(most_tries).map(pair => pair.1).first_where(index => {
     [from, to].all(end => stays_out(@piece, end, @strokes[index].nearest(end)))
   })
 }
