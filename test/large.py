@@ -91,6 +91,13 @@ for number, (first, second) in by_number.items():
     for length in (sum(side_lengths(first)), sum(side_lengths(second))):
         assert abs(float(reported[number]) - length) <= LIMIT * length + 0.06, number
 
+# The ends and the middle of each seam line are within twice the allowance of a cutting line.
+black = paths(sheet, "cut") + [[ring[-1], ring[0]] for ring in paths(sheet, "cut", "Z")]
+black = [side for line in black for side in zip(line, line[1:]) if side[0] != side[1]]
+for line in seams:
+    for point in (line[0], line[len(line) // 2], line[-1]):
+        assert any(distance(point, side) <= 2 * ALLOWANCE for side in black), point
+
 # The paper to cut out is the model's area, and at most a strip along each seam line more. Strains
 # that grow and shrink an area nearly cancel. SVG's y points down, so a ring's area is negative.
 sides = [side for ring in paths(sheet, "cut", "Z") for side in zip(ring, ring[1:] + ring[:1])]
