@@ -31,7 +31,14 @@ A POINT is a vertex's number, counting from 1, or a position such as `0,0,100`. 
 ## Using the pattern
 The pattern is one sheet. Print it at 100%, in poster mode if it's larger than your paper, and measure its 100 mm ruler. The printed side is the outside, which is the side that the model's faces point to.
 
-Cut along the solid black lines, including any that run into a piece. Join the two edges that have the same number along their dashed blue lines, matching the dots and notches. A piece in dashed red is **not** ready to cut, and its caption says why.
+Cut along all the solid black lines. Where allowances fill a gap, one runs through it: down the middle of a dart, or along the seam line of a narrow hole or slot, which then has no allowance. Join the two edges that have the same number along their dashed blue lines, matching the dots and notches. A piece in dashed red is **not** ready to cut, and its caption says why.
+
+## Limits
+| Limit | What you can do |
+|-|-|
+| A crack in the model that's wider than 0.001 mm is taken for two rims. It gets no number or allowance, even in a protected area, and there's no warning. | Close it in your modeling program, by merging the vertices on its two sides. |
+| A model that's inside out isn't turned round, so its pieces are printed as seen from inside. | Flip its faces' normals in your modeling program, or take the printed side as the inside. |
+| A sharp crease gets no preference as a seam, so a plain can may come out in 7 pieces. | Mark each crease as a seam, such as the can's two circles. |
 
 ## What's proved, checked and tested
 The proofs and the checks cover the pattern in memory, from the model's triangles to each piece's drawing. Reading your files comes before that, and writing the SVG comes after it, and both are only tested.
@@ -39,7 +46,7 @@ The proofs and the checks cover the pattern in memory, from the model's triangle
 Proved:
 - A piece is called ready just when all its triangles are face up, no two overlap, and each one's measured strain is within the limit. Flips and overlaps are decided exactly. The formula that measures strain is only tested.
 - Each of a piece's triangles is laid flat, and it's joined there at both ends of every edge that isn't cut.
-- The drawing of a piece that isn't ready has no line to cut along. The report's last line says that every piece is ready just when every piece is.
+- The drawing of a piece that isn't ready has no line to cut along. The report's last line says that every piece is ready just when every piece is, and it never blames a protected area unless an unready piece has a protected triangle.
 - Each seam number is given to exactly two edges, and is in the drawing of each one's piece. Where it's drawn is only tested.
 - The planner's record of cuts never cuts a protected edge or closes a marked seam.
 
@@ -50,10 +57,10 @@ Checked on every run. If a check fails, the command stops, and it's proved that 
 - The finished pieces have no cut inside a protected area, and have every marked seam.
 
 Only tested:
-- Reading models and marks: closing cracks, dividing faces into triangles, which triangles an area has, and the way that a seam takes.
+- Reading models and marks: closing cracks, dividing faces into triangles, which triangles an area has, and the way that a seam takes. So it's only tested that no seam comes within the distance that you gave of a protected spot.
 - The flattening, the choice of darts, and the exit codes.
-- That only a wholly protected piece is left unready. There's one known exception: with `--stretch` near 0.01, a triangle about 0.00001 mm thick can be.
-- The SVG file. The tests read it back and trace each piece over its picture, for generated shapes, marks and allowances. That checks its size, its cutting line and allowance, that the rim and the marked seams are cut, its seam lines, dots and notches, that each number is nearest to its own edge, and that pieces are clear of each other. A piece that flips or overlaps isn't traced. The units, the ruler and the limit are compared with figures worked out by hand.
+- That only a wholly protected piece is left unready. There's one known exception: with `--stretch` near 0.01, a triangle about 0.00001 mm thick can be, and the report then says to use a larger one.
+- The SVG file. The tests read it back and trace each piece over its picture, for generated shapes, marks and allowances. That checks its size, its cutting line and allowance, that the rim is cut, that every seam is cut open and no cut enters a piece, its seam lines, dots and notches, that each number is nearest to its own edge, and that pieces are clear of each other. A piece that flips or overlaps isn't traced. The units, the ruler and the limit are compared with figures worked out by hand.
 - A model of 20,000 triangles, whose file test/large.py measures. That script needs Python 3.10 or later.
 
 The search for darts is greedy, so a pattern may not be symmetric or have the fewest cuts.
