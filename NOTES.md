@@ -12,6 +12,8 @@ None.
 6. What I print is full size.
 7. On a ready piece, cutting along the black lines opens every numbered seam, and never cuts into the piece.
 8. No seam passes nearer to a spot that I protected than the distance that I gave.
+9. Taped together by their crosses, the pages give every piece once, whole and at full size, with each seam number on exactly two edges.
+10. No page has a solid black line, except where a ready piece is to be cut.
 
 ## Other rules
 - Squeezing counts as stretching, and the one limit applies to both.
@@ -37,3 +39,11 @@ None.
 - `--stretch` is from 0.01 to 100, and `--allowance` from 0 to 1000.
 - An option that's given twice is refused, so there's at most one file of marks.
 - `--out` replaces an existing file, unless it's one of the inputs.
+- In a PDF, paper never changes the pieces, seams or numbers. A piece is the SVG's, turned, and its labels stay upright.
+- Nothing is printed within 10 mm of a page's edges. The next 10 mm at the bottom hold the page's number and the ruler, and pieces appear only in the rest, which is the frame.
+- A piece takes no more pages than the smallest grid of frames that holds it and its allowance, at some turn, with 20 mm to spare each way. If that's one frame, it isn't divided.
+- A page with no part of a divided piece is left out. One that's wholly inside it is kept, and so is one whose only part is in an overlap, since its crosses may be needed.
+- Each seam number can be read whole on at least one page.
+- Each page of a divided piece has its caption below the frame, and `DO NOT CUT` if it's unready.
+- Divided pieces come first, by letter, row by row from the top left. Then come the shared pages, by their first letters, and then the maps, six to a page.
+- A PDF of over 500 pages, counting maps but not pages that are left out, is refused. So is `--paper` without a `.pdf` name. Neither touches an existing file.
