@@ -85,9 +85,8 @@ fn run(options: Options) -> Exit {
   }
 
   whole = Pattern(surface, marked, options.stretch / 100)
-  stencils = List.filled_by(whole.pieces.size, piece => {
-    stencil.draw(whole, piece, options.allowance, span => span.x * span.y)
-  })
+  stencils =
+    List.filled_by(whole.pieces.size, piece => stencil.draw(whole, piece, options.allowance))
 
   contents = svg.render(packing.pack_together(stencils + [ruler()]))
   io.save(options.out.path(), contents) catch e { fail lost(e) }

@@ -2,6 +2,7 @@
 import math { tau }
 import ./allowance { Corner, cutting_lines }
 import ./drawing { Drawing, Label, Pen, Shape, black, red }
+import ./figure { Figure, span_for }
 import ./geometry { V2, direction, v2 }
 import ./mesh { next_side }
 import ./opening { open_seams }
@@ -14,8 +15,6 @@ import ./slits { Gap }
 const notch_spacing = 45.0
 const notch_length = 2.5
 const number_heights: List<F64> = [4.5, 3.5, 2.5, 1.8]
-const caption_room = 6.0
-const padding = 3.0  // Enough for a notch that sticks out of a sliver.
 
 // A piece that's been turned to suit the paper, and the marks that are on it so far.
 type Stencil {
@@ -26,12 +25,21 @@ type Stencil {
   labels: List<Label> = [],
 }
 
-// The piece is turned so that `waste` is least for the drawing's width and height.
-pub fn draw(whole: Pattern, piece: Int, allowance: F64, waste: fn(V2) -> F64) -> Drawing {
+pub fn draw(whole: Pattern, piece: Int, allowance: F64) -> Drawing {
   // Nothing in the drawing of a piece that isn't ready is a line to cut along.
   claim if not whole.pieces[piece].is_ready() { not result.shapes.any(shape => shape.is_to_cut()) }
 
   // Each of the piece's edges has its number in the drawing.
+  claim every edge in whole.edges {
+    if edge.bank.piece == piece { result.shapes.any(shape => shape.says("{edge.number}")) }
+  }
+
+  figure_of(whole, piece, allowance).captioned()
+}
+
+// The piece is turned so that it and its caption take the least paper.
+pub fn figure_of(whole: Pattern, piece: Int, allowance: F64) -> Figure {
+  claim if not whole.pieces[piece].is_ready() { not result.shapes.any(shape => shape.is_to_cut()) }
   claim every edge in whole.edges {
     if edge.bank.piece == piece { result.shapes.any(shape => shape.says("{edge.number}")) }
   }
@@ -46,15 +54,15 @@ pub fn draw(whole: Pattern, piece: Int, allowance: F64, waste: fn(V2) -> F64) ->
   cut_lines = cutting_lines(outlines, allowance)
   color = if made.is_ready() { black } else { red }
   text = "{piece_name(piece)}: {status(made)}"
-  caption = Label { text, at: v2(padding, 2), height: 2.8, color, is_centered: false }
+  caption = Label { text, at: V2.zero(), height: 2.8, color, is_centered: false }
 
   // A piece that folds over may stray outside its cutting line, and a closed one has no outline.
   corners = outlines.flat_map(outline => outline.map(corner => corner.at))
   outermost = cut_lines.flat_map(line => copy line) + corners + [made.start(0)]
-  turn = List
-      .filled_by(180, degrees => direction(F64(degrees).to_radians()))
-      .min_by(each_turn => waste(span_for(Extent.of(turned(outermost, each_turn)), caption)))
-    else panic("there are turns to choose from")
+  turn = List.filled_by(180, degrees => direction(F64(degrees).to_radians())).min_by(each_turn => {
+    span = span_for(Extent.of(turned(outermost, each_turn)).span(), caption)
+    span.x * span.y
+  }) else panic("there are turns to choose from")
 
   var marked = Stencil { made, turn, seam_sides: seam_sides.keys() }
   marked.outlines = outlines.map(outline => outline.map(corner => corner.at.rotate(turn)))
@@ -78,13 +86,8 @@ pub fn draw(whole: Pattern, piece: Int, allowance: F64, waste: fn(V2) -> F64) ->
   shapes += marked.labels.map(label => Shape.label(label))
   prove made.is_ready() or not shapes.any(shape => shape.is_to_cut())
   prove every i, edge in edges { shapes[first + i].says("{edge.number}") }
-
-  extent = Extent.of(turned(outermost, turn))
-  shift = v2(padding, caption_room) - extent.low
-  placed = shapes.map(shape => shape.moved(shift)) + [Shape.label(caption)]
-  prove every i, edge in edges { placed[first + i].says("{edge.number}") }
-  prove every edge in edges { placed.any(shape => shape.says("{edge.number}")) }
-  Drawing { span: span_for(extent, caption), shapes: placed }
+  prove every edge in edges { shapes.any(shape => shape.says("{edge.number}")) }
+  Figure { shapes, outermost: turned(outermost, turn), caption }
 }
 
 // The rim and the seams are cut even where an allowance covers them.
@@ -119,11 +122,6 @@ fn outline_pen(made: Piece) -> Pen {
 }
 
 fn turned(points: [V2], turn: V2) -> List<V2> { points.map(point => point.rotate(turn)) }
-
-fn span_for(extent: Extent, caption: Label) -> V2 {
-  span = extent.span()
-  v2(max(span.x, caption.width()) + 2 * padding, span.y + caption_room + padding)
-}
 
 fn Stencil.start(self, side: Int) -> V2 { @made.start(side).rotate(@turn) }
 

@@ -1,10 +1,6 @@
 import ./polygon { area }
 import ./shapes
 
-fn drawn(whole: Pattern, piece: Int, allowance: F64) -> Drawing {
-  draw(whole, piece, allowance, span => span.x * span.y)
-}
-
 fn Drawing.labels(self) -> List<Label> {
   @shapes.filter_map(shape => if shape is :label(label) { label } else { none })
 }
@@ -17,7 +13,7 @@ fn Drawing.strokes(self, wanted: Pen) -> List<List<V2>> {
 }
 
 test "a piece is drawn at full size, unmirrored, with an allowance on its seam" {
-  picture = drawn(shapes.pattern_of(shapes.sheet(4), "seam 2 22"), 0, 5)
+  picture = draw(shapes.pattern_of(shapes.sheet(4), "seam 2 22"), 0, 5)
   [outline] = picture.strokes(:cut) else panic("it has one outline")
   expect area(outline).is_near(40 * (30 + 5), 0.01)
   expect outline.all(at => 0 < at.x < picture.span.x and 0 < at.y < picture.span.y)
@@ -25,13 +21,13 @@ test "a piece is drawn at full size, unmirrored, with an allowance on its seam" 
 }
 
 test "notches point into the piece, and a number is large where there's room" {
-  picture = drawn(shapes.pattern_of(shapes.sheet(6), "seam 4 46"), 0, 0)
+  picture = draw(shapes.pattern_of(shapes.sheet(6), "seam 4 46"), 0, 0)
   depths = picture.strokes(:mark).map(notch => depth(picture.strokes(:cut), notch[1]).round_to(3))
   expect depths == [2.5, 2.5] and picture.labels()[0].height == 4.5
 }
 
 test "a piece that isn't ready has no line to cut along" {
-  picture = drawn(shapes.pattern_of(shapes.dome(8, 3), "protect faces 1-24"), 0, 5)
+  picture = draw(shapes.pattern_of(shapes.dome(8, 3), "protect faces 1-24"), 0, 5)
   expect picture.strokes(:cut).is_empty()
   expect picture.labels()[0].text == "A: DO NOT CUT"
   expect picture.labels()[1].text.starts_with("A: NOT READY")
@@ -40,14 +36,14 @@ test "a piece that isn't ready has no line to cut along" {
 test "a piece that folds over stays in its own space, clear of those that are to be cut" {
   whole = shapes.pattern_of(shapes.scaled(shapes.ball(7, 5), 0.1, 0.2), "protect within 30 of 21")
   expect whole.pieces[0].verdict is :flips
-  picture = drawn(whole, 0, each(0.0, 5.0))
+  picture = draw(whole, 0, each(0.0, 5.0))
   for line in Pen.all.flat_map(pen => picture.strokes(pen)) {
     expect line.all(at => 0 <= at.x <= picture.span.x and 0 <= at.y <= picture.span.y)
   }
 }
 
 test "the notches on a dart's two banks are the same distances from its tip" {
-  picture = drawn(shapes.pattern_of(shapes.dome(8, 1), "seam 1 10"), 0, 5)
+  picture = draw(shapes.pattern_of(shapes.dome(8, 1), "seam 1 10"), 0, 5)
   seam_lines = picture.strokes(:seam)
   tip = seam_lines[0].first_where(point => seam_lines[1].has(point)) else panic("the banks meet")
   distances = picture.strokes(:mark).map(notch => (notch[0] - tip).length().round())
@@ -58,7 +54,7 @@ test "each number is printed twice, inside its pieces" {
   whole = shapes.pattern_of(each(shapes.dome(12, 4), shapes.ball(8, 6)))
   var numbers = List<Int>()
   for piece in 0..whole.pieces.size {
-    picture = drawn(whole, piece, 0)
+    picture = draw(whole, piece, 0)
     for label in picture.labels() {
       numbers.push(label.text.to_int() else continue)
       expect depth(picture.strokes(:cut), label.at) > 0
