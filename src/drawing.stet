@@ -1,5 +1,6 @@
 // A picture that doesn't depend on a file format. Its unit is the millimeter, and y points up.
 import ./geometry { V2, v2 }
+import ./polygon { turned }
 
 // 0xRRGGBB
 pub type Color = Int where 0 <= it <= 0xffffff
@@ -37,6 +38,18 @@ pub fn Shape.moved(self, by: V2) -> Shape {
     :ring(pen, points) => :ring(pen, points.map(point => point + by))
     :fill(color, points) => :fill(color, points.map(point => point + by))
     :label(label) => :label(Label { ..label, at: label.at + by })
+  }
+}
+
+// A label moves with the rest, and stays upright.
+pub fn Shape.turned(self, turn: V2) -> Shape {
+  claim result.is_to_cut() == @is_to_cut()
+
+  match self {
+    :line(pen, points) => :line(pen, turned(points, turn))
+    :ring(pen, points) => :ring(pen, turned(points, turn))
+    :fill(color, points) => :fill(color, turned(points, turn))
+    :label(label) => :label(Label { ..label, at: label.at.rotate(turn) })
   }
 }
 

@@ -1,24 +1,53 @@
 // A piece as it's printed, before it has a place on any paper.
+import math { pi }
 import ./drawing { Drawing, Label, Shape }
-import ./geometry { V2, v2 }
-import ./polygon { Extent }
+import ./geometry { V2, direction, v2 }
+import ./polygon { Extent, turned }
 
-pub const padding = 3.0  // Enough for a notch that sticks out of a sliver.
+const least_padding = 3.0  // Enough for a notch that sticks out of a sliver.
 const caption_height = 3.0
 
-// The box around `outermost` holds all of the piece's outlines, with their allowances.
-pub data Figure { shapes: List<Shape>, outermost: List<V2>, caption: Label }
+// At the nearest turn that's tried, a piece is at most this much wider or taller than at any other.
+// With the padding and the caption, that's within the 20 mm that a piece may need to spare.
+const turning_error = 3.0
+
+// The box around `outermost` holds all of the piece's outlines, with their allowances. No number
+// reaches more than `overhang` beyond that box.
+pub data Figure { shapes: List<Shape>, outermost: List<V2>, caption: Label, overhang: F64 = 0 }
 
 // The piece with its caption below it.
-pub fn Figure.captioned(self) -> Drawing {
+pub fn Figure.captioned(self, padding: F64 = least_padding) -> Drawing {
   extent = Extent.of(@outermost)
   shift = v2(padding, padding + caption_height) - extent.low
   caption = Label { ..@caption, at: v2(padding, 2) }
   shapes = @shapes.map(shape => shape.moved(shift)) + [Shape.label(caption)]
-  Drawing { span: span_for(extent.span(), caption), shapes }
+  Drawing { span: span_for(extent.span(), caption, padding), shapes }
 }
 
 // The paper that a piece of some width and height takes, with its caption.
-pub fn span_for(piece: V2, caption: Label) -> V2 {
+pub fn span_for(piece: V2, caption: Label, padding: F64 = least_padding) -> V2 {
   v2(max(piece.x, caption.width()) + 2 * padding, piece.y + (padding + caption_height) + padding)
+}
+
+// A page shows nothing beyond its frame, so there the padding has to hold the numbers too.
+pub fn Figure.padding(self) -> F64 { max(least_padding, @overhang) }
+
+pub fn Figure.turned(self, turn: V2) -> Figure {
+  shapes = @shapes.map(shape => shape.turned(turn))
+  Figure { ..self, shapes, outermost: turned(@outermost, turn) }
+}
+
+// A way to turn a piece, and the paper that it then takes.
+pub data Pose { turn: V2, span: V2 }
+
+pub fn Pose.area(self) -> F64 { @span.x * @span.y }
+
+// The poses through half a circle. A longer piece has more, since a degree moves its ends farther.
+pub fn Figure.poses(self) -> List<Pose> {
+  sweep = Extent.of(@outermost).span().length() * pi / 180
+  per_degree = 1 + ((sweep / (2 * turning_error)).floor().to_int() else panic("a piece has a size"))
+  List.filled_by(180 * per_degree, step => {
+    turn = direction((F64(step) / F64(per_degree)).to_radians())
+    Pose { turn, span: span_for(Extent.of(turned(@outermost, turn)).span(), @caption, @padding()) }
+  })
 }

@@ -14,6 +14,8 @@ pub fn Extent.of(points: [V2]) -> Extent {
 
 pub fn Extent.span(self) -> V2 { @high - @low }
 
+pub fn turned(points: [V2], turn: V2) -> List<V2> { points.map(point => point.rotate(turn)) }
+
 // The point that follows point i, going round.
 pub fn after(ring: [V2], i: Int) -> V2 { ring[(i + 1) % ring.size] }
 

@@ -8,13 +8,14 @@ import ./mesh { next_side }
 import ./opening { open_seams }
 import ./pattern { Pattern, piece_name }
 import ./piece { Piece, is_sound }
-import ./polygon { Extent, depth, distance_to_segment }
+import ./polygon { Extent, depth, distance_to_segment, turned }
 import ./report { status }
 import ./slits { Gap }
 
 const notch_spacing = 45.0
 const notch_length = 2.5
 const number_heights: List<F64> = [4.5, 3.5, 2.5, 1.8]
+const number_offset = 1.2  // From its edge to a number's center, in the number's radii.
 
 // A piece that's been turned to suit the paper, and the marks that are on it so far.
 type Stencil {
@@ -87,7 +88,7 @@ pub fn figure_of(whole: Pattern, piece: Int, allowance: F64) -> Figure {
   prove made.is_ready() or not shapes.any(shape => shape.is_to_cut())
   prove every i, edge in edges { shapes[first + i].says("{edge.number}") }
   prove every edge in edges { shapes.any(shape => shape.says("{edge.number}")) }
-  Figure { shapes, outermost: turned(outermost, turn), caption }
+  Figure { shapes, outermost: turned(outermost, turn), caption, overhang: marked.overhang() }
 }
 
 // The rim and the seams are cut even where an allowance covers them.
@@ -120,8 +121,6 @@ fn outline_pen(made: Piece) -> Pen {
 
   if made.is_ready() { :cut } else { :unready }
 }
-
-fn turned(points: [V2], turn: V2) -> List<V2> { points.map(point => point.rotate(turn)) }
 
 fn Stencil.start(self, side: Int) -> V2 { @made.start(side).rotate(@turn) }
 
@@ -215,7 +214,7 @@ fn Stencil.distance_to(self, sides: [Int], point: V2) -> F64 {
 fn Stencil.number_at(self, number: Int, height: F64, sides: [Int], share: F64, way: F64) -> Label {
   (spot, inward) = @spot_along(sides, share)
   label = Label { text: "{number}", at: spot, height, color: Pen.mark.color }
-  Label { ..label, at: spot + inward * (way * 1.2 * radius(label)) }
+  Label { ..label, at: spot + inward * (way * number_offset * radius(label)) }
 }
 
 // The title goes where there's most room. A tiny piece makes do with its caption.
@@ -232,6 +231,16 @@ fn Stencil.place_title(self, text: Str) -> Label? {
 
   label.height = min(14, 0.9 * most_room / radius(label))
   if label.height >= 2 { label } else { none }
+}
+
+// How far outside the piece a number may reach. Only one of the least height is ever there.
+fn Stencil.overhang(self) -> F64 {
+  var reach = 0.0
+  for label in @labels {
+    if label.height == number_heights.last() { reach = max(reach, radius(label)) }
+  }
+
+  (number_offset + 1) * reach
 }
 
 // How far a point is from the nearest label.

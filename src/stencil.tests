@@ -1,3 +1,4 @@
+import ./geometry { v3 }
 import ./polygon { area }
 import ./shapes
 
@@ -62,4 +63,20 @@ test "each number is printed twice, inside its pieces" {
   }
 
   expect numbers.size > 0 and numbers.sorted() == List.filled_by(whole.edges.size, i => i / 2 + 1)
+}
+
+test "at any turn, a figure's padding holds the numbers that are outside a sliver" {
+  // The strip is cut into 110 slivers of 1 mm, so some numbers have three digits.
+  strip = shapes.grid(110, 1, (x, y) => v3(F64(x), F64(60 * y), 0))
+  marked = List.filled_by(109, i => "seam {i + 2} {i + 113}").join("\n")
+  whole = shapes.pattern_of(strip, marked)
+  edge = whole.edges.last() else panic("there are seams")
+  sliver = figure_of(whole, edge.bank.piece, 0).turned(direction(each(0.0, 0.7, tau / 4)))
+  picture = sliver.captioned(sliver.padding())
+  expect edge.number == 109 and sliver.padding() > 3
+  for label in picture.labels().filter(label => label.is_centered) {
+    half = v2(label.width(), label.height) / 2
+    expect half.x <= label.at.x <= picture.span.x - half.x
+    expect 3 + half.y <= label.at.y <= picture.span.y - half.y
+  }
 }
