@@ -1,12 +1,24 @@
 type Side = Int where 1 <= it <= 100
 
-test "every drawing is on a sheet, clear of the others" (sizes: List<(Side, Side)>) {
-  drawings = sizes.map(((width, height)) => {
-    span = v2(F64(width), F64(height))
-    Drawing { span, shapes: [:line(:cut, [V2.zero(), span])] }
-  })
+// A drawing that runs from corner to corner.
+fn slash(span: V2) -> Drawing { Drawing { span, shapes: [:line(:cut, [V2.zero(), span])] } }
 
-  sheets = each(pack(drawings, span => span.max(v2(70, 90))), [pack_together(drawings)])
+// Each drawing may lie down or stand up.
+fn on_sheets(drawings: [Drawing], span: V2) -> List<Drawing> {
+  choices: List<List<V2>> =
+    drawings.map(picture => [picture.span, v2(picture.span.y, picture.span.x)])
+  var sheets = List<Drawing>()
+  for i, spot in pack(choices, span) {
+    sheets.grow_to(spot.sheet + 1, Drawing { span })
+    sheets[spot.sheet].add(slash(choices[i][spot.choice]), spot.at)
+  }
+
+  sheets
+}
+
+test "every drawing is on a sheet, clear of the others" (sizes: List<(Side, Side)>) {
+  drawings = sizes.map(((width, height)) => slash(v2(F64(width), F64(height))))
+  sheets = each(on_sheets(drawings, v2(100, 120)), [pack_together(drawings)])
   expect sheets.sum(sheet => sheet.shapes.size) == sizes.size
   for sheet in sheets {
     boxes = sheet.shapes.filter_map(shape => if shape is :line(_, ends) {
