@@ -1,6 +1,6 @@
 // A picture that doesn't depend on a file format. Its unit is the millimeter, and y points up.
 import ./geometry { V2, v2 }
-import ./polygon { turned }
+import ./polygon { Extent, turned }
 
 // 0xRRGGBB
 pub type Color = Int where 0 <= it <= 0xffffff
@@ -67,6 +67,25 @@ table relative_width(letter: u8) -> F64 {
   'A'..='Z' or '%'         => 0.7
   ' ' or '.' or ',' or ':' => 0.278
   else                     => 0.5
+}
+
+// The box that the text takes up. It doesn't use `width`, which is what the SVG's layout goes by.
+pub fn Label.extent(self) -> Extent {
+  span = v2(@text.bytes.sum(letter => helvetica_width(letter)), 1) * @height
+  Extent.around(if @is_centered { @at } else { @at + v2(span.x / 2, 0) }, span)
+}
+
+// This is exact for the numbers, capitals and marks that centered labels have.
+table helvetica_width(letter: u8) -> F64 {
+  ' ' or '.' or ':' or 'I'               => 0.278
+  'J'                                    => 0.5
+  'F' or 'T' or 'Z'                      => 0.611
+  'A' or 'B' or 'E' or 'K' or 'P' or 'S' or 'V' or 'X' or 'Y' => 0.667
+  'C' or 'D' or 'H' or 'N' or 'R' or 'U' => 0.722
+  'G' or 'O' or 'Q'                      => 0.778
+  'M'                                    => 0.833
+  'W'                                    => 0.944
+  else                                   => 0.556
 }
 
 pub fn note(text: Str, at: V2, height: F64 = 3, color: Color = black) -> Shape {

@@ -1,5 +1,5 @@
 // Writes pages as a PDF file, at full size.
-import ./drawing { Color, Label, Pen, Shape }
+import ./drawing { Color, Pen, Shape }
 import ./geometry { V2, v2 }
 import ./paper { Page, Paper, footer_corner, frame_corner }
 
@@ -57,7 +57,7 @@ fn paint(shape: Shape) -> Text {
     :ring(pen, points) => "{take_up(pen)}\n{path(points)} h S"
     :fill(color, points) => "{rgb(color)} rg\n{path(points)} h f"
     :label(label) => {
-      start = pair(v2(left_end(label), label.baseline()))
+      start = pair(v2(label.extent().low.x, label.baseline()))
       text = label.text.replace(`\`, `\\`).replace("(", `\(`).replace(")", `\)`)
       "{rgb(label.color)} rg\nBT /F1 {label.height.to_fixed(3)} Tf {start} Td ({text}) Tj ET"
     }
@@ -77,23 +77,4 @@ fn pair(point: V2) -> Text { "{point.x.to_fixed(3)} {point.y.to_fixed(3)}" }
 
 fn rgb(color: Color) -> Text {
   [16, 8, 0].map(shift => (F64((color >> shift) & 0xff) / 255).to_fixed(4)).join(" ")
-}
-
-// PDF can't center text. Label.width is only an estimate, and the SVG's layout depends on it.
-fn left_end(label: Label) -> F64 {
-  if not label.is_centered { return label.at.x }
-  label.at.x - label.height * label.text.bytes.sum(letter => helvetica_width(letter)) / 2
-}
-
-// This is exact for the numbers, capitals and marks that centered labels have.
-table helvetica_width(letter: u8) -> F64 {
-  ' ' or '.' or ':' or 'I'               => 0.278
-  'J'                                    => 0.5
-  'F' or 'T' or 'Z'                      => 0.611
-  'A' or 'B' or 'E' or 'K' or 'P' or 'S' or 'V' or 'X' or 'Y' => 0.667
-  'C' or 'D' or 'H' or 'N' or 'R' or 'U' => 0.722
-  'G' or 'O' or 'Q'                      => 0.778
-  'M'                                    => 0.833
-  'W'                                    => 0.944
-  else                                   => 0.556
 }

@@ -1,4 +1,4 @@
-import ./drawing { note, red }
+import ./drawing { Label, note, red }
 import ./viewer { is_at, strings, strokes }
 
 test "a page is upright, and what's framed is clipped 10 mm from its edges and above its footer" {

@@ -12,7 +12,24 @@ pub fn Extent.of(points: [V2]) -> Extent {
   extent
 }
 
+pub fn Extent.around(center: V2, span: V2) -> Extent {
+  Extent { low: center - span / 2, high: center + span / 2 }
+}
+
 pub fn Extent.span(self) -> V2 { @high - @low }
+
+pub fn Extent.center(self) -> V2 { @low.mix(@high, 0.5) }
+
+pub fn Extent.has(self, point: V2) -> Bool {
+  @low.x <= point.x <= @high.x and @low.y <= point.y <= @high.y
+}
+
+pub fn Extent.meets(self, other: Extent) -> Bool {
+  @low.x < other.high.x
+    and other.low.x < @high.x
+    and @low.y < other.high.y
+    and other.low.y < @high.y
+}
 
 pub fn turned(points: [V2], turn: V2) -> List<V2> { points.map(point => point.rotate(turn)) }
 
