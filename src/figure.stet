@@ -11,9 +11,13 @@ const caption_height = 3.0
 // With the padding and the caption, that's within the 20 mm that a piece may need to spare.
 const turning_error = 3.0
 
-// The box around `outermost` holds all of the piece's outlines, with their allowances. No number
-// reaches more than `overhang` beyond that box.
-pub data Figure { shapes: List<Shape>, outermost: List<V2>, caption: Label, overhang: F64 = 0 }
+pub data Figure {
+  shapes: List<Shape>,
+  cover: List<List<V2>>,  // Rings round the paper that the piece and its allowance take up.
+  outermost: List<V2>,    // The box around these holds all of the piece's lines.
+  overhang: F64 = 0,      // No number reaches more than this beyond that box.
+  caption: Label,
+}
 
 // The piece with its caption below it.
 pub fn Figure.captioned(self, padding: F64 = least_padding) -> Drawing {
@@ -34,7 +38,8 @@ pub fn Figure.padding(self) -> F64 { max(least_padding, @overhang) }
 
 pub fn Figure.turned(self, turn: V2) -> Figure {
   shapes = @shapes.map(shape => shape.turned(turn))
-  Figure { ..self, shapes, outermost: turned(@outermost, turn) }
+  cover = @cover.map(ring => turned(ring, turn))
+  Figure { ..self, shapes, cover, outermost: turned(@outermost, turn) }
 }
 
 // A way to turn a piece, and the paper that it then takes.

@@ -4,7 +4,7 @@ import ./drawing { note }
 pub fn plate(width: F64, height: F64, angle: F64 = 0) -> Figure {
   corners = turned([v2(0, 0), v2(width, 0), v2(width, height), v2(0, height)], direction(angle))
   caption = Label { text: "A: ready", at: V2.zero(), height: 2.8, is_centered: false }
-  Figure { shapes: [:ring(:cut, corners)], outermost: corners, caption }
+  Figure { shapes: [:ring(:cut, corners)], cover: [corners], outermost: corners, caption }
 }
 
 test "a figure's lines turn, and its labels move with them" {

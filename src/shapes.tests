@@ -72,7 +72,7 @@ pub fn scaled(shape: Model, x: F64, y: F64) -> Model {
   Model { ..shape, vertices: shape.vertices.map(vertex => vertex.times(v3(x, y, 1))) }
 }
 
-fn around(step: Int, steps: Int, radius: F64, height: F64) -> V3 {
+pub fn around(step: Int, steps: Int, radius: F64, height: F64) -> V3 {
   angle = tau * F64(step % steps) / F64(steps)
   v3(radius * angle.cos(), radius * angle.sin(), height)
 }
