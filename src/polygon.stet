@@ -20,6 +20,13 @@ pub fn Extent.span(self) -> V2 { @high - @low }
 
 pub fn Extent.center(self) -> V2 { @low.mix(@high, 0.5) }
 
+pub fn Extent.corners(self) -> List<V2> { [@low, v2(@high.x, @low.y), @high, v2(@low.x, @high.y)] }
+
+// The part that two boxes share, if they meet.
+pub fn Extent.overlap(self, other: Extent) -> Extent {
+  Extent { low: @low.max(other.low), high: @high.min(other.high) }
+}
+
 pub fn Extent.has(self, point: V2) -> Bool {
   @low.x <= point.x <= @high.x and @low.y <= point.y <= @high.y
 }
