@@ -27,6 +27,18 @@ pub fn grid(columns: Int, rows: Int, position: fn(Int, Int) -> V3) -> Model {
 // A flat square, with `size` cells of 10 mm each way.
 pub fn sheet(size: Int) -> Model { grid(size, size, (x, y) => v3(F64(10 * x), F64(10 * y), 0)) }
 
+// Flat rectangles of these widths and heights, one above another.
+pub fn plates(sizes: [(F64, F64)]) -> Model {
+  var shape = Model {}
+  for i, (width, height) in sizes {
+    z = F64(10 * i)
+    shape.vertices += [v3(0, 0, z), v3(width, 0, z), v3(width, height, z), v3(0, height, z)]
+    shape.faces.push(List.filled_by(4, corner => 4 * i + corner))
+  }
+
+  shape
+}
+
 // A sheet whose vertices are raised by up to `height`.
 pub fn crumpled(size: Int, height: F64, seed: u64) -> Model {
   var rng = random.new(seed)
