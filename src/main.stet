@@ -2,6 +2,7 @@
 import cli
 import io
 import system
+import ./booklet { Booklet, TooManyPages, max_pages }
 import ./cuts { Cuts }
 import ./drawing { ruler }
 import ./formats
@@ -9,15 +10,18 @@ import ./marks
 import ./mesh { Mesh }
 import ./model { BadInput, decode }
 import ./packing
+import ./paper { Paper }
 import ./pattern { Pattern }
-import ./report { report }
+import ./pdf
+import ./report { describe_pages, report }
 import ./stencil
 import ./svg
 
 // Flattens an OBJ or STL model into pattern pieces to print at full size.
 data Options {
   model: cli.File,
-  out: cli.File,             // where to write the pattern, as an .svg
+  out: cli.File,             // where to write the pattern, as one .svg sheet or as .pdf pages
+  paper: Paper?,             // the size of a .pdf's pages, which is a4 by default
   marks: cli.File?,          // a file of seams to cut and areas to protect
   stretch: Percent = 3,      // how much the material can stretch or shrink
   allowance: Allowance = 5,  // extra material along each seam, or 0 to glue edge to edge
@@ -27,6 +31,7 @@ data Options {
 Options is cli.Cli {
   model as "MODEL",
   out as "-o --out",
+  paper as "--paper",
   stretch as "--stretch PERCENT",
   allowance as "--allowance MM",
   unit as "--unit"
@@ -71,6 +76,7 @@ fn run(options: Options) -> Exit {
       and (result is :ready) == whole.pieces.all(made => made.is_ready())
   }
 
+  size = paper_for(options)
   scale = options.unit.millimeters
   shape = formats.parse_model(read_input(options.model, options.out)) catch BadInput(e) {
     fail mistake(options.model, e.message)
@@ -85,13 +91,34 @@ fn run(options: Options) -> Exit {
   }
 
   whole = Pattern(surface, marked, options.stretch / 100)
-  stencils =
-    List.filled_by(whole.pieces.size, piece => stencil.draw(whole, piece, options.allowance))
+  (contents, printing) = if size is some(chosen) {
+    book = Booklet(whole, options.allowance, chosen) catch TooManyPages(_) {
+      fail mistake(options.model, "it would take over {max_pages} pages. Is --unit right?")
+    }
 
-  contents = svg.render(packing.pack_together(stencils + [ruler()]))
+    (pdf.render(book.pages(), chosen), describe_pages(book))
+  } else {
+    (one_sheet(whole, options.allowance), "")
+  }
+
   io.save(options.out.path(), contents) catch e { fail lost(e) }
-  io.write_stdout(report(surface, whole)) catch e { fail lost(e) }
+  io.write_stdout(report(surface, whole, printing)) catch e { fail lost(e) }
   if whole.is_ready() { :ready } else { :not_ready }
+}
+
+// Returns none if the pattern is to be one sheet, and not pages.
+fn paper_for(options: Options) -> Paper? {
+  if options.out.text().lower_ascii().ends_with(".pdf") { return options.paper else Paper.a4 }
+  if options.paper is not none {
+    fail mistake(options.out, "--paper needs a name that ends in .pdf")
+  }
+
+  none
+}
+
+fn one_sheet(whole: Pattern, allowance: F64) -> Text {
+  stencils = List.filled_by(whole.pieces.size, piece => stencil.draw(whole, piece, allowance))
+  svg.render(packing.pack_together(stencils + [ruler()]))
 }
 
 fn read_input(file: cli.File, out: cli.File) -> List<u8> {

@@ -8,6 +8,7 @@ import ./printout { Printout, area, distance, length }
 import ./geometry { v3 }
 import ./likeness { expect_alike }
 import ./shapes { Kind, Material }
+import ./viewer
 
 fn with_tool(scene: fn()) {
   (sheet, dome) = (shapes.to_obj(shapes.sheet(4)), shapes.to_obj(shapes.dome(8, 3)))
@@ -538,4 +539,120 @@ test "whatever fails, the file is the old pattern or the new one" with scenarios
 
 test "two runs that write one file act as if one ran after the other" with scenarios {
   with_tool(() => check_concurrent("sheet.obj -o p.svg", "sheet.obj --marks seam.txt -o p.svg"))
+}
+
+fn rectangle(width: Int, height: Int) -> Text {
+  "v 0 0 0\nv {width} 0 0\nv {width} {height} 0\nv 0 {height} 0\nf 1 2 4\nf 2 3 4\n"
+}
+
+// Runs the command on a model, and checks its report and the pages that it writes.
+fn expect_pages(model: Str, marked: Str, options: Str, stdout: Text, exit_code: Int = 0) {
+  with_tool(() => {
+    write_file("any.obj", model)
+    write_file("any.txt", marked)
+    outcome = run_command("any.obj --marks any.txt {options} -o p.pdf")
+    expect outcome == CommandResult { exit_code, stdout }
+    expect stdout.contains("Print {viewer.open(read_file("p.pdf") else "").size} page")
+  })
+}
+
+test "two small pieces share a page" with scenarios {
+  stdout = """
+    Model: 2 triangles, 50 x 50 x 0 mm
+    Piece A: 1 triangle, ready to cut, 0% strain
+    Piece B: 1 triangle, ready to cut, 0% strain
+    Seam 1: joins A to B, 70.7 mm
+    Page 1: A, B
+    Print 1 page of A4 at 100%.
+    Every piece is ready to cut.
+
+    """
+  expect_pages(rectangle(50, 50), "seam 2 4", "", stdout)
+}
+
+test "a piece isn't divided if it fits on its side, or corner to corner" with scenarios {
+  (width, height, option, title) = each((300, 200, "--paper a3", "A3"), (280, 10, "", "A4"))
+  stdout = """
+    Model: 2 triangles, {width} x {height} x 0 mm
+    Piece A: 2 triangles, ready to cut, 0% strain
+    Page 1: A
+    Print 1 page of {title} at 100%.
+    Every piece is ready to cut.
+
+    """
+  expect_pages(rectangle(width, height), "", option, stdout)
+}
+
+test "a large piece is divided, and has a map" with scenarios {
+  stdout = """
+    Model: 3 triangles, 500 x 400 x 20 mm
+    Piece A: 2 triangles, ready to cut, 0% strain
+    Piece B: 1 triangle, ready to cut, 0% strain
+    Pages 1 to 6: A
+    Page 7: B
+    Page 8: maps
+    Print 8 pages of Letter at 100%.
+    Every piece is ready to cut.
+
+    """
+  chest = rectangle(500, 400) + "v 0 0 20\nv 60 0 20\nv 0 40 20\nf 5 6 7\n"
+  expect_pages(chest, "", "--paper letter", stdout)
+}
+
+test "the page in the middle of a border is left out" with scenarios {
+  border = """
+    v 0 0 0\nv 520 0 0\nv 520 750 0\nv 0 750 0
+    v 20 20 0\nv 500 20 0\nv 500 730 0\nv 20 730 0
+    f 1 2 6 5\nf 2 3 7 6\nf 3 4 8 7\nf 4 1 5 8
+    """
+  stdout = """
+    Model: 8 triangles, 520 x 750 x 0 mm
+    Piece A: 8 triangles, ready to cut, 0% strain
+    Pages 1 to 8: A
+    Page 9: maps
+    Print 9 pages of A4 at 100%.
+    Every piece is ready to cut.
+
+    """
+  expect_pages(border, "", "", stdout)
+}
+
+test "a piece that isn't ready still gets its pages, and the exit code is 1" with scenarios {
+  wide_peak = """
+    v 150 0 0\nv 0 150 0\nv -150 0 0\nv 0 -150 0\nv 0 0 30
+    f 1 2 5\nf 2 3 5\nf 3 4 5\nf 4 1 5
+    """
+  stdout = """
+    Model: 4 triangles, 300 x 300 x 30 mm
+    Piece A: 4 triangles, NOT READY, 2% strain is over the limit
+    Pages 1 to 2: A
+    Page 3: maps
+    Print 3 pages of A4 at 100%.
+    NOT READY: a protected area won't lie flat. Protect less of it, or use a stretchier material.
+
+    """
+  expect_pages(wide_peak, "protect faces 1-4", "--stretch 0.1", stdout, 1)
+}
+
+test "just a name that ends in .pdf, in any case, gets pages" with scenarios {
+  (name, is_pdf) = each(("P.PDF", true), ("p.svg.Pdf", true), ("p.pdf.svg", false), ("pdf", false))
+  with_tool(() => {
+    expect run_command("sheet.obj -o {name}").stdout.contains("Print 1 page") == is_pdf
+    expect read_file(name)?.starts_with(if is_pdf { "%PDF-" } else { "<svg " }) == true
+  })
+}
+
+test "a refusal to print leaves the old file alone" with scenarios {
+  (options, name, words) = each(
+    ("--paper a4", "plate.svg", ".pdf"),
+    ("--unit inch", "plate.pdf", "pages --unit"),
+    ("--paper a5", "plate.pdf", "a4 a3 letter"),
+  )
+  with_tool(() => {
+    write_file("plate.obj", rectangle(300, 200))
+    write_file(name, "old")
+    outcome = run_command("plate.obj {options} -o {name}")
+    expect outcome.exit_code == 2 and outcome.stdout == "" and read_file(name) == "old"
+    expect words.words().all(word => outcome.stderr.contains(word))
+  })
 }

@@ -1,9 +1,11 @@
 // Describes a pattern in words.
+import ./booklet { Booklet }
 import ./mesh { Mesh }
 import ./pattern { Pattern, piece_name }
 import ./piece { Piece, is_sound }
 
-pub fn report(surface: Mesh, whole: Pattern) -> Text {
+// `printing` is any lines that say what's on which page.
+pub fn report(surface: Mesh, whole: Pattern, printing: Str = "") -> Text {
   var text = "Model: {describe_model(surface)}\n"
   if surface.collapsed_faces > 0 {
     text.add(
@@ -22,7 +24,20 @@ pub fn report(surface: Mesh, whole: Pattern) -> Text {
     text.add("Seam {pair[0].number}: joins {piece_name(first.piece)} to {mate}, {length} mm\n")
   }
 
-  text + conclusion(whole) + "\n"
+  text + printing + conclusion(whole) + "\n"
+}
+
+pub fn describe_pages(book: Booklet) -> Text {
+  var text = "", last = 0
+  for section in book.sections {
+    first = last + 1
+    last += section.pages.size
+    pages = if first == last { "Page {first}" } else { "Pages {first} to {last}" }
+    letters = section.pieces.map(piece => piece_name(piece)).join(", ")
+    text.add("{pages}: {if section.pieces.is_empty() { "maps" } else { letters }}\n")
+  }
+
+  text + "Print {last.with_noun("page", "pages")} of {book.size.title} at 100%.\n"
 }
 
 pub fn describe_model(surface: Mesh) -> Text {

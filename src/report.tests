@@ -52,3 +52,16 @@ test "the last line blames a protected area just when an unready piece has some 
 }
 
 expect percent(0.031234) == "3.12%"
+
+test "the report says what's on each page" {
+  sizes = List.filled(7, (300.0, 200.0)) + [(170.0, 170.0), (160.0, 160.0), (50.0, 50.0)]
+  lines = describe_pages(Booklet(shapes.pattern_of(shapes.plates(sizes)), 5, :a4)).lines()
+  expect lines[0] == "Pages 1 to 2: A"
+    and lines[6..] == [
+      "Pages 13 to 14: G",
+      "Page 15: H, J",
+      "Page 16: I",
+      "Pages 17 to 18: maps",
+      "Print 18 pages of A4 at 100%.",
+    ]
+}
