@@ -16,7 +16,7 @@ pub table Pen | color: Color | width: F64 | dash: F64 {
   mark        | 0x1f4e9e     | 0.3        | 0
   unready     | red          | 0.35       | 3
   guide       | gray         | 0.15       | 0
-  map         | gray         | 0.5        | 0
+  map         | gray         | 0.3        | 0
 }
 
 // Black means "cut here", so no other pen has it.

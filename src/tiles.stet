@@ -6,6 +6,7 @@ import ./polygon { Extent }
 import ./tiling { Cell, Tiling, overlap }
 
 const cross_arm = 3.0
+const mark_room = 8.5  // Enough for "p. 499".
 const tries = 20
 
 // What's in the frame of one of the tiling's cells. `first_page` is the number of the first cell's.
@@ -36,29 +37,28 @@ fn trim_line(frame: Extent) -> Shape {
 // The marks in the strip that two pages share: a cross near each end, and the other page's number.
 // The crosses depend on nothing that differs between the two.
 fn joint(strip: Extent, other_page: Int, shapes: [Shape]) -> List<Shape> {
-  taken = shapes
-    .filter_map(shape => if shape is :label(label) { label.extent() } else { none })
-    .filter(text => text.meets(strip))
+  near = crop(shapes, strip).map(shape => shape.moved(strip.low))
   half = (strip.span() - v2(overlap, overlap)) / 2
   (start, end) = (strip.center() - half, strip.center() + half)
 
   // The very ends of the strip are on two more pages.
   crosses = [(0.07, 0.27), (0.93, 0.73)].flat_map(((from, to)) => {
-    cross(clear_spot(start.mix(end, from), start.mix(end, to), taken))
+    cross(clear_spot(start.mix(end, from), start.mix(end, to), near))
   })
 
-  at = clear_spot(strip.center(), start.mix(end, 0.35), taken)
+  at = clear_spot(strip.center(), start.mix(end, 0.35), near)
   crosses + [Shape.label(Label { text: "p. {other_page}", at, height: 3, color: gray })]
 }
 
-// The first spot along a line where a mark wouldn't obscure one of the piece's labels, if any.
-fn clear_spot(from: V2, to: V2, taken: [Extent]) -> V2 {
-  for step in 0..=tries {
-    spot = from.mix(to, F64(step) / F64(tries))
-    if not taken.any(text => text.meets(Extent.around(spot, v2(overlap, overlap)))) { return spot }
-  }
+// The first spot along a line that's clear of the piece's labels, and if possible of its lines.
+fn clear_spot(from: V2, to: V2, shapes: [Shape]) -> V2 {
+  spots = List.filled_by(tries, step => from.mix(to, F64(step) / F64(tries - 1)))
+  best = spots.min_by(spot => {
+    there = crop(shapes, Extent.around(spot, v2(mark_room, mark_room)))
+    (there.any(shape => shape is :label(_)), not there.is_empty())
+  })
 
-  from
+  best else panic("there are spots to choose from")
 }
 
 fn cross(center: V2) -> List<Shape> {

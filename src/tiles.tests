@@ -40,3 +40,11 @@ test "a cross or a page's number makes way for a seam's number" {
     expect texts(moved)[1..].all(number => (number.at - spot).length() > 7)
   }
 }
+
+test "a page's number makes way for a line" {
+  plain = tiled(plate(350, 240))
+  middle = Extent.of(plain.shown.outermost).center()
+  slit = Shape.line(:cut, [middle - v2(50, 0), middle + v2(50, 0)])
+  crowded = Tiling { ..plain, shown: Figure { ..plain.shown, shapes: [slit] } }
+  expect (texts(draw_tile(crowded, plain.cells[0], 1))[0].at.y - 267.0 / 2).abs() > 4
+}
