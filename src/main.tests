@@ -8,6 +8,7 @@ import ./printout { Printout, area, distance, length }
 import ./geometry { v3 }
 import ./likeness { expect_alike }
 import ./shapes { Kind, Material }
+import ./taping { expect_printed }
 import ./viewer
 
 fn with_tool(scene: fn()) {
@@ -547,13 +548,25 @@ fn rectangle(width: Int, height: Int) -> Text {
 
 // Runs the command on a model, and checks its report and the pages that it writes.
 fn expect_pages(model: Str, marked: Str, options: Str, stdout: Text, exit_code: Int = 0) {
-  with_tool(() => {
-    write_file("any.obj", model)
-    write_file("any.txt", marked)
-    outcome = run_command("any.obj --marks any.txt {options} -o p.pdf")
-    expect outcome == CommandResult { exit_code, stdout }
-    expect stdout.contains("Print {viewer.open(read_file("p.pdf") else "").size} page")
-  })
+  with_tool(() => expect print_pages(model, marked, options) == CommandResult { exit_code, stdout })
+}
+
+// Compares the PDF and its report with the SVG and its report. Any --paper comes last.
+fn print_pages(model: Str, marked: Str, options: Str) -> CommandResult {
+  write_file("any.obj", model)
+  write_file("any.txt", marked)
+  on_one_sheet =
+    run_command("any.obj --marks any.txt -o p.svg {options.cut_text("--paper").0}".trim())
+  outcome = run_command("any.obj --marks any.txt -o p.pdf {options}".trim())
+  expect outcome.exit_code == on_one_sheet.exit_code
+  expect outcome.stdout.lines()
+      .filter(line => not line.starts_with("Page") and not line.starts_with("Print"))
+    == on_one_sheet.stdout.lines()
+
+  leaves = viewer.open(read_file("p.pdf") else "")
+  expect outcome.stdout.contains("Print {leaves.size} page")
+  expect_printed(leaves, outcome.stdout, printout.read(read_file("p.svg") else ""))
+  outcome
 }
 
 test "two small pieces share a page" with scenarios {
@@ -632,6 +645,54 @@ test "a piece that isn't ready still gets its pages, and the exit code is 1" wit
 
     """
   expect_pages(wide_peak, "protect faces 1-4", "--stretch 0.1", stdout, 1)
+}
+
+test "the pages show the pattern, for any shape, size, marks, allowance and paper" (
+  kind: Kind,
+  holes: List<u8>,
+  margin: Margin,
+  size: Paper,
+  seed: u64,
+) with scenarios {
+  print_drawn(kind.model(holes), margin, size, seed)
+}
+
+test "the pages show a notch whose tip is on a frame's edge" with scenarios {
+  print_drawn(Kind.doughnut.model([32, 114, 117, 110, 0, 97, 0, 32]), :narrow, :a4, 1)
+}
+
+// The seed chooses the model's size and its marks.
+fn print_drawn(model: Model, margin: Margin, size: Paper, seed: u64) {
+  var rng = random.new(seed), marked = ""
+  shape = shapes.scaled(model, 0.3 + 4 * rng.float(), 0.3 + 4 * rng.float())
+  surface = Mesh(shape) catch _ { return }
+  for _ in 0..rng.below(4) {
+    (from, to) = (1 + rng.below(shape.vertices.size), 1 + rng.below(shape.vertices.size))
+    line = if rng.below(3) == 0 {
+      "protect within {rng.below(300)} of {from}\n"
+    } else {
+      "seam {from} {to}\n"
+    }
+
+    _ = marks.parse(marked + line, surface, Map()) catch _ { continue }
+    marked += line
+  }
+
+  options = "--allowance {margin.width} --paper {size.name}"
+  with_tool(() => { _ = print_pages(shapes.to_obj(shape), marked, options) })
+}
+
+test "a closed model that's protected all over gets a page with only its caption" with scenarios {
+  with_tool(() => {
+    outcome = print_pages(shapes.to_obj(shapes.ball(6, 4)), "protect faces 1-24", "")
+    expect outcome.exit_code == 1 and outcome.stdout.contains("Page 1: A\nPrint 1 page")
+  })
+}
+
+test "a page that's wholly inside an allowance is kept" with scenarios {
+  with_tool(() => {
+    _ = print_pages(rectangle(500, 500), "seam 2 4", "--allowance 600")
+  })
 }
 
 test "just a name that ends in .pdf, in any case, gets pages" with scenarios {
