@@ -51,7 +51,8 @@ pub fn Booklet.new(whole: Pattern, allowance: F64, size: Paper) -> Booklet {
 fn sort_out(whole: Pattern, allowance: F64, frame: V2) -> (List<Tiling>, List<Small>) {
   var divided = List<Tiling>(), smalls = List<Small>()
   for piece in 0..whole.pieces.size {
-    shown = figure_of(whole, piece, allowance)
+    var shown = figure_of(whole, piece, allowance)
+    if whole.pieces[piece].verdict is :flips { shown = shown.as_drawn() }
 
     // No page shows more of a piece's length than its diagonal. One that's coiled up on the model
     // can be kilometers long, and would have millions of poses.

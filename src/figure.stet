@@ -1,5 +1,5 @@
 // A piece as it's printed, before it has a place on any paper.
-import math { pi }
+import math { pi, tau }
 import ./drawing { Drawing, Label, Shape }
 import ./geometry { V2, direction, v2 }
 import ./polygon { Extent, turned }
@@ -35,6 +35,24 @@ pub fn span_for(piece: V2, caption: Label, padding: F64 = least_padding) -> V2 {
 
 // A page shows nothing beyond its frame, so there the padding has to hold the numbers too.
 pub fn Figure.padding(self) -> F64 { max(least_padding, @overhang) }
+
+// For a piece that folds over, which may have rims that aren't drawn, and lines that are far apart
+// with no ring round them. It takes up only what's drawn, and a thread through all of that, there
+// and back, keeps its pages joined.
+pub fn Figure.as_drawn(take self) -> Figure {
+  thread = @shapes.flat_map(shape => match shape {
+    :line(_, points) | :ring(_, points) | :fill(_, points) => copy points
+    :label(label) => {
+      // The padding makes up for the corners that a ring of 16 cuts.
+      radius = label.extent().span().length() / 2
+      List.filled_by(16, i => label.at + direction(tau * F64(i) / 16) * radius)
+    }
+  })
+
+  if thread.is_empty() { return self }
+  @cover.push(thread + thread.reversed())
+  Figure { ..self, outermost: thread, overhang: 0 }
+}
 
 pub fn Figure.turned(self, turn: V2) -> Figure {
   shapes = @shapes.map(shape => shape.turned(turn))

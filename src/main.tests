@@ -661,6 +661,10 @@ test "the pages show a notch whose tip is on a frame's edge" with scenarios {
   print_drawn(Kind.doughnut.model([32, 114, 117, 110, 0, 97, 0, 32]), :narrow, :a4, 1)
 }
 
+test "a piece that folds over gets no pages for a rim that isn't drawn" with scenarios {
+  print_drawn(Kind.doughnut.model([0, 91]), :wide, :a4, 20)
+}
+
 // The seed chooses the model's size and its marks.
 fn print_drawn(model: Model, margin: Margin, size: Paper, seed: u64) {
   var rng = random.new(seed), marked = ""

@@ -90,19 +90,11 @@ pub fn figure_of(whole: Pattern, piece: Int, allowance: F64) -> Figure {
   prove every edge in edges { shapes.any(shape => shape.says("{edge.number}")) }
   Figure {
     shapes,
-    cover: cover(made, cut_lines, corners).map(ring => turned(ring, turn)),
+    cover: cut_lines.map(ring => turned(ring, turn)),
     outermost: turned(outermost, turn),
     overhang: marked.overhang(),
     caption,
   }
-}
-
-// The outlines of a piece that folds over may be far apart, and not go round what's between them.
-// A ring that runs through them all and back again keeps its pages joined.
-fn cover(made: Piece, cut_lines: [List<V2>], corners: [V2]) -> List<List<V2>> {
-  if made.verdict is not :flips { return copy cut_lines }
-  thread = cut_lines.flat_map(line => copy line) + corners
-  cut_lines + [thread + thread.reversed()]
 }
 
 // The rim and the seams are cut even where an allowance covers them.

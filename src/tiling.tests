@@ -39,9 +39,12 @@ test "a page that's wholly inside a piece is kept, and one in a hole is left out
 test "the pages of a piece that folds over are joined, though its outlines are far apart" {
   tube = shapes.grid(4, 8, (x, y) => shapes.around(x, 4, 10, F64(150 * y)))
   whole = shapes.pattern_of(tube, "protect faces 1-32")
-  tiles = tiled(figure_of(whole, 0, each(0.0, 5.0)))
+  tiles = tiled(figure_of(whole, 0, 0).as_drawn())
   expect whole.pieces[0].verdict is :flips
   expect tiles.cells.size > 2 and tiles.cells.size == tiles.grid.cell_count()
+
+  // With an allowance, only one of its rims is drawn.
+  expect tiled(figure_of(whole, 0, 5).as_drawn()).cells.size == 1
 }
 
 test "a number is whole in some frame, wherever it is and however long" {
