@@ -1,5 +1,5 @@
 // A pattern on numbered pages: the divided pieces, then the small ones, and then the maps.
-import ./drawing { Label, Shape, gray, note, red, ruler }
+import ./drawing { Label, Shape, gray, has_cut, note, red, ruler }
 import ./geometry { V2, v2 }
 import ./maps { draw_map, maps_per_page }
 import ./paper { Page, Paper }
@@ -17,11 +17,26 @@ pub type TooManyPages {}
 // The pages of one divided piece, or one shared page, or the maps, which have no `pieces`.
 pub data Section { pieces: List<Int>, pages: List<Page> }
 
+spec fn Section.cuts_only_for_ready(self, whole: Pattern) -> Bool {
+  @pieces.any(piece => has_ready(whole, piece)) or not @has_cut()
+}
+
+spec fn Section.has_cut(self) -> Bool { @pages.any(page => page.has_cut()) }
+
+spec fn has_ready(whole: Pattern, piece: Int) -> Bool {
+  whole.pieces.get(piece) is some(made) and made.is_ready()
+}
+
 pub data Booklet { size: Paper, sections: List<Section> }
 
 pub fn Booklet.pages(self) -> List<Page> { @sections.flat_map(section => section.pages) }
 
 pub fn Booklet.new(whole: Pattern, allowance: F64, size: Paper) -> Booklet {
+  // A page has a line to cut along only if a ready piece is on it, so a page of maps has none.
+  claim if succeeds {
+    result.sections.all(section => section.cuts_only_for_ready(whole))
+  }
+
   frame = size.frame()
   (divided, smalls) = sort_out(whole, allowance, frame)
   sheets = share(smalls, frame)
@@ -49,6 +64,11 @@ pub fn Booklet.new(whole: Pattern, allowance: F64, size: Paper) -> Booklet {
 
 // Which pieces are divided, and which aren't. It gives up as soon as there are too many pages.
 fn sort_out(whole: Pattern, allowance: F64, frame: V2) -> (List<Tiling>, List<Small>) {
+  claim if succeeds {
+    result.0.all(tiles => has_ready(whole, tiles.piece) or not has_cut(tiles.shown.shapes))
+      and result.1.all(small => has_ready(whole, small.piece) or not small.has_cut())
+  }
+
   var divided = List<Tiling>(), smalls = List<Small>()
   for piece in 0..whole.pieces.size {
     var shown = figure_of(whole, piece, allowance)
@@ -82,6 +102,11 @@ fn heading(tiles: Tiling, is_ready: Bool, frame: V2) -> List<Shape> {
 
 // The footer's lower line has the ruler and the page's number.
 fn number_pages(edit sections: List<Section>, total: Int, frame: V2) {
+  claim sections.size == old sections.size and every i, section in sections {
+    section.pieces == (old sections)[i].pieces
+      and if section.has_cut() { (old sections)[i].has_cut() }
+  }
+
   var number = 0
   for edit section in sections {
     for edit page in section.pages {

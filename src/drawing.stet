@@ -31,6 +31,8 @@ pub type Shape = line(Pen, List<V2>) | ring(Pen, List<V2>) | fill(Color, List<V2
 pub data Drawing { span: V2, shapes: List<Shape> = [] }
 
 pub fn Drawing.add(edit self, other: Drawing, at: V2) {
+  claim if has_cut(@shapes) { has_cut(old @shapes) or has_cut(other.shapes) }
+
   for shape in other.shapes { @shapes.push(shape.moved(at)) }
 }
 
@@ -58,6 +60,8 @@ pub fn Shape.turned(self, turn: V2) -> Shape {
 }
 
 pub spec fn Shape.is_to_cut(self) -> Bool { self is :line(:cut, _) | :ring(:cut, _) }
+
+pub spec fn has_cut(shapes: [Shape]) -> Bool { shapes.any(shape => shape.is_to_cut()) }
 
 pub spec fn Shape.says(self, text: Str) -> Bool { self is :label(label) and label.text == text }
 

@@ -1,5 +1,5 @@
 // The papers that a home printer takes, and the parts of a page.
-import ./drawing { Shape }
+import ./drawing { Shape, has_cut }
 import ./geometry { V2, v2 }
 
 // Each is upright.
@@ -20,5 +20,7 @@ pub fn Paper.frame(self) -> V2 { v2(@width - margin, @height - margin) - frame_c
 
 // Each part is measured from its own bottom left corner. Only what's inside the frame shows there.
 pub data Page { framed: List<Shape>, footer: List<Shape> = [] }
+
+pub spec fn Page.has_cut(self) -> Bool { has_cut(@framed) or has_cut(@footer) }
 
 expect Paper.a4.frame() == v2(190, 267)

@@ -1,5 +1,5 @@
 // Puts the pieces that fit in one frame on pages together.
-import ./drawing { Drawing }
+import ./drawing { Drawing, has_cut }
 import ./figure { Figure, Pose }
 import ./geometry { V2 }
 import ./packing { Spot, pack }
@@ -7,11 +7,17 @@ import ./packing { Spot, pack }
 // `ways` are the piece's drawings that fit in the frame: lying down, standing up, or both.
 pub data Small { piece: Int, ways: List<Drawing> }
 
+pub spec fn Small.has_cut(self) -> Bool { @ways.any(way => has_cut(way.shapes)) }
+
 // The pieces are in order.
 pub data Sheet { pieces: List<Int>, picture: Drawing }
 
 // Returns none if the piece has to be divided.
 pub fn Small.of(piece: Int, shown: Figure, poses: [Pose], frame: V2) -> Small? {
+  claim if result is some(small) {
+    small.piece == piece and if small.has_cut() { has_cut(shown.shapes) }
+  }
+
   fitting = poses.filter(pose => pose.span.x <= frame.x and pose.span.y <= frame.y)
   best = [true, false].filter_map(is_lying => {
     fitting.filter(pose => (pose.span.x >= pose.span.y) == is_lying).min_by(pose => pose.area())
@@ -23,15 +29,29 @@ pub fn Small.of(piece: Int, shown: Figure, poses: [Pose], frame: V2) -> Small? {
 
 // The sheets are in the order of their first pieces.
 pub fn share(smalls: [Small], frame: V2) -> List<Sheet> {
-  var sheets = Map<Int, Sheet>()
-  for i, spot in arrange(smalls, frame) {
-    edit sheet =
-      sheets.get_or_insert(spot.sheet, Sheet { pieces: [], picture: Drawing { span: frame } })
-    sheet.pieces.push(smalls[i].piece)
-    sheet.picture.add(smalls[i].ways[spot.choice], spot.at)
+  claim result.all(sheet => sheet.cuts_only_for(smalls))
+
+  spots = arrange(smalls, frame)
+  indexes = List.filled_by(smalls.size, i => i)
+  indexes.group_by(i => spots[i].sheet).values().map(mates => sheet_of(smalls, mates, spots, frame))
+}
+
+// It has a line to cut along only if one of its pieces does.
+pub spec fn Sheet.cuts_only_for(self, smalls: [Small]) -> Bool {
+  not has_cut(@picture.shapes) or smalls.any(small => small.has_cut() and @pieces.has(small.piece))
+}
+
+fn sheet_of(smalls: [Small], mates: [Int], spots: [Spot], frame: V2) -> Sheet {
+  claim result.cuts_only_for(smalls)
+
+  var picture = Drawing { span: frame }
+  for done, i in mates {
+    invariant not has_cut(picture.shapes) or any k in 0..done { smalls[mates[k]].has_cut() }
+
+    picture.add(smalls[i].ways[spots[i].choice], spots[i].at)
   }
 
-  sheets.values()
+  Sheet { pieces: mates.map(i => smalls[i].piece), picture }
 }
 
 // Some pieces fit together only lying down, and others only standing up, so it tries each first.

@@ -1,6 +1,6 @@
 // Divides a large piece over a grid of frames, in which neighbors overlap.
 import ./cropping { reaches }
-import ./drawing { Label, Shape }
+import ./drawing { Label, Shape, has_cut }
 import ./figure { Figure, Pose }
 import ./geometry { V2, v2 }
 import ./polygon { Extent }
@@ -19,6 +19,9 @@ pub data Tiling { piece: Int, shown: Figure, grid: Grid, cells: List<Cell> }
 
 // The piece goes in the middle of the smallest grid that holds it in any of its poses.
 pub fn Tiling.of(piece: Int, original: Figure, poses: [Pose], frame: V2) -> Tiling {
+  claim result.piece == piece
+  claim if has_cut(result.shown.shapes) { has_cut(original.shapes) }
+
   best = poses.min_by(pose => (Grid.holding(pose.span, frame).cell_count(), pose.area()))
     else panic("there are poses to choose from")
   var shown = original.turned(best.turn), grid = Grid.holding(best.span, frame)
