@@ -35,3 +35,8 @@ test "500 pages are allowed and 501 aren't, counting the shared pages and the ma
   expect booklet_of(large).pages().size == 500
   expect booklet_of(large + [(10.0, 10.0)]) fails TooManyPages {}
 }
+
+test "a coil that's kilometers long is refused at once" {
+  coil = shapes.grid(200, 1, (x, y) => shapes.around(x, 3, 15_000 + F64(x), F64(100 * y)))
+  expect Booklet(shapes.pattern_of(coil), 5, :a3) fails TooManyPages {}
+}
