@@ -1,7 +1,7 @@
 # Notes
 
 ## Open questions about the spec
-None.
+- Do small pieces "fit" on a page together if they would only by nesting? For now each takes an upright box, with its caption and 3 mm around it, so two straps that each go corner to corner get a page each.
 
 ## Rules that must always hold
 1. Every triangle of my model is in exactly one piece.
@@ -43,7 +43,9 @@ None.
 - Nothing is printed within 10 mm of a page's edges. The next 10 mm at the bottom hold the page's number and the ruler, and pieces appear only in the rest, which is the frame.
 - A piece takes no more pages than the smallest grid of frames that holds it and its allowance, at some turn, with 20 mm to spare each way. If that's one frame, it isn't divided.
 - A page with no part of a divided piece is left out. One that's wholly inside it is kept, and so is one whose only part is in an overlap, since its crosses may be needed.
-- Each seam number can be read whole on at least one page.
+- Each seam number can be read whole on at least one page. One of four digits or more can be wider than an overlap, and is moved left if it has to be: by under 0.5 mm for four digits, and 3 mm for five.
+- A piece that folds over has no inside. It keeps the pages that lie between its lines, so that they can be taped together.
+- A map keeps its piece's proportions, so its numbers are tiny for a piece that's dozens of pages long.
 - Each page of a divided piece has its caption below the frame, and `DO NOT CUT` if it's unready.
 - Divided pieces come first, by letter, row by row from the top left. Then come the shared pages, by their first letters, and then the maps, six to a page.
 - A PDF of over 500 pages, counting maps but not pages that are left out, is refused. So is `--paper` without a `.pdf` name. Neither touches an existing file.

@@ -3,19 +3,20 @@
 Flattens a curved costume piece into a pattern at full size. It lays each piece flat with the least strain energy that it can find, cuts darts where the material can't cope, and draws the outlines with seam allowances and numbered edges.
 
     stet build
-    tmp/main examples/cap.obj --marks examples/cap.marks --stretch 3 -o tmp/cap.svg
+    tmp/main examples/cap.obj --marks examples/cap.marks --stretch 3 -o tmp/cap.pdf
 
 The model is an OBJ or STL file. Cuts follow its edges. A few thousand triangles take about a second, and 20,000 about half a minute.
 
 | Option | Meaning |
 |-|-|
-| `-o FILE` | The SVG file to write |
+| `-o FILE` | The file to write: PDF pages if its name ends in `.pdf`, and otherwise one SVG sheet |
+| `--paper a4\|a3\|letter` | The size of a PDF's pages (a4) |
 | `--marks FILE` | Seams to cut and areas to protect |
 | `--stretch PERCENT` | How much the material can stretch or shrink (3) |
 | `--allowance MM` | Extra material along each seam (5). Use 0 for foam that's glued edge to edge |
 | `--unit mm\|cm\|m\|inch` | The model's unit (mm) |
 
-It exits with 0 if every piece is ready to cut, 1 if one isn't, 2 for a mistake in the input, and 3 if the output couldn't be written.
+It exits with 0 if every piece is ready to cut, 1 if one isn't, 2 for a mistake in the input, and 3 if the output couldn't be written. A PDF of over 500 pages counts as a mistake, since `--unit` is probably wrong.
 
 ## Marks
 Write one on each line, in UTF-8, or in UTF-16 with a byte-order mark. A `#` with a space on each side starts a comment, and so does one at the start of a line.
@@ -28,8 +29,19 @@ Write one on each line, in UTF-8, or in UTF-16 with a byte-order mark. A `#` wit
 
 A POINT is a vertex's number, counting from 1, or a position such as `0,0,100`. A `seam` line goes through the vertex that's nearest to a position. An AREA is the name of an object, group or material in the OBJ file, or `faces 3 7-9`, or `within DISTANCE of POINT`. That last is every triangle with any part at or within that distance of that very point, and it's refused if there's none. Positions and distances are in the model's unit.
 
+## Printing
+An SVG is one sheet, of any size. Print it at 100%, and measure its 100 mm ruler.
+
+A PDF is for a printer at home. A piece that's too large for a page is divided over several, and small ones share pages. The report says what's on each page.
+1. **Print** on one side of the paper, at 100% or "Actual size", and never "Fit to page". Measure the 100 mm ruler at the foot of a page.
+2. **Lay out** each divided piece's pages as its map shows. The maps are on the last pages, and aren't to scale. A page with none of the piece isn't printed, so there may be gaps. A gray `p. 4` at a page's side says that page 4 goes there.
+3. **Trim** each page to its gray frame, on the sides where it will lie on top of a neighbor.
+4. **Tape** it over that neighbor, so that their two gray crosses meet. The frames then overlap by 10 mm. It helps to hold them up to a window.
+
+A shared page needs no trimming or tape. Gray lines are never a piece's cutting lines.
+
 ## Using the pattern
-The pattern is one sheet. Print it at 100%, in poster mode if it's larger than your paper, and measure its 100 mm ruler. The printed side is the outside, which is the side that the model's faces point to.
+The printed side is the outside, which is the side that the model's faces point to.
 
 Cut along all the solid black lines. Where allowances fill a gap, one runs through it: down the middle of a dart, or along the seam line of a narrow hole or slot, which then has no allowance. Join the two edges that have the same number along their dashed blue lines, matching the dots and notches. A piece in dashed red is **not** ready to cut, and its caption says why.
 
@@ -41,12 +53,13 @@ Cut along all the solid black lines. Where allowances fill a gap, one runs throu
 | A sharp crease gets no preference as a seam, so a plain can may come out in 7 pieces. | Mark each crease as a seam, such as the can's two circles. |
 
 ## What's proved, checked and tested
-The proofs and the checks cover the pattern in memory, from the model's triangles to each piece's drawing. Reading your files comes before that, and writing the SVG comes after it, and both are only tested.
+The proofs and the checks cover the pattern in memory, from the model's triangles to each piece's drawing and the pages. Reading your files comes before that, and writing the SVG or PDF comes after it, and both are only tested.
 
 Proved:
 - A piece is called ready just when all its triangles are face up, no two overlap, and each one's measured strain is within the limit. Flips and overlaps are decided exactly. The formula that measures strain is only tested.
 - Each of a piece's triangles is laid flat, and it's joined there at both ends of every edge that isn't cut.
 - The drawing of a piece that isn't ready has no line to cut along. The report's last line says that every piece is ready just when every piece is, and it never blames a protected area unless an unready piece has a protected triangle.
+- A page has a line to cut along only if a ready piece is on it, so a page of maps or of an unready piece has none. No other kind of line is black. Where on the page those lines are is only tested.
 - Each seam number is given to exactly two edges, and is in the drawing of each one's piece. Where it's drawn is only tested.
 - The planner's record of cuts never cuts a protected edge or closes a marked seam.
 
@@ -61,6 +74,7 @@ Only tested:
 - The flattening, the choice of darts, and the exit codes.
 - That only a wholly protected piece is left unready. There's one known exception: with `--stretch` near 0.01, a triangle about 0.00001 mm thick can be, and the report then says to use a larger one.
 - The SVG file. The tests read it back and trace each piece over its picture, for generated shapes, marks and allowances. That checks its size, its cutting line and allowance, that the rim is cut, that every seam is cut open and no cut enters a piece, its seam lines, dots and notches, that each number is nearest to its own edge, and that pieces are clear of each other. A piece that flips or overlaps isn't traced. The units, the ruler and the limit are compared with figures worked out by hand.
-- A model of 20,000 triangles, whose file test/large.py measures. That script needs Python 3.10 or later.
+- The PDF file. The tests read it back, tape its pages by their crosses and lay them over the SVG, for generated shapes, sizes, marks, allowances and papers. That checks that every piece is there once, whole and at full size, that each seam number is whole on some page, and the margins, footers, order and number of pages. The reader is the tests' own, and not a real viewer.
+- Models of 20,000 triangles, whose files test/large.py and test/pages.py measure. Those scripts need Python 3.10 or later.
 
 The search for darts is greedy, so a pattern may not be symmetric or have the fewest cuts.
