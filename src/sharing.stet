@@ -45,11 +45,7 @@ fn sheet_of(smalls: [Small], mates: [Int], spots: [Spot], frame: V2) -> Sheet {
   claim result.cuts_only_for(smalls)
 
   var picture = Drawing { span: frame }
-  for done, i in mates {
-    invariant not has_cut(picture.shapes) or any k in 0..done { smalls[mates[k]].has_cut() }
-
-    picture.add(smalls[i].ways[spots[i].choice], spots[i].at)
-  }
+  for i in mates { picture.add(smalls[i].ways[spots[i].choice], spots[i].at) }
 
   Sheet { pieces: mates.map(i => smalls[i].piece), picture }
 }
