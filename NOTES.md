@@ -1,7 +1,7 @@
 # Notes
 
 ## Open questions about the spec
-- Do small pieces "fit" on a page together if they would only by nesting? For now each takes an upright box, with its caption and 3 mm around it, so two straps that each go corner to corner get a page each.
+- Should `--crease` cut, or refuse, a crease that's inside a protected area? For now rules 3 and 8 win: it's left whole there, with no message, and the rest of it is cut.
 
 ## Rules that must always hold
 1. Every triangle of my model is in exactly one piece.
@@ -14,13 +14,18 @@
 8. No seam passes nearer to a spot that I protected than the distance that I gave.
 9. Taped together by their crosses, the pages give every piece once, whole and at full size, with each seam number on exactly two edges.
 10. No page has a solid black line, except where a ready piece is to be cut.
+11. Without `--crease`, every report and file is as it was before there was that option.
+12. The same edges count as creases however my model is turned or moved, and whatever its unit.
 
 ## Other rules
 - Squeezing counts as stretching, and the one limit applies to both.
 - An edge is a stretch of a piece's outline, from one meeting of seams to the next.
 - Protected areas that touch are one area. A cut may run along an area's border.
 - Marks in which a seam crosses a protected area are refused, and nothing is written.
-- A crack wider than 0.001 mm is two rims, a model that's inside out isn't turned round, and a crease gets no preference as a seam.
+- A crack wider than 0.001 mm is two rims, a model that's inside out isn't turned round, and without `--crease` a crease gets no preference as a seam.
+- A crease is an edge, not on the rim, whose two triangles' facings differ by at least `--crease`, or fall short of it by under 0.001°. Just 0.001° short is too little. It's measured after cracks are closed and stray faces are turned round.
+- A crease is cut like a seam that I marked, even if it's one edge long, and is one seam if I marked it too. A model with no crease gets the same pattern as without the option.
+- A face of four or more corners that isn't flat can have a crease across it. To measure creases, a face is divided so that rounding has no say: diagonals within 0.1% of the shortest are a tie, which the lowest-numbered corner wins by being clipped, and slivers are a last resort. In the pattern, only a face with a crease across it is divided that way.
 - Vertices that are in the same place are one vertex, and so are two on open edges that are within 0.001 mm, even if that makes a model that's refused. A face that this leaves with fewer than three corners is no triangle: it's left out, and the report counts it.
 - A face that's wound the other way from most of its surface is turned round.
 - A model is refused if a face has no area (it's under a millionth of a millimeter thick) or repeats another, if more than two faces share an edge, or if it's one-sided, like a Möbius strip.
@@ -36,12 +41,13 @@
 - Where the two allowances of a seam that joins a piece to itself meet, it's cut midway between its banks, right to its tip.
 - Where allowances fill a hole or a slot that takes another piece, it's cut along its seam line, and has no allowance there. Its last stretch before open paper, a short neck, a shallow notch and an inside corner of about 60° or less get a straight cut through the allowance instead.
 - A seam's number is printed nearer to its own edge than to any other seam of the piece. It's inside the piece if there's room, and otherwise outside it or on the line. On a very rough model, two numbers may overlap.
-- `--stretch` is from 0.01 to 100, and `--allowance` from 0 to 1000.
+- `--stretch` is from 0.01 to 100, `--allowance` from 0 to 1000, and `--crease` from 1 to 180.
 - An option that's given twice is refused, so there's at most one file of marks.
 - `--out` replaces an existing file, unless it's one of the inputs.
 - In a PDF, paper never changes the pieces, seams or numbers. A piece is the SVG's, turned, and its labels stay upright.
 - Nothing is printed within 10 mm of a page's edges. The next 10 mm at the bottom hold the page's number and the ruler, and pieces appear only in the rest, which is the frame.
 - A piece takes no more pages than the smallest grid of frames that holds it and its allowance, at some turn, with 20 mm to spare each way. If that's one frame, it isn't divided.
+- Small pieces share a page by their upright boxes, each with its caption and 3 mm around it. They aren't nested.
 - A page with no part of a divided piece is left out. One that's wholly inside it is kept, and so is one whose only part is in an overlap, since its crosses may be needed.
 - Each seam number can be read whole on at least one page. One of four digits or more can be wider than an overlap, and is moved left if it has to be: by under 0.5 mm for four digits, and 3 mm for five.
 - A piece that folds over has no inside. It keeps the pages that lie between its lines, so that they can be taped together.
