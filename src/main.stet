@@ -3,6 +3,7 @@ import cli
 import io
 import system
 import ./booklet { Booklet, TooManyPages, max_pages }
+import ./creases
 import ./cuts { Cuts }
 import ./drawing { ruler }
 import ./formats
@@ -23,6 +24,7 @@ data Options {
   out: cli.File,             // where to write the pattern, as one .svg sheet or as .pdf pages
   paper: Paper?,             // the size of a .pdf's pages, which is a4 by default
   marks: cli.File?,          // a file of seams to cut and areas to protect
+  crease: Degrees?,          // put a seam wherever the surface bends by this much or more, 1 to 180
   stretch: Percent = 3,      // how much the material can stretch or shrink
   allowance: Allowance = 5,  // extra material along each seam, or 0 to glue edge to edge
   unit: Unit = :mm,          // the model's unit of length
@@ -32,11 +34,13 @@ Options is cli.Cli {
   model as "MODEL",
   out as "-o --out",
   paper as "--paper",
+  crease as "--crease DEGREES",
   stretch as "--stretch PERCENT",
   allowance as "--allowance MM",
   unit as "--unit"
 }
 
+type Degrees = F64 where 1 <= it <= 180, "has to be from 1 to 180"
 type Percent = F64 where 0.01 <= it <= 100, "has to be from 0.01 to 100"
 type Allowance = F64 where 0 <= it <= 1000, "has to be from 0 to 1000"
 
@@ -83,13 +87,14 @@ fn run(options: Options) -> Exit {
   }
 
   surface = Mesh(shape, scale) catch e { fail mistake(options.model, e.message) }
-  marked = if options.marks is some(file) {
+  var marked = if options.marks is some(file) {
     text = decode(read_input(file, options.out))
     marks.parse(text, surface, shape.groups, scale) catch e { fail mistake(file, e.message) }
   } else {
     Cuts(surface, List.filled(surface.triangle_count(), false))
   }
 
+  if options.crease is some(degrees) { creases.mark(edit marked, creases.find(surface, degrees)) }
   whole = Pattern(surface, marked, options.stretch / 100)
   (contents, printing) = if size is some(chosen) {
     book = Booklet(whole, options.allowance, chosen) catch TooManyPages(_) {

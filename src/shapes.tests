@@ -57,6 +57,13 @@ pub fn tube(columns: Int, rows: Int) -> Model {
   grid(columns, rows, (column, row) => around(column, columns, 50, F64(60 * row) / F64(rows)))
 }
 
+// A tube with two rows, whose last face is a flat lid.
+pub fn bucket(columns: Int) -> Model {
+  var shape = tube(columns, 2)
+  shape.faces.push(List.filled_by(columns, column => 2 * (columns + 1) + column))
+  shape
+}
+
 // Half a ball, 100 mm in radius. Its first row is on the rim.
 pub fn dome(columns: Int, rows: Int) -> Model {
   grid(columns, rows, (column, row) => {
