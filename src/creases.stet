@@ -1,6 +1,7 @@
 // Finds the edges where a surface bends sharply, and makes them seams.
 import ./cuts { Cuts, EdgeState, keeps_marks }
 import ./mesh { Mesh }
+import ./model { Model }
 
 // In degrees. A bend counts if it falls short by less than this.
 const shortfall = 0.001
@@ -8,17 +9,27 @@ const shortfall = 0.001
 // In degrees. A bend that falls short by just that much may be measured this much sharper.
 const rounding = 1e-8
 
-// The edges where the surface bends by at least that many degrees, either way.
-pub fn find(surface: Mesh, degrees: F64) -> List<Int> {
-  var edges = List<Int>()
-  for side, across in surface.across {
+// The shape's mesh, and its edges that bend by at least that many degrees, either way.
+//
+// A bend depends on how the faces are divided into triangles, so it's measured where they're all
+// divided steadily. In the mesh that's returned, just the faces with a crease across them are.
+pub fn find(shape: Model, scale: F64, degrees: F64) -> (Mesh, List<Int>) {
+  measured = Mesh(shape, scale, steady: Set.of(List.filled_by(shape.faces.size, face => face)))
+  var sharp = Set<(Int, Int)>(), folded = Set<Int>()
+  for side, across in measured.across {
     other = across else continue
-    if side < other and degrees - bend(surface, side / 3, other / 3) < shortfall - rounding {
-      edges.push(side)
+    if degrees - bend(measured, side / 3, other / 3) >= shortfall - rounding { continue }
+    sharp.add(measured.ends(side))
+    if measured.faces[side / 3] == measured.faces[other / 3] {
+      folded.add(measured.faces[side / 3])
     }
   }
 
-  edges
+  surface = Mesh(shape, scale, steady: folded)
+  edges = List
+    .filled_by(surface.starts.size, side => side)
+    .filter(side => surface.edge(side) == side and sharp.has(surface.ends(side)))
+  (surface, edges)
 }
 
 // The angle between the ways that two triangles face, in degrees.

@@ -86,7 +86,16 @@ fn run(options: Options) -> Exit {
     fail mistake(options.model, e.message)
   }
 
-  surface = Mesh(shape, scale) catch e { fail mistake(options.model, e.message) }
+  (surface, creased) = {
+    if options.crease is some(degrees) {
+      creases.find(shape, scale, degrees)
+    } else {
+      (Mesh(shape, scale), List<Int>())
+    }
+  } catch e {
+    fail mistake(options.model, e.message)
+  }
+
   var marked = if options.marks is some(file) {
     text = decode(read_input(file, options.out))
     marks.parse(text, surface, shape.groups, scale) catch e { fail mistake(file, e.message) }
@@ -94,7 +103,7 @@ fn run(options: Options) -> Exit {
     Cuts(surface, List.filled(surface.triangle_count(), false))
   }
 
-  if options.crease is some(degrees) { creases.mark(edit marked, creases.find(surface, degrees)) }
+  creases.mark(edit marked, creased)
   whole = Pattern(surface, marked, options.stretch / 100)
   (contents, printing) = if size is some(chosen) {
     book = Booklet(whole, options.allowance, chosen) catch TooManyPages(_) {

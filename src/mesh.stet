@@ -26,8 +26,9 @@ pub fn next_side(side: Int) -> Int {
 
 pub fn sides_of(triangle: Int) -> [Int; 3] { [3 * triangle, 3 * triangle + 1, 3 * triangle + 2] }
 
-// `scale` is the number of millimeters in one of the model's units.
-pub fn Mesh.new(shape: Model, scale: F64 = 1) -> Mesh {
+// `scale` is the number of millimeters in one of the model's units. The faces in `steady` are
+// divided into the same triangles however the model is placed.
+pub fn Mesh.new(shape: Model, scale: F64 = 1, steady: Set<Int> = Set()) -> Mesh {
   vertices = shape.vertices.map(vertex => vertex * scale)
   if vertices.find_where(vertex => not (vertex.length() <= 1000 * max_meters)) is some(far) {
     fail BadInput {
@@ -36,7 +37,7 @@ pub fn Mesh.new(shape: Model, scale: F64 = 1) -> Mesh {
   }
 
   var surface = Mesh { vertices, welded: weld(vertices, shape.faces), face_count: shape.faces.size }
-  surface.add_faces(shape.faces.map(face => surface.welded_corners(face)))
+  surface.add_faces(shape.faces.map(face => surface.welded_corners(face)), steady)
   if surface.faces.is_empty() { fail BadInput { message: "there are no triangles in it" } }
 
   surface.link_sides()
@@ -53,6 +54,11 @@ pub fn Mesh.end(self, side: Int) -> Int { @starts[next_side(side)] }
 
 // An edge is known by the lower of its sides.
 pub fn Mesh.edge(self, side: Int) -> Int { min(side, @across[side] else side) }
+
+// The vertices at the ends of a side's edge, lower first.
+pub fn Mesh.ends(self, side: Int) -> (Int, Int) {
+  (min(@starts[side], @end(side)), max(@starts[side], @end(side)))
+}
 
 pub fn Mesh.length(self, side: Int) -> F64 {
   (@vertices[@end(side)] - @vertices[@starts[side]]).length()
@@ -75,7 +81,7 @@ fn Mesh.welded_corners(self, face: [Int]) -> List<Int> {
   corners
 }
 
-fn Mesh.add_faces(edit self, faces: [List<Int>]) {
+fn Mesh.add_faces(edit self, faces: [List<Int>], steady: Set<Int>) {
   var faces_at = List.filled(@vertices.size, List<Int>()), first_with = Map<List<Int>, Int>()
   for index, corners in faces {
     for vertex in corners { faces_at[vertex].push(index) }
@@ -89,7 +95,7 @@ fn Mesh.add_faces(edit self, faces: [List<Int>]) {
 
     first = first_with.get_or_insert(corners.sorted(), index)
     if first != index { fail repeat(index, first) }
-    triangles = triangulate(@vertices, corners, (a, b) => {
+    triangles = triangulate(@vertices, corners, steady.has(index), (a, b) => {
       faces_at[a].any(other => other != index and faces_at[b].has(other))
     }) else fail BadInput { message: "face {index + 1} has no area or crosses itself" }
 
@@ -109,7 +115,7 @@ fn Mesh.link_sides(edit self) {
   @across = List.filled(@starts.size, none)
   for side in 0..@starts.size {
     (from, to) = (@starts[side], @end(side))
-    first = first_sides.get_or_insert((min(from, to), max(from, to)), side)
+    first = first_sides.get_or_insert(@ends(side), side)
     if first == side { continue }
     if @across[first] is not none {
       fail BadInput { message: "more than two faces meet between vertices {from + 1} and {to + 1}" }
