@@ -68,6 +68,30 @@ test "creases join her seams, and stop at an area that she protected" {
   expect ends_of(surface, cut) == wanted
 }
 
+test "the creases are those that a slow search of every two triangles finds" (
+  kind: Kind,
+  holes: List<u8>,
+  seed: u64,
+) {
+  var rng = random.new(seed), wanted = List<(Int, Int)>()
+  (shape, degrees) = (shapes.in_triangles(kind.model(holes)), 1 + 120 * rng.float())
+  facings = shape.faces.map(face => {
+    [a, b, c] = face.map(vertex => shape.vertices[vertex]) else panic("it's a triangle")
+    (b - a).cross(c - a).normalize_or_zero()
+  })
+
+  for i, first in shape.faces {
+    for j, second in shape.faces[..i] {
+      [a, b] = first.filter(vertex => second.has(vertex)).sorted() else continue
+      if facings[i].dot(facings[j]) < (degrees - 0.001).to_radians().cos() {
+        wanted.push((a + 1, b + 1))
+      }
+    }
+  }
+
+  expect creases_of(shape, degrees) == wanted.sorted()
+}
+
 // The shape, turned and moved, in units of `scale` millimeters, as a file with that many decimal
 // places would give it.
 fn placed(shape: Model, seed: u64, scale: F64, places: Int) -> Model {

@@ -851,6 +851,36 @@ test "a crease in a protected area is left whole, and that's no mistake" with sc
   })
 }
 
+test "the file is as if she'd marked each crease that isn't protected, for any shape and angle" (
+  kind: Kind,
+  material: Material,
+  margin: Margin,
+  holes: List<u8>,
+  seed: u64,
+) with scenarios {
+  var rng = random.new(seed)
+  (shape, degrees) = (shapes.in_triangles(kind.model(holes)), 1 + 89 * rng.float())
+  (surface, creased) = creases.find(shape, 1, degrees)
+  corner = 1 + surface.starts[rng.below(surface.starts.size)]
+  kept = each("", "protect within {rng.below(40)} of {corner}\n")
+  var traced = copy kept
+  for edge in creased {
+    line = "seam {surface.starts[edge] + 1} {surface.end(edge) + 1}\n"
+    _ = marks.parse(kept + line, surface, Map()) catch _ { continue }
+    traced += line
+  }
+
+  options = "any.obj --stretch {100 * material.limit} --allowance {margin.width}"
+  with_tool(() => {
+    write_file("any.obj", shapes.to_obj(shape))
+    write_file("kept.txt", kept)
+    write_file("traced.txt", traced)
+    found = run_command("{options} --marks kept.txt --crease {degrees} -o p.svg")
+    expect found == run_command("{options} --marks traced.txt -o q.svg")
+    expect read_file("p.svg") is some(file) and read_file("q.svg") == file
+  })
+}
+
 test "a --crease that's out of range is refused, and leaves the old file alone" with scenarios {
   with_tool(() => {
     write_file("p.svg", "old")

@@ -91,6 +91,11 @@ pub fn scaled(shape: Model, x: F64, y: F64) -> Model {
   Model { ..shape, vertices: shape.vertices.map(vertex => vertex.times(v3(x, y, 1))) }
 }
 
+// The same surface, with a face for each triangle.
+pub fn in_triangles(shape: Model) -> Model {
+  Model { ..shape, faces: Mesh(shape).starts.chunks(3).map(corners => copy corners) }
+}
+
 pub fn around(step: Int, steps: Int, radius: F64, height: F64) -> V3 {
   angle = tau * F64(step % steps) / F64(steps)
   v3(radius * angle.cos(), radius * angle.sin(), height)
