@@ -2,6 +2,7 @@
 
 ## Open questions about the spec
 - Should `--crease` cut, or refuse, a crease that's inside a protected area? For now rules 3 and 8 win: it's left whole there, with no message, and the rest of it is cut.
+- May files change without `--crease`, to mend a missed cut? A notch whose walls face each other only at one end, nearly two allowances apart, may get no cut through its allowance. Piece C of the tests' `Kind.crumpled(5).model([159])` has one, with `--stretch 0.01 --allowance 12`, since `Opening.is_bridged` looks at only three places. For now rule 11 keeps it so.
 
 ## Rules that must always hold
 1. Every triangle of my model is in exactly one piece.

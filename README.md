@@ -12,6 +12,7 @@ The model is an OBJ or STL file. Cuts follow its edges. A few thousand triangles
 | `-o FILE` | The file to write: PDF pages if its name ends in `.pdf`, and otherwise one SVG sheet |
 | `--paper a4\|a3\|letter` | The size of a PDF's pages (a4) |
 | `--marks FILE` | Seams to cut and areas to protect |
+| `--crease DEGREES` | Put a seam wherever the surface bends by at least this much, from 1 to 180 |
 | `--stretch PERCENT` | How much the material can stretch or shrink (3) |
 | `--allowance MM` | Extra material along each seam (5). Use 0 for foam that's glued edge to edge |
 | `--unit mm\|cm\|m\|inch` | The model's unit (mm) |
@@ -28,6 +29,11 @@ Write one on each line, in UTF-8, or in UTF-16 with a byte-order mark. A `#` wit
 | `protect AREA` | Never cut inside this area |
 
 A POINT is a vertex's number, counting from 1, or a position such as `0,0,100`. A `seam` line goes through the vertex that's nearest to a position. An AREA is the name of an object, group or material in the OBJ file, or `faces 3 7-9`, or `within DISTANCE of POINT`. That last is every triangle with any part at or within that distance of that very point, and it's refused if there's none. Positions and distances are in the model's unit.
+
+## Creases
+Foam won't take a sharp fold. With `--crease 45`, each edge where the surface bends by 45° or more is cut as if you'd marked it, so a flat-topped bucket comes out as a wall and a lid. The bend is the angle between the ways that the edge's two triangles face: 0 on a flat sheet, and 90 at the edge of a box. Ridges and valleys count alike, and so does a bend that falls short by under 0.001°. Choose an angle above the bends between the facets of your smooth curves, or those are cut too.
+
+It works together with `--marks`. A crease isn't cut inside an area that you protected, though it is along the area's border.
 
 ## Printing
 An SVG is one sheet, of any size. Print it at 100%, and measure its 100 mm ruler.
@@ -50,7 +56,7 @@ Cut along all the solid black lines. Where allowances fill a gap, one runs throu
 |-|-|
 | A crack in the model that's wider than 0.001 mm is taken for two rims. It gets no number or allowance, even in a protected area, and there's no warning. | Close it in your modeling program, by merging the vertices on its two sides. |
 | A model that's inside out isn't turned round, so its pieces are printed as seen from inside. | Flip its faces' normals in your modeling program, or take the printed side as the inside. |
-| A sharp crease gets no preference as a seam, so a plain can may come out in 7 pieces. | Mark each crease as a seam, such as the can's two circles. |
+| Unless you ask, a sharp crease gets no preference as a seam, so a plain can may come out in 7 pieces. | Use `--crease`, as in `--crease 45`, which cuts along the can's two circles. |
 
 ## What's proved, checked and tested
 The proofs and the checks cover the pattern in memory, from the model's triangles to each piece's drawing and the pages. Reading your files comes before that, and writing the SVG or PDF comes after it, and both are only tested.
@@ -62,6 +68,7 @@ Proved:
 - A page has a line to cut along only if a ready piece is on it, so a page of maps or of an unready piece has none. No other kind of line is black. Where on the page those lines are is only tested.
 - Each seam number is given to exactly two edges, and is in the drawing of each one's piece. Where it's drawn is only tested.
 - The planner's record of cuts never cuts a protected edge or closes a marked seam.
+- Each crease that was found becomes a marked seam, unless it's inside a protected area, and no other edge changes. Finding them is only tested.
 
 Checked on every run. If a check fails, the command stops, and it's proved that nothing is saved before they pass:
 - Every triangle is in exactly one piece.
@@ -71,10 +78,11 @@ Checked on every run. If a check fails, the command stops, and it's proved that 
 
 Only tested:
 - Reading models and marks: closing cracks, dividing faces into triangles, which triangles an area has, and the way that a seam takes. So it's only tested that no seam comes within the distance that you gave of a protected spot.
+- Which edges are creases. The tests compare them with a slow search, and turn, move, scale, round and rewind generated shapes. They also check that the file is the same as if you'd marked those edges yourself.
 - The flattening, the choice of darts, and the exit codes.
 - That only a wholly protected piece is left unready. There's one known exception: with `--stretch` near 0.01, a triangle about 0.00001 mm thick can be, and the report then says to use a larger one.
-- The SVG file. The tests read it back and trace each piece over its picture, for generated shapes, marks and allowances. That checks its size, its cutting line and allowance, that the rim is cut, that every seam is cut open and no cut enters a piece, its seam lines, dots and notches, that each number is nearest to its own edge, and that pieces are clear of each other. A piece that flips or overlaps isn't traced. The units, the ruler and the limit are compared with figures worked out by hand.
+- The SVG file. The tests read it back and trace each piece over its picture, for generated shapes, marks and allowances. That checks its size, its cutting line and allowance, that the rim is cut, that every seam is cut open and no cut enters a piece, its seam lines, dots and notches, that each number is nearest to its own edge, and that pieces are clear of each other. There's one known exception: a notch that's nearly two allowances wide may get no cut through its allowance. A piece that flips or overlaps isn't traced. The units, the ruler and the limit are compared with figures worked out by hand.
 - The PDF file. The tests read it back, tape its pages by their crosses and lay them over the SVG, for generated shapes, sizes, marks, allowances and papers. That checks that every piece is there once, whole and at full size, that each seam number is whole on some page, and the margins, footers, order and number of pages. The reader is the tests' own, and not a real viewer.
-- Models of 20,000 triangles, whose files test/large.py and test/pages.py measure. Those scripts need Python 3.10 or later.
+- Models of 20,000 triangles, whose files test/large.py and test/pages.py measure, and whose creases test/creases.py counts. Those scripts need Python 3.10 or later.
 
 The search for darts is greedy, so a pattern may not be symmetric or have the fewest cuts.
