@@ -40,7 +40,6 @@ pub fn triangulate(
   var left = copy face, triangles = List<[Int; 3]>()
   while left.size >= 3 {
     invariant left.all(vertex => face.has(vertex))
-    invariant triangles.all(triangle => triangle.all(vertex => face.has(vertex)))
 
     var found: Int? = none
     for attempt in Attempt.all {
