@@ -59,27 +59,30 @@ Cut along all the solid black lines. Where allowances fill a gap, one runs throu
 | Unless you ask, a sharp crease gets no preference as a seam, so a plain can may come out in 7 pieces. | Use `--crease`, as in `--crease 45`, which cuts along the can's two circles. |
 
 ## What's proved, checked and tested
-The proofs and the checks cover the pattern in memory, from the model's triangles to each piece's drawing and the pages. Reading your files comes before that, and writing the SVG or PDF comes after it, and both are only tested.
+The proofs and the checks are about the pieces and their seams. Reading your files is only tested. So is where each line and number lands on the paper, and that it's at full size.
+
+Two triangles count as neighbors only if they share both ends of an edge. They don't at a crack that wasn't closed, or where one face's corner lies partway along another's edge. The pattern is cut there with no number, even in a protected area.
 
 Proved:
-- A piece is called ready just when all its triangles are face up, no two overlap, and each one's measured strain is within the limit. Flips and overlaps are decided exactly. The formula that measures strain is only tested.
-- Each of a piece's triangles is laid flat, and it's joined there at both ends of every edge that isn't cut.
-- The drawing of a piece that isn't ready has no line to cut along. The report's last line says that every piece is ready just when every piece is, and it never blames a protected area unless an unready piece has a protected triangle.
-- A page has a line to cut along only if a ready piece is on it, so a page of maps or of an unready piece has none. No other kind of line is black. Where on the page those lines are is only tested.
-- Each seam number is given to exactly two edges, and is in the drawing of each one's piece. Where it's drawn is only tested.
-- The planner's record of cuts never cuts a protected edge or closes a marked seam.
-- Each crease that was found becomes a marked seam, unless it's inside a protected area, and no other edge changes. Finding them is only tested.
+- A piece is called ready only if none of its triangles flips over, no two overlap, and each one's measured strain is within the limit. Rounding can't hide a flip or an overlap. The formula that measures strain is only tested.
+- A flat piece has all its triangles, and they stay joined along every edge that isn't cut.
+- The drawing of a piece that isn't ready has no line to cut along.
+- The report's last line says that every piece is ready if, and only if, that's so. It blames a protected area only if an unready piece has a protected triangle.
+- A page has a line to cut along only if a ready piece is on it, so a page with only maps or unready pieces has none. No other kind of line is black.
+- Each seam number is given to exactly two edges, and is in the drawing of each one's piece at least once. That a dart shows it on both sides, and that it reaches a PDF's pages, are only tested.
+- The list of edges to cut never gains one inside a protected area, or loses a seam that you marked. That the pieces obey your marks is checked, as below.
+- Each crease that was found is added to your seams, unless it's inside a protected area, and no other edge changes. Finding them is only tested.
 
 Checked on every run. If a check fails, the command stops, and it's proved that nothing is saved before they pass:
 - Every triangle is in exactly one piece.
-- A piece's strain is measured against the model's own triangles and held to your `--stretch`. The triangles that it joins are neighbors on the model.
-- Every cut has one number, and the two edges with that number are the two that join.
-- The finished pieces have no cut inside a protected area, and have every marked seam.
+- A piece's strain is measured against the model's own triangles, and judged by your `--stretch`. Triangles that are joined in a piece are neighbors on the model.
+- Every cut between neighbors has one number, and the two edges with that number are the two that join.
+- The finished pieces have no seam inside a protected area, and have every seam that you marked.
 
 Only tested:
-- Reading models and marks: closing cracks, dividing faces into triangles, which triangles an area has, and the way that a seam takes. So it's only tested that no seam comes within the distance that you gave of a protected spot.
-- Which edges are creases. The tests compare them with a slow search, and turn, move, scale, round and rewind generated shapes. They also check that the file is the same as if you'd marked those edges yourself.
-- The flattening, the choice of darts, and the exit codes.
+- Reading models and marks: closing cracks, dividing faces into triangles, which side is the outside, which triangles an area has, and the way that a seam takes. So it's only tested that seams keep their distance from a protected spot. There's one known exception: a small face that's wound backward can mirror a whole piece.
+- Which edges are creases. The tests compare them with a slow search, and turn, move, scale, round and rewind generated shapes. They also check that the file is the same as if you'd marked those edges yourself. There's one known exception: a file's rounding can hide a crease that bends by just the angle that you gave, so ask for a little less, such as 85 for a right angle.
+- The flattening, the choice of darts, and the exit codes. A protected area can be left unready though a ready pattern exists.
 - That only a wholly protected piece is left unready. There's one known exception: with `--stretch` near 0.01, a triangle about 0.00001 mm thick can be, and the report then says to use a larger one.
 - The SVG file. The tests read it back and trace each piece over its picture, for generated shapes, marks and allowances. That checks its size, its cutting line and allowance, that the rim is cut, that every seam is cut open and no cut enters a piece, its seam lines, dots and notches, that each number is nearest to its own edge, and that pieces are clear of each other. There's one known exception: a notch that's nearly two allowances wide may get no cut through its allowance. A piece that flips or overlaps isn't traced. The units, the ruler and the limit are compared with figures worked out by hand.
 - The PDF file. The tests read it back, tape its pages by their crosses and lay them over the SVG, for generated shapes, sizes, marks, allowances and papers. That checks that every piece is there once, whole and at full size, that each seam number is whole on some page, and the margins, footers, order and number of pages. The reader is the tests' own, and not a real viewer.
