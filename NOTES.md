@@ -1,8 +1,7 @@
 # Notes
 
 ## Open questions about the spec
-- Should `--crease` cut, or refuse, a crease that's inside a protected area? For now rules 3 and 8 win: it's left whole there, with no message, and the rest of it is cut.
-- May files change without `--crease`, to mend a missed cut? A notch whose walls face each other only at one end, nearly two allowances apart, may get no cut through its allowance. Piece C of the tests' `Kind.crumpled(5).model([159])` has one, with `--stretch 0.01 --allowance 12`, since `Opening.is_bridged` looks at only three places. For now rule 11 keeps it so.
+None.
 
 ## Rules that must always hold
 1. Every triangle of my model is in exactly one piece.
@@ -15,8 +14,10 @@
 8. No seam passes nearer to a spot that I protected than the distance that I gave.
 9. Taped together by their crosses, the pages give every piece once, whole and at full size, with each seam number on exactly two edges.
 10. No page has a solid black line, except where a ready piece is to be cut.
-11. Without `--crease`, every report and file is as it was before there was that option.
+11. A seam that I mark is cut where I marked it, whichever way it slants.
 12. The same edges count as creases however my model is turned or moved, and whatever its unit.
+13. Faces whose edges meet, within 0.001 mm, are either in one piece there or joined by a numbered seam.
+14. The printed side is the side that most of a surface's area faces.
 
 ## Other rules
 - Squeezing counts as stretching, and the one limit applies to both.
@@ -25,6 +26,7 @@
 - Marks in which a seam crosses a protected area are refused, and nothing is written.
 - A crack wider than 0.001 mm is two rims, a model that's inside out isn't turned round, and without `--crease` a crease gets no preference as a seam.
 - A crease is an edge, not on the rim, whose two triangles' facings differ by at least `--crease`, or fall short of it by under 0.001°. Just 0.001° short is too little. It's measured after cracks are closed and stray faces are turned round.
+- A crease that's inside a protected area is left whole there, with no message.
 - A crease is cut like a seam that I marked, even if it's one edge long, and is one seam if I marked it too. A model with no crease gets the same pattern as without the option.
 - A face of four or more corners that isn't flat can have a crease across it. To measure creases, a face is divided so that rounding has no say: diagonals within 0.1% of the shortest are a tie, which the lowest-numbered corner wins by being clipped, and slivers are a last resort. In the pattern, only a face with a crease across it is divided that way.
 - Vertices that are in the same place are one vertex, and so are two on open edges that are within 0.001 mm, even if that makes a model that's refused. A face that this leaves with fewer than three corners is no triangle: it's left out, and the report counts it.
@@ -41,6 +43,7 @@
 - On a ready piece, no point of a numbered edge is more than twice the allowance from a cutting line on its outer side.
 - Where the two allowances of a seam that joins a piece to itself meet, it's cut midway between its banks, right to its tip.
 - Where allowances fill a hole or a slot that takes another piece, it's cut along its seam line, and has no allowance there. Its last stretch before open paper, a short neck, a shallow notch and an inside corner of about 60° or less get a straight cut through the allowance instead.
+- A notch whose walls face each other only at one end, nearly two allowances apart, may get no cut through its allowance. Piece C of the tests' `Kind.crumpled(5).model([159])` has one, with `--stretch 0.01 --allowance 12`.
 - A seam's number is printed nearer to its own edge than to any other seam of the piece. It's inside the piece if there's room, and otherwise outside it or on the line. On a very rough model, two numbers may overlap.
 - `--stretch` is from 0.01 to 100, `--allowance` from 0 to 1000, and `--crease` from 1 to 180.
 - An option that's given twice is refused, so there's at most one file of marks.
