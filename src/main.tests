@@ -890,3 +890,27 @@ test "a --crease that's out of range is refused, and leaves the old file alone" 
     expect outcome.stdout == "" and read_file("p.svg") == "old"
   })
 }
+
+test "a small backward face doesn't mirror a piece" with scenarios {
+  // The last face is a tab, with three of the five triangles and under 2% of the area.
+  tab = """
+    v 0 0 0\nv 200 0 0\nv 200 50 0\nv 0 150 0\nv 205 5 0\nv 208 25 0\nv 205 45 0
+    f 1 2 3\nf 1 3 4\nf 3 7 6 5 2
+    """
+  stdout = """
+    Model: 5 triangles, 208 x 150 x 0 mm
+    Piece A: 5 triangles, ready to cut, 0% strain
+    Every piece is ready to cut.
+
+    """
+  with_tool(() => {
+    write_file("tab.obj", tab)
+    expect run_command("tab.obj -o p.svg") == CommandResult { stdout }
+    [ring] = printout.read(read_file("p.svg") else "").pieces[0].cuts else panic("it has no hole")
+    sides = List.filled_by(ring.size - 1, i => length(ring[i..=i + 1]).round())
+    first = sides.find(200) else panic("it has a side of 200 mm")
+
+    // A ring that runs counterclockwise has a positive area.
+    expect area([ring]) > 0 and sides[first..] + sides[..first] == [200, 7, 20, 20, 7, 224, 150]
+  })
+}
