@@ -34,6 +34,32 @@ test "a stray face is turned to match the rest" {
   expect Mesh(shape, scale: 2).areas_from_above() == List.filled(8, 200.0)
 }
 
+// A strip's faces are that many tenths of a millimeter wide.
+type Tenths = Int where 1 <= it <= 9
+
+test "the outside is the side that most of the area faces, or in a tie the earliest face" (
+  drawn: List<(Tenths, Bool)>,
+  seed: u64,
+) {
+  // Giving each face again, wound the other way, makes a tie.
+  var strip = drawn.map(((width, is_up)) => (Int(width), is_up)) + [(1, seed % 2 == 0)]
+  if each(false, true) { strip += strip.map(((width, is_up)) => (width, not is_up)) }
+  var rng = random.new(seed), order = List.filled_by(strip.size, face => face)
+  rng.shuffle(edit order)
+  plate = shapes.grid(strip.size, 1, (x, y) => {
+    v3(F64(strip[..x].sum(face => face.0)) / 10, F64(y), 0)
+  })
+
+  faces = order.map(face => {
+    if strip[face].1 { copy plate.faces[face] } else { plate.faces[face].reversed() }
+  })
+
+  lead = strip.sum(((width, is_up)) => if is_up { width } else { -width })
+  is_up = if lead == 0 { strip[order[0]].1 } else { lead > 0 }
+  areas = Mesh(Model { ..plate, faces }, each(1.0, 25.4)).areas_from_above()
+  expect areas.all(area => (area > 0) == is_up)
+}
+
 test "a concave face with corners in a line is covered exactly" {
   surface = read("v 0 0 0\nv 2 0 0\nv 4 0 0\nv 4 4 0\nv 2 1 0\nv 0 4 0\nf 1 2 3 4 5 6")
   areas = surface.areas_from_above()
