@@ -47,7 +47,7 @@ A PDF is for a printer at home. A piece that's too large for a page is divided o
 A shared page needs no trimming or tape. Gray lines are never a piece's cutting lines.
 
 ## Using the pattern
-The printed side is the outside, which is the side that the model's faces point to.
+The printed side is the outside, which is the side that most of a surface's area faces.
 
 Cut along all the solid black lines. Where allowances fill a gap, one runs through it: down the middle of a dart, or along the seam line of a narrow hole or slot, which then has no allowance. Join the two edges that have the same number along their dashed blue lines, matching the dots and notches. A piece in dashed red is **not** ready to cut, and its caption says why.
 
@@ -80,7 +80,7 @@ Checked on every run. If a check fails, the command stops, and it's proved that 
 - The finished pieces have no seam inside a protected area, and have every seam that you marked.
 
 Only tested:
-- Reading models and marks: closing cracks, dividing faces into triangles, which side is the outside, which triangles an area has, and the way that a seam takes. So it's only tested that seams keep their distance from a protected spot. There's one known exception: a small face that's wound backward can mirror a whole piece.
+- Reading models and marks: closing cracks, dividing faces into triangles, which side is the outside, which triangles an area has, and the way that a seam takes. So it's only tested that seams keep their distance from a protected spot.
 - Which edges are creases. The tests compare them with a slow search, and turn, move, scale, round and rewind generated shapes. They also check that the file is the same as if you'd marked those edges yourself. There's one known exception: a file's rounding can hide a crease that bends by just the angle that you gave, so ask for a little less, such as 85 for a right angle.
 - The flattening, the choice of darts, and the exit codes. A protected area can be left unready though a ready pattern exists.
 - That only a wholly protected piece is left unready. There's one known exception: with `--stretch` near 0.01, a triangle about 0.00001 mm thick can be, and the report then says to use a larger one.

@@ -10,6 +10,9 @@ import ./weld { weld }
 // No costume is this large, and it keeps a flat piece within the range that's checked exactly.
 const max_meters = 20.0
 
+// Two areas that are equal may be measured to differ by this share.
+const area_rounding = 1e-9
+
 pub type Mesh {
   pub readonly vertices: List<V3>,
   pub readonly welded: List<Int>,  // For each vertex, the first one that's in the same place.
@@ -74,6 +77,10 @@ pub fn Mesh.area_vector(self, triangle: Int) -> V3 {
   area_vector(a, b, c)
 }
 
+fn Mesh.total_area(self, triangles: [Int]) -> F64 {
+  triangles.sum(triangle => @area_vector(triangle).length())
+}
+
 fn Mesh.welded_corners(self, face: [Int]) -> List<Int> {
   var corners = face.map(vertex => @welded[vertex])
   corners.dedup()
@@ -130,16 +137,17 @@ fn Mesh.link_sides(edit self) {
   }
 }
 
-// Makes each connected surface face the way that most of its triangles do. It leaves `across`
-// stale.
+// Makes each connected surface face the way that most of its area does. In a tie its earliest face
+// wins, which has the seed. It leaves `across` stale.
 fn Mesh.turn_stray_triangles(edit self) {
   var is_opposed = List<Bool?>.filled(@faces.size, none)
   for seed in 0..@faces.size {
     if is_opposed[seed] is not none { continue }
     reached = @compare_facing(seed, edit is_opposed)
-    most_are_opposed = 2 * reached.count(triangle => is_opposed[triangle] == true) > reached.size
+    opposed = reached.filter(triangle => is_opposed[triangle] == true)
+    most_is_opposed = 2 * @total_area(opposed) > @total_area(reached) * (1 + area_rounding)
     for triangle in reached {
-      if is_opposed[triangle] != most_are_opposed { @starts.swap(3 * triangle, 3 * triangle + 1) }
+      if is_opposed[triangle] != most_is_opposed { @starts.swap(3 * triangle, 3 * triangle + 1) }
     }
   }
 }
