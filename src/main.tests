@@ -914,3 +914,42 @@ test "a small backward face doesn't mirror a piece" with scenarios {
     expect area([ring]) > 0 and sides[first..] + sides[..first] == [200, 7, 20, 20, 7, 224, 150]
   })
 }
+
+// Checks the report on a model that has marks.
+fn expect_marked(model: Str, marked: Str, stdout: Text) {
+  with_tool(() => {
+    write_file("any.obj", model)
+    write_file("any.txt", marked)
+    expect run_command("any.obj --marks any.txt -o p.svg") == CommandResult { stdout }
+  })
+}
+
+test "a crack of just 0.001 mm is closed" with scenarios {
+  plate = """
+    v 0 0 0\nv 100 0 0\nv 100 50 0\nv 0 50 0
+    v 100.001 0 0\nv 200 0 0\nv 200 50 0\nv 100.001 50 0
+    f 1 2 3 4\nf 5 6 7 8
+    """
+  stdout = """
+    Model: 4 triangles, 200 x 50 x 0 mm
+    Piece A: 4 triangles, ready to cut, 0% strain
+    Every piece is ready to cut.
+
+    """
+  expect_marked(plate, "protect faces 1-2", stdout)
+}
+
+test "two corners are one if a later corner is near them both" with scenarios {
+  plate = """
+    v 50 50 0\nv 0 0 0\nv 100 0 0\nf -3 -2 -1
+    v 50.0012 50 0\nv 50 100 0\nv 0 0 0\nf -3 -2 -1
+    v 50.0006 50 0\nv 100 0 0\nv 50 100 0\nf -3 -2 -1
+    """
+  stdout = """
+    Model: 3 triangles, 100 x 100 x 0 mm
+    Piece A: 3 triangles, ready to cut, 0% strain
+    Every piece is ready to cut.
+
+    """
+  expect_marked(plate, "protect faces 1-3", stdout)
+}
