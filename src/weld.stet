@@ -1,27 +1,28 @@
 // Finds the vertices that are copies of one another. Exporters repeat a vertex for each face or
 // texture that uses it, which would leave cracks in the surface.
+import graph { UnionFind }
 import ./geometry { V3 }
 
-// In millimeters. Rounding can leave two copies this far apart, and no pattern could show the gap.
-const max_crack = 0.001
+// In millimeters. A file's rounding can leave two copies 0.001 apart, and no pattern could show the
+// gap. The rest is for our own rounding, which can make a gap of just that width look wider.
+const max_crack = 0.001 + 1e-10
 
-// For each vertex, the first copy of it. Only a vertex on an open edge is moved to close a crack,
-// so that fine detail elsewhere is kept.
+// For each vertex, the first copy of it. A copy of a copy is one too. Only a vertex on an open edge
+// is moved to close a crack, so that fine detail elsewhere is kept.
 pub fn weld(vertices: [V3], faces: [List<Int>]) -> List<Int> {
   exact = first_in_same_place(vertices)
-  var moved_to = List.filled_by(vertices.size, vertex => vertex)
-  var kept = Map<[Int; 3], List<Int>>()
+  var copies = UnionFind(), seen = Map<[Int; 3], List<Int>>()
   for vertex in on_open_edges(faces, exact) {
     at = vertices[vertex]
-    near = cells_around(at).flat_map(cell => copy (kept.get(cell) else []))
-    if near.filter(other => (vertices[other] - at).length() <= max_crack).min() is some(first) {
-      moved_to[vertex] = first
-    } else {
-      kept.get_or_insert(cell_of(at), []).push(vertex)
+    for other in cells_around(at).flat_map(cell => copy (seen.get(cell) else [])) {
+      if (vertices[other] - at).length() <= max_crack { _ = copies.union(other, vertex) }
     }
+
+    seen.get_or_insert(cell_of(at), []).push(vertex)
   }
 
-  exact.map(vertex => moved_to[vertex])
+  firsts = copies.labels(vertices.size)
+  exact.map(vertex => firsts[vertex])
 }
 
 fn first_in_same_place(vertices: [V3]) -> List<Int> {
@@ -34,10 +35,12 @@ fn first_in_same_place(vertices: [V3]) -> List<Int> {
   firsts
 }
 
-// The ends of the edges that have only one face, in rising order.
+// The ends of the edges that have only one face, in rising order. One that's just a line doesn't
+// count, since it's left out.
 fn on_open_edges(faces: [List<Int>], firsts: [Int]) -> List<Int> {
   var uses = Map<(Int, Int), Int>()
   for face in faces {
+    if Set.of(face.map(vertex => firsts[vertex])).size < 3 { continue }
     for i, vertex in face {
       (from, to) = (firsts[vertex], firsts[face[(i + 1) % face.size]])
       if from != to { uses.increment((min(from, to), max(from, to))) }
