@@ -953,3 +953,36 @@ test "two corners are one if a later corner is near them both" with scenarios {
     """
   expect_marked(plate, "protect faces 1-3", stdout)
 }
+
+test "faces that meet at a T are one piece" with scenarios {
+  // Vertex 7 is midway between 2 and 3.
+  square = """
+    v 0 0 0\nv 50 0 0\nv 50 100 0\nv 0 100 0\nv 100 0 0\nv 100 50 0\nv 50 50 0\nv 100 100 0
+    f 1 2 3 4\nf 2 5 6 7\nf 7 6 8 3
+    """
+  stdout = """
+    Model: 7 triangles, 100 x 100 x 0 mm
+    Piece A: 7 triangles, ready to cut, 0% strain
+    Every piece is ready to cut.
+
+    """
+  expect_marked(square, "protect within 30 of 50,50,0", stdout)
+}
+
+test "a seam runs through a T, and a face that touches at a point stays apart" with scenarios {
+  plate = """
+    v 0 0 0\nv 50 0 0\nv 50 100 0\nv 0 100 0\nv 120 0 0\nv 120 50 0\nv 50 50 0\nv 120 100 0
+    f 1 2 3 4\nf 2 5 6 7\nf 7 6 8 3
+    v 25 0 0\nv 10 -30 0\nv 40 -30 0\nf 9 10 11
+    """
+  stdout = """
+    Model: 8 triangles, 120 x 130 x 0 mm
+    Piece A: 4 triangles, ready to cut, 0% strain
+    Piece B: 3 triangles, ready to cut, 0% strain
+    Piece C: 1 triangle, ready to cut, 0% strain
+    Seam 1: joins A to B, 100 mm
+    Every piece is ready to cut.
+
+    """
+  expect_marked(plate, "seam around faces 1", stdout)
+}
