@@ -1,4 +1,3 @@
-import math { tau }
 import random
 import ./geometry { v3 }
 import ./marks
@@ -92,18 +91,6 @@ test "the creases are those that a slow search of every two triangles finds" (
   expect creases_of(shape, degrees) == wanted.sorted()
 }
 
-// The shape, turned and moved, in units of `scale` millimeters, as a file with that many decimal
-// places would give it.
-fn placed(shape: Model, seed: u64, scale: F64, places: Int) -> Model {
-  var rng = random.new(seed), vertices = copy shape.vertices
-  for _ in 0..3 {
-    (turn, shift) = (geometry.direction(tau * rng.float()), 1000 * rng.float())
-    vertices = vertices.map(at => v3(at.z + shift, at.xy().rotate(turn).x, at.xy().rotate(turn).y))
-  }
-
-  Model { ..shape, vertices: vertices.map(at => (at / scale).map(part => part.round_to(places))) }
-}
-
 // Checks that the shape has just those creases, wherever it is and however its faces are wound.
 fn expect_steady(shape: Model, degrees: F64, places: Int, seed: u64, wanted: [(Int, Int)]) {
   var rng = random.new(seed), rewound = copy shape
@@ -112,7 +99,7 @@ fn expect_steady(shape: Model, degrees: F64, places: Int, seed: u64, wanted: [(I
   }
 
   scale = each(1.0, 10.0, 25.4, 1000.0)
-  expect creases_of(placed(rewound, seed, scale, places), degrees, scale) == wanted
+  expect creases_of(shapes.placed(rewound, seed, scale, places), degrees, scale) == wanted
 }
 
 test "the same edges are creases, however any shape is placed" (
@@ -153,6 +140,6 @@ test "a flat face with corners in a line has no crease, however it's placed" (se
 test "a face with no crease across it is divided as it is without the option" (seed: u64) {
   // Rounding picks these faces' diagonals, and only the saddle's faces aren't flat.
   (shape, degrees) = each((shapes.bucket(12), 20.0), (shapes.saddle(5), 90.0))
-  turned = placed(shape, seed, 1, 13)
+  turned = shapes.placed(shape, seed, 1, 13)
   expect find(turned, 1, degrees).0 == Mesh(turned)
 }

@@ -1,7 +1,9 @@
 import math { tau }
 import random
-import ./geometry { v3 }
+import ./geometry { V3, v3 }
+import ./marks
 import ./obj
+import ./pattern { Pattern }
 import ./shapes { CornerCount, Kind }
 
 fn read(text: Str) -> Mesh { Mesh(obj.parse(text)) }
@@ -108,6 +110,63 @@ test "rounding in the copies of a vertex doesn't change a model's rim" (kind: Ki
   (exact, surface) = (Mesh(shape), Mesh(rounded))
   expect surface.triangle_count() == exact.triangle_count()
     and surface.rim_size() == exact.rim_size()
+}
+
+// Flat faces that cover a square of 160 mm. Each is split with no regard to its neighbors, so many
+// of them meet at a T.
+fn patchwork(edit rng: random.Rng) -> List<List<V3>> {
+  var faces: List<List<V3>> = [[v3(0, 0, 0), v3(160, 0, 0), v3(160, 160, 0), v3(0, 160, 0)]]
+  for _ in 0..rng.below(14) {
+    whole = faces.remove(rng.below(faces.size))
+    (start, share) = (rng.below(whole.size), [0.25, 0.5, 0.6][rng.below(3)])
+    faces += match whole[start..] + whole[..start] {
+      [a, b, c] => [[a, a.mix(b, share), c], [a.mix(b, share), b, c]]
+      [a, b, c, d] if rng.below(4) == 0 => [[a, b, c], [a, c, d]]
+      [a, b, c, d] => {
+        (near, far) = (a.mix(b, share), d.mix(c, share))
+        [[a, near, far, d], [near, b, c, far]]
+      }
+      else => panic("a face has three or four corners")
+    }
+  }
+
+  faces
+}
+
+test "faces whose edges meet are one surface, as if each listed every corner that it touches" (
+  seed: u64,
+) {
+  var rng = random.new(seed), shape = Model {}
+  (faces, error) = (patchwork(edit rng), each(0.0, 4e-6, 5e-4))
+  for face in faces {
+    corners = List.filled_by(face.size, i => shape.vertices.size + i)
+    shape.faces.push(if rng.below(4) == 0 { corners.reversed() } else { corners })
+    shape.vertices += face.map(at => at + v3(rng.float(), rng.float(), rng.float()) * error)
+  }
+
+  scale = each(1.0, 25.4)
+  surface = Mesh(shapes.placed(shape, seed, scale, each(7, 13)), scale)
+  rim = List
+    .filled_by(surface.starts.size, side => side)
+    .filter(side => surface.across[side] is none)
+  expect rim.sum(side => surface.length(side)).is_near(4 * 160, 0.01)
+
+  var places = List<V3>()
+  for at in faces.flat_map(face => copy face) {
+    if places.all(other => (other - at).length() > 1e-9) { places.push(at) }
+  }
+
+  for index, face in faces {
+    touched = places.count(at => any i, from in face {
+      to = face[(i + 1) % face.size]
+      (at - from).length() + (to - at).length() < (to - from).length() + 1e-10
+    })
+
+    expect surface.faces.count(own => own == index) == touched - 2
+  }
+
+  whole = Pattern(surface, marks.parse("", surface, Map()), 0.03)
+  expect whole.is_ready() and whole.pieces.size == 1 and whole.edges.is_empty()
 }
 
 test "fine detail is kept where the surface has no crack" {

@@ -91,6 +91,18 @@ pub fn scaled(shape: Model, x: F64, y: F64) -> Model {
   Model { ..shape, vertices: shape.vertices.map(vertex => vertex.times(v3(x, y, 1))) }
 }
 
+// The shape, turned and moved, in units of `scale` millimeters, as a file with that many decimal
+// places would give it.
+pub fn placed(shape: Model, seed: u64, scale: F64, places: Int) -> Model {
+  var rng = random.new(seed), vertices = copy shape.vertices
+  for _ in 0..3 {
+    (turn, shift) = (geometry.direction(tau * rng.float()), 1000 * rng.float())
+    vertices = vertices.map(at => v3(at.z + shift, at.xy().rotate(turn).x, at.xy().rotate(turn).y))
+  }
+
+  Model { ..shape, vertices: vertices.map(at => (at / scale).map(part => part.round_to(places))) }
+}
+
 // The same surface, with a face for each triangle.
 pub fn in_triangles(shape: Model) -> Model {
   Model { ..shape, faces: Mesh(shape).starts.chunks(3).map(corners => copy corners) }
