@@ -30,6 +30,7 @@ None.
 - A crease is cut like a seam that I marked, even if it's one edge long, and is one seam if I marked it too. A model with no crease gets the same pattern as without the option.
 - A face of four or more corners that isn't flat can have a crease across it. To measure creases, a face is divided so that rounding has no say: diagonals within 0.1% of the shortest are a tie, which the lowest-numbered corner wins by being clipped, and slivers are a last resort. In the pattern, only a face with a crease across it is divided that way.
 - Vertices that are in the same place are one vertex, and so are two on open edges that are at most 0.001 mm apart as the model writes them, and any that a chain of such steps links, even if that makes a model that's refused. A face that this leaves with fewer than three corners is no triangle: it's left out, and the report counts it.
+- A corner at a T counts as listed in both faces, even if that makes a model that's refused, or closes the sides of a flap that's folded quite flat. It doesn't if the edge that it's on already has two faces, or if both faces are no wider than 0.001 mm on average, as in a spike.
 - A face that's wound the other way from most of its surface, by area, is turned round. In a tie, the earliest face wins.
 - A model is refused if a face has no area (it's under a millionth of a millimeter thick) or repeats another, if more than two faces share an edge, or if it's one-sided, like a Möbius strip.
 - A vertex more than 20 m from the origin is refused. That's a wrong unit, and exact arithmetic needs some range.

@@ -7,6 +7,8 @@ Flattens a curved costume piece into a pattern at full size. It lays each piece 
 
 The model is an OBJ or STL file. Cuts follow its edges. A few thousand triangles take about a second, and 20,000 about half a minute.
 
+Faces are joined where their open edges run together, within 0.001 mm. That includes a T, where one's corner lies partway along another's edge. The corner then counts as listed in both, which adds a triangle. Faces that touch only at a point stay apart.
+
 | Option | Meaning |
 |-|-|
 | `-o FILE` | The file to write: PDF pages if its name ends in `.pdf`, and otherwise one SVG sheet |
@@ -61,7 +63,7 @@ Cut along all the solid black lines. Where allowances fill a gap, one runs throu
 ## What's proved, checked and tested
 The proofs and the checks are about the pieces and their seams. Reading your files is only tested. So is where each line and number lands on the paper, and that it's at full size.
 
-Two triangles count as neighbors only if they share both ends of an edge. They don't at a crack that wasn't closed, or where one face's corner lies partway along another's edge. The pattern is cut there with no number, even in a protected area.
+Two triangles count as neighbors only if they share both ends of an edge. They don't at a crack that's too wide to close. The pattern is cut there with no number, even in a protected area.
 
 Proved:
 - A piece is called ready only if none of its triangles flips over, no two overlap, and each one's measured strain is within the limit. Rounding can't hide a flip or an overlap. The formula that measures strain is only tested.
@@ -80,7 +82,7 @@ Checked on every run. If a check fails, the command stops, and it's proved that 
 - The finished pieces have no seam inside a protected area, and have every seam that you marked.
 
 Only tested:
-- Reading models and marks: closing cracks, dividing faces into triangles, which side is the outside, which triangles an area has, and the way that a seam takes. So it's only tested that seams keep their distance from a protected spot.
+- Reading models and marks: closing cracks, joining faces at a T, dividing faces into triangles, which side is the outside, which triangles an area has, and the way that a seam takes. So it's only tested that seams keep their distance from a protected spot.
 - Which edges are creases. The tests compare them with a slow search, and turn, move, scale, round and rewind generated shapes. They also check that the file is the same as if you'd marked those edges yourself. There's one known exception: a file's rounding can hide a crease that bends by just the angle that you gave, so ask for a little less, such as 85 for a right angle.
 - The flattening, the choice of darts, and the exit codes. A protected area can be left unready though a ready pattern exists.
 - That only a wholly protected piece is left unready. There's one known exception: with `--stretch` near 0.01, a triangle about 0.00001 mm thick can be, and the report then says to use a larger one.

@@ -15,11 +15,12 @@ fn creases_of(shape: Model, degrees: F64, scale: F64 = 1) -> List<(Int, Int)> {
   ends_of(surface, edges)
 }
 
-// Two flat faces that meet between vertices 2 and 5. The second is raised by that many degrees.
+// Two flat faces that meet between vertices 2 and 5. The second is raised by that many degrees. It
+// tapers, so that its sides don't meet the first's even when it's folded flat.
 fn hinge(degrees: F64) -> Model {
   angle = degrees.to_radians()
   ends = [v3(-60, 0, 0), v3(0, 0, 0), v3(angle.cos(), 0, angle.sin()) * 30]
-  shapes.grid(2, 1, (x, y) => ends[x] + v3(0, F64(40 * y), 0))
+  shapes.grid(2, 1, (x, y) => ends[x] + v3(0, F64(if x == 2 { 5 + 30 * y } else { 40 * y }), 0))
 }
 
 test "a ridge or a valley is a crease if it falls short by under 0.001 degrees" {

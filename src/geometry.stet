@@ -14,14 +14,28 @@ pub fn direction(angle: F64) -> V2 { v2(angle.cos(), angle.sin()) }
 // Points out of the side from which the corners run counterclockwise. Its length is the area.
 pub fn area_vector(a: V3, b: V3, c: V3) -> V3 { (b - a).cross(c - a) * 0.5 }
 
+// The same, for a face with any number of corners.
+pub fn face_area_vector(vertices: [V3], face: [Int]) -> V3 {
+  var total = V3.zero()
+  for i in 2..face.size {
+    total += area_vector(vertices[face[0]], vertices[face[i - 1]], vertices[face[i]])
+  }
+
+  total
+}
+
+pub fn distance_to_segment(point: V3, from: V3, to: V3) -> F64 {
+  along = ((point - from).dot(to - from) / (to - from).length_squared()).clamp(0, 1)
+  (from.mix(to, along) - point).length()
+}
+
 pub fn distance_to_triangle(point: V3, corners: [V3; 3]) -> F64 {
   [a, b, c] = corners
   normal = area_vector(a, b, c)
   var nearest = F64.infinity(), is_over_it = true
   for (from, to) in [(a, b), (b, c), (c, a)] {
     if area_vector(from, to, point).dot(normal) < 0 { is_over_it = false }
-    along = ((point - from).dot(to - from) / (to - from).length_squared()).clamp(0, 1)
-    nearest = min(nearest, (from.mix(to, along) - point).length())
+    nearest = min(nearest, distance_to_segment(point, from, to))
   }
 
   if is_over_it { (point - a).dot(normal).abs() / normal.length() } else { nearest }

@@ -4,6 +4,7 @@
 // of two sides that run opposite ways, or of one on the model's rim.
 import ./geometry { V3, area_vector }
 import ./model { BadInput, Model }
+import ./tees
 import ./triangulate { triangulate }
 import ./weld { weld }
 
@@ -40,7 +41,7 @@ pub fn Mesh.new(shape: Model, scale: F64 = 1, steady: Set<Int> = Set()) -> Mesh 
   }
 
   var surface = Mesh { vertices, welded: weld(vertices, shape.faces), face_count: shape.faces.size }
-  surface.add_faces(shape.faces.map(face => surface.welded_corners(face)), steady)
+  surface.add_faces(shape.faces, steady)
   if surface.faces.is_empty() { fail BadInput { message: "there are no triangles in it" } }
 
   surface.link_sides()
@@ -88,7 +89,9 @@ fn Mesh.welded_corners(self, face: [Int]) -> List<Int> {
   corners
 }
 
-fn Mesh.add_faces(edit self, faces: [List<Int>], steady: Set<Int>) {
+fn Mesh.add_faces(edit self, written: [List<Int>], steady: Set<Int>) {
+  listed = tees.list_corners(@vertices, written, @welded)
+  faces = listed.map(face => @welded_corners(face))
   var faces_at = List.filled(@vertices.size, List<Int>()), first_with = Map<List<Int>, Int>()
   for index, corners in faces {
     for vertex in corners { faces_at[vertex].push(index) }
@@ -102,7 +105,8 @@ fn Mesh.add_faces(edit self, faces: [List<Int>], steady: Set<Int>) {
 
     first = first_with.get_or_insert(corners.sorted(), index)
     if first != index { fail repeat(index, first) }
-    triangles = triangulate(@vertices, corners, steady.has(index), (a, b) => {
+    wobble = if listed[index].size > written[index].size { tees.wobble } else { 0.0 }
+    triangles = triangulate(@vertices, corners, steady.has(index), wobble, (a, b) => {
       faces_at[a].any(other => other != index and faces_at[b].has(other))
     }) else fail BadInput { message: "face {index + 1} has no area or crosses itself" }
 

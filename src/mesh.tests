@@ -174,8 +174,10 @@ test "fine detail is kept where the surface has no crack" {
 }
 
 test "vertices that are over a micrometer apart stay apart" {
-  near = each("0.0011 0 0", "0 0.0011 0", "0 0 0.0011")
-  expect read("{points}v {near}\nf 1 2 3\nf 2 7 4").rim_size() == 6
+  // The first is on the edge from 1 to 2, so its face meets the other at a T.
+  (near, rim_size) = each(("0.0011 0 0", 5), ("0 0.0011 0", 6), ("0 0 0.0011", 6))
+  surface = read("{points}v {near}\nf 1 2 3\nf 2 7 4")
+  expect surface.welded[6] == 6 and surface.rim_size() == rim_size
   expect read("{points}v -0 0 0\nf 1 2 3\nf 2 7 4").rim_size() == 4
 }
 

@@ -5,14 +5,18 @@ import ./geometry { V3 }
 
 // In millimeters. A file's rounding can leave two copies 0.001 apart, and no pattern could show the
 // gap. The rest is for our own rounding, which can make a gap of just that width look wider.
-const max_crack = 0.001 + 1e-10
+pub const max_crack = 0.001 + 1e-10
+
+// An edge that only one face has. `from` is the corner at that place in the face's list.
+pub data OpenEdge { face: Int, place: Int, from: Int, to: Int }
 
 // For each vertex, the first copy of it. A copy of a copy is one too. Only a vertex on an open edge
 // is moved to close a crack, so that fine detail elsewhere is kept.
 pub fn weld(vertices: [V3], faces: [List<Int>]) -> List<Int> {
   exact = first_in_same_place(vertices)
   var copies = UnionFind(), seen = Map<[Int; 3], List<Int>>()
-  for vertex in on_open_edges(faces, exact) {
+  ends = Set.of(open_edges(faces, exact).flat_map(edge => [exact[edge.from], exact[edge.to]]))
+  for vertex in ends {
     at = vertices[vertex]
     for other in cells_around(at).flat_map(cell => copy (seen.get(cell) else [])) {
       if (vertices[other] - at).length() <= max_crack { _ = copies.union(other, vertex) }
@@ -35,24 +39,21 @@ fn first_in_same_place(vertices: [V3]) -> List<Int> {
   firsts
 }
 
-// The ends of the edges that have only one face, in rising order. One that's just a line doesn't
-// count, since it's left out.
-fn on_open_edges(faces: [List<Int>], firsts: [Int]) -> List<Int> {
-  var uses = Map<(Int, Int), Int>()
-  for face in faces {
-    if Set.of(face.map(vertex => firsts[vertex])).size < 3 { continue }
-    for i, vertex in face {
-      (from, to) = (firsts[vertex], firsts[face[(i + 1) % face.size]])
-      if from != to { uses.increment((min(from, to), max(from, to))) }
+// `firsts` says which vertices are one. A face that's just a line doesn't count, since it's left
+// out.
+pub fn open_edges(faces: [List<Int>], firsts: [Int]) -> List<OpenEdge> {
+  var sole_uses = Map<(Int, Int), OpenEdge?>()
+  for face, corners in faces {
+    if Set.of(corners.map(vertex => firsts[vertex])).size < 3 { continue }
+    for place, from in corners {
+      to = corners[(place + 1) % corners.size]
+      ends = (min(firsts[from], firsts[to]), max(firsts[from], firsts[to]))
+      if ends.0 == ends.1 { continue }
+      sole_uses[ends] = if sole_uses.has(ends) { none } else { OpenEdge { face, place, from, to } }
     }
   }
 
-  var ends = Set<Int>()
-  for (from, to), count in uses {
-    if count == 1 { ends.extend([from, to]) }
-  }
-
-  ends.keys().sorted()
+  sole_uses.filter_map((_, edge) => edge)
 }
 
 // Space is divided into cubes, each as wide as a crack can be.
