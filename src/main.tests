@@ -986,3 +986,18 @@ test "a seam runs through a T, and a face that touches at a point stays apart" w
     """
   expect_marked(plate, "seam around faces 1", stdout)
 }
+
+test "a four-sided tapered sleeve is one piece with one slit" with scenarios {
+  sleeve = """
+    v 50 0 0\nv 0 50 0\nv -50 0 0\nv 0 -50 0\nv 40 0 100\nv 0 40 100\nv -40 0 100\nv 0 -40 100
+    f 1 2 6 5\nf 2 3 7 6\nf 3 4 8 7\nf 4 1 5 8
+    """
+  stdout = """
+    Model: 8 triangles, 100 x 100 x 100 mm
+    Piece A: 8 triangles, ready to cut, 0.01% strain
+    Seam 1: joins A to itself, 100.5 mm
+    Every piece is ready to cut.
+
+    """
+  expect_marked(sleeve, each("", "seam 1 5"), stdout)
+}
