@@ -1,4 +1,5 @@
 import random
+import ./creases
 import ./geometry { v3 }
 import ./marks
 import ./model { Model }
@@ -21,6 +22,38 @@ test "a tube gets one slit" {
   pieces = pieces_of(shapes.tube(12, 3), 0.03)
   expect is_one_ready_piece(pieces)
   expect pieces[0].part.total_length(pieces[0].part.lips).is_near(2 * 60, 1e-9)
+}
+
+// Checks that a piece is ready, and that its only cut is as short as one from rim to rim can be.
+fn expect_one_slit(made: Piece, slant: F64) {
+  expect made.is_ready() and made.part.outlines().size == 1
+  expect made.part.total_length(made.part.lips).is_near(2 * slant, 0.01)
+}
+
+test "a sleeve of 24 sides and 5 rows gets one slit" {
+  [only] = pieces_of(shapes.sleeve(24, 5, 300, 50, 30), 0.03) else panic("it's one piece")
+  expect_one_slit(only, 300.0.hypot(20))
+}
+
+test "any tube, tapered sleeve or bucket's wall gets one straight slit, at any tilt" (seed: u64) {
+  var rng = random.new(seed)
+  (columns, rows, height) = (3 + rng.below(30), 1 + rng.below(6), 40 + 400 * rng.float())
+  (top, has_lid) = (each(50, 10 + 80 * rng.float()), columns >= 12 and rng.below(2) == 0)
+  var shape = shapes.sleeve(columns, rows, height, 50, top)
+  if has_lid {
+    shape.faces.push(List.filled_by(columns, column => rows * (columns + 1) + column))
+  }
+
+  if rng.below(2) == 0 {
+    shape = shapes.placed(shape, seed, 1, [3, 6, 13][rng.below(3)])
+  }
+
+  (surface, creased) = creases.find(shape, 1, if has_lid { 40 } else { 180 })
+  var edges = marks.parse("", surface, Map())
+  creases.mark(edit edges, creased)
+  pieces = plan(surface, edit edges, 0.03).sorted_by(made => made.part.triangles[0])
+  expect pieces.size == if has_lid { 2 } else { 1 }
+  expect_one_slit(pieces[0], height.hypot(top - 50))
 }
 
 test "a dome gets darts only if the material needs them, and more if it's stiffer" {

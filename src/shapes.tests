@@ -57,6 +57,14 @@ pub fn tube(columns: Int, rows: Int) -> Model {
   grid(columns, rows, (column, row) => around(column, columns, 50, F64(60 * row) / F64(rows)))
 }
 
+// An open tube whose radius goes from `bottom` to `top`.
+pub fn sleeve(columns: Int, rows: Int, height: F64, bottom: F64, top: F64) -> Model {
+  grid(columns, rows, (column, row) => {
+    share = F64(row) / F64(rows)
+    around(column, columns, bottom + (top - bottom) * share, height * share)
+  })
+}
+
 // A tube with two rows, whose last face is a flat lid.
 pub fn bucket(columns: Int) -> Model {
   var shape = tube(columns, 2)
