@@ -37,6 +37,7 @@ None.
 - A text STL file's keywords may be in any mix of cases. A model in UTF-16 is refused, though marks may be in it.
 - A name may have a `#` in it, as `Material #25` does, and needn't be UTF-8. An object, a group and a material with the same name are one area. `g Helmet Visor` puts faces in `Helmet Visor`, and also in `Helmet` and `Visor`.
 - A seam that cuts nothing, such as one along the rim, is refused, and so is an empty area.
+- A tube that one slit lays flat, with at most a quarter of the strain that's allowed, gets just that slit, where it's shortest. A ring that's so shallow that it's ready uncut gets none.
 - A piece is split in two where a dart can't help, as on a saddle, where its banks would overlap.
 - A protected area that won't lie flat even by itself is cut out whole and marked not ready. The pattern is still written. If that area is a whole closed surface, it has no outline, and only its caption is drawn.
 - If a piece is unready, the report's last line blames a protected area when an unready piece has a protected triangle, and otherwise a triangle that's too thin.

@@ -14,6 +14,9 @@ data Proposal { sides: List<Int>, fuss: F64 = 0 }
 
 const fuss_of_a_piece = 4.0
 
+// A tube is plain if one slit leaves it with no more strain than this share of the limit.
+const plain_strain = 0.25
+
 // What cutting these edges of the mesh would leave.
 data Trial { edges: List<Int>, merit: F64, parts: List<Draft> }
 
@@ -59,9 +62,29 @@ fn around_hopeless_areas(job: Job, edges: Cuts) -> List<Int> {
 
 fn best_cut(job: Job, edges: Cuts, draft: Draft, inspected: Piece) -> Trial? {
   is_protected = draft.part.triangles.map(triangle => edges.is_protected[triangle])
+  if unroll_tube(job, edges, draft, inspected, is_protected) is some(trial) { return trial }
+
   proposals = propose(draft, inspected, is_protected).filter(cut => not cut.sides.is_empty())
   var trials = parallel.map(proposals, cut => try_cut(job, edges, draft, cut))
   trials.swap_remove(try trials.find_max_by(trial => trial.merit))
+}
+
+// One slit is all that a plain tube needs. That comes before any other cut, since a tube that's
+// squashed flat may flip, stretch or overlap by chance, and its energy is no guide.
+fn unroll_tube(
+  job: Job,
+  edges: Cuts,
+  draft: Draft,
+  inspected: Piece,
+  is_protected: [Bool],
+) -> Trial? {
+  if inspected.is_ready() or draft.part.outlines().size != 2 { return none }
+
+  sides = try Survey(inspected, draft.positions, is_protected).slit()
+  trial = try_cut(job, edges, draft, Proposal { sides })
+  [slit] = trial.parts else return none
+  opened = job.inspect(slit)
+  if opened.is_ready() and opened.worst_strain() <= plain_strain * job.limit { trial } else { none }
 }
 
 fn propose(draft: Draft, inspected: Piece, is_protected: [Bool]) -> List<Proposal> {
