@@ -382,13 +382,14 @@ test "a slit doesn't run on along a hole's wall, and into the piece" with scenar
 }
 
 test "what's midway between two far banks isn't cut, if it's just an allowance" with scenarios {
-  expect_shown(shapes.ball(10, 6), "seam 73 10\nseam around faces 7 48 58", 0.03, 1.5)
+  expect_shown(shapes.ball(10, 6), "seam 67 56 45 34 23 12 1\nseam around faces 7 48 58", 0.03, 1.5)
 }
 
 test "a slit is joined up, though the nearest cutting line is behind the piece" with scenarios {
   var plate = shapes.scaled(shapes.crumpled(7, 8, 18758), 1.018940742988725, 0.25704488200080355)
   for face in [41, 40, 16, 7, 5] { _ = plate.faces.remove(face) }
-  expect_shown(plate, "seam 62 27\nseam around faces 7 15 37\nseam 42 8", 0.01, 40)
+  seams = "seam 62 53 44 36 27\nseam around faces 7 15 37\nseam 42 43 36 29 30 23 15"
+  expect_shown(plate, seams, 0.01, 40)
 }
 
 test "a notch is cut, though its walls face each other for only a short way" with scenarios {
@@ -397,7 +398,7 @@ test "a notch is cut, though its walls face each other for only a short way" wit
 }
 
 test "on a cramped piece, a number is still nearest to its own seam" with scenarios {
-  marked = "protect within 16 of 4\nseam 14 7\nseam 13 8"
+  marked = "protect within 16 of 4\nseam 14 13\nseam 13 8"
   expect_shown(shapes.crumpled(5, 10, 10), marked, 0.03, 1.5)
 }
 
@@ -414,11 +415,11 @@ test "both banks get the same notches, however their lengths round" with scenari
 test "the file shows a piece that's nearly symmetric, or that has only a short seam"
     with scenarios {
   (shape, marked, limit, allowance) = each(
-    (shapes.scaled(shapes.tube(7, 3), 0.1, 1), "seam 11 8", 0.5, 1.5),
+    (shapes.scaled(shapes.tube(7, 3), 0.1, 1), "seam 11 3", 0.5, 1.5),
     (shapes.scaled(shapes.sheet(5), 3, 1), "seam 34 28 25", 0.5, 0.0),
     (
       shapes.scaled(Kind.saddle.model([29, 41, 130, 109, 220, 5, 200, 218]), 0.1, 1),
-      "protect within 10 of 2\nseam 10 29\nseam 24 15",
+      "protect within 10 of 2\nseam 10 15\nseam 28 27\nseam 18 17\nseam 16 15",
       0.0001,
       12.0,
     ),
@@ -658,7 +659,11 @@ test "the pages show the pattern, for any shape, size, marks, allowance and pape
 }
 
 test "the pages show a notch whose tip is on a frame's edge" with scenarios {
-  print_drawn(Kind.doughnut.model([32, 114, 117, 110, 0, 97, 0, 32]), :narrow, :a4, 1)
+  doughnut = Kind.doughnut.model([32, 114, 117, 110, 0, 97, 0, 32])
+  model = shapes.to_obj(shapes.scaled(doughnut, 3.1116873326354018, 2.3817464797554275))
+  with_tool(() => {
+    _ = print_pages(model, "protect within 21 of 19\nseam 26 34 2", "--allowance 1.5 --paper a4")
+  })
 }
 
 test "a piece that folds over gets no pages for a rim that isn't drawn" with scenarios {
