@@ -1006,3 +1006,34 @@ test "a four-sided tapered sleeve is one piece with one slit" with scenarios {
     """
   expect_marked(sleeve, each("", "seam 1 5"), stdout)
 }
+
+test "a slanting seam doesn't dodge a protected spot by way of the rim" with scenarios {
+  with_tool(() => {
+    write_file("plate.obj", shapes.to_obj(shapes.scaled(shapes.sheet(10), 2, 2)))
+    write_file("slant.txt", "seam 0,20,0 200,200,0\nprotect within 30 of 100,110,0")
+    refused = run_command("plate.obj --marks slant.txt -o p.svg")
+    expect refused.exit_code == 2 and refused.stdout == "" and refused.stderr.contains("protected")
+  })
+}
+
+test "a plate is cut along either diagonal" with scenarios {
+  with_tool(() => {
+    write_file("plate.obj", shapes.to_obj(shapes.scaled(shapes.sheet(10), 2, 2)))
+    write_file("slant.txt", each("seam 0,0,0 200,200,0", "seam 200,0,0 0,200,0"))
+    pieces = printed("plate.obj --marks slant.txt --allowance 0").pieces
+    expect pieces.size == 2 and pieces.all(piece => area(piece.cuts).is_near(20_000, 2001))
+  })
+}
+
+test "a seam steps across a plate, to reach both its points" with scenarios {
+  plate = shapes.in_triangles(shapes.grid(2, 3, (x, y) => v3(F64(50 * x), F64(50 * y), 0)))
+  stdout = """
+    Model: 12 triangles, 100 x 150 x 0 mm
+    Piece A: 6 triangles, ready to cut, 0% strain
+    Piece B: 6 triangles, ready to cut, 0% strain
+    Seam 1: joins A to B, 150 mm
+    Every piece is ready to cut.
+
+    """
+  expect_marked(shapes.to_obj(plate), "seam 0,50,0 100,100,0", stdout)
+}
