@@ -1,5 +1,7 @@
+import math { pi }
 import random
-import ./geometry { V3, v3 }
+import ./geometry { V3, distance_to_segment, v3 }
+import ./model { Model }
 import ./pattern { Pattern }
 import ./shapes { CornerCount, Kind, Material }
 
@@ -167,4 +169,98 @@ test "a mistake in the marks is reported with its line" {
     ("\ncut 1 2", "line 2: a mark begins with seam or protect"),
   )
   expect read(text) fails BadInput { message }
+}
+
+// The cut edges, each as the places of its two ends in a chart that has one for each vertex.
+fn cut_lines(shape: Model, from: Int, to: Int, chart: [V3]) -> List<(V3, V3)> {
+  surface = Mesh(shape)
+  marked = parse("seam {from + 1} {to + 1}", surface, Map())
+  List
+    .filled_by(surface.starts.size, edge => edge)
+    .filter(edge => marked.is_cut(edge))
+    .map(edge => (chart[surface.starts[edge]], chart[surface.end(edge)]))
+}
+
+// Where a cut stops.
+fn loose_ends(lines: [(V3, V3)]) -> List<V3> {
+  ends = lines.flat_map(((a, b)) => [a, b])
+  ends.filter(end => ends.count(other => other == end) == 1)
+}
+
+// How a plate of squares lies. A rolled one goes most of the way round.
+type Pose = upright | tilted | rolled
+
+fn Pose.plate(self, columns: Int, rows: Int, seed: u64) -> Model {
+  var rng = random.new(seed)
+  radius = 10 / (pi / F64(columns + 1)).sin()
+  var shape = shapes.grid(columns, rows, (x, y) => {
+    if self is :rolled {
+      shapes.around(x, columns + 1, radius, F64(20 * y))
+    } else {
+      v3(F64(20 * x), F64(20 * y), 0)
+    }
+  })
+
+  // The squares' diagonals run one way, the other way or both.
+  leaning = rng.below(3)
+  shape.faces = shape.faces.flat_map(face => {
+    turn = if leaning == 2 { rng.below(2) } else { leaning }
+    [[0, 1, 2], [0, 2, 3]].map(corners => corners.map(i => face[(i + turn) % 4]))
+  })
+
+  if self is :upright { shape } else { shapes.placed(shape, seed, 1, 6) }
+}
+
+test "on a plate of squares, a seam takes a short way within one square of the straight line" (
+  pose: Pose,
+  seed: u64,
+) {
+  var rng = random.new(seed)
+  (columns, rows) = (3 + rng.below(20), 3 + rng.below(8))
+  shape = pose.plate(columns, rows, seed)
+  chart = shapes.grid(columns, rows, (x, y) => v3(F64(x), F64(y), 0)).vertices
+  for _ in 0..8 {
+    [from, to] = [0, 1].map(_ => {
+      x = [0, 1, columns, rng.below(columns)][rng.below(4)]
+      x + (columns + 1) * [0, 1, rows, rng.below(rows)][rng.below(4)]
+    }) else panic("there are two")
+
+    (a, b) = (chart[from], chart[to])
+    middle = a.mix(b, 0.5)
+    if from == to or [0, F64(columns)].has(middle.x) or [0, F64(rows)].has(middle.y) {
+      expect cut_lines(shape, from, to, chart) fails BadInput {
+        message: "line 1: this seam cuts nothing",
+      }
+
+      continue
+    }
+
+    lines = cut_lines(shape, from, to, chart)
+    expect lines.all(
+      ((p, q)) => max(distance_to_segment(p, a, b), distance_to_segment(q, a, b)) <= 1
+    )
+    expect lines.sum(((p, q)) => (q - p).length()) <= (b - a).abs().x + (b - a).abs().y
+
+    // Only the rim leads to a corner of the plate that has just one triangle.
+    ends = loose_ends(lines)
+    expect ends.size == 2
+    for point in [from, to] {
+      gap = if shape.faces.count(face => face.has(point)) == 1 { 1.0 } else { 0.0 }
+      expect ends.any(end => (end - chart[point]).length() == gap)
+    }
+  }
+}
+
+test "on a ball, a seam keeps within an edge's length of the great circle" (seed: u64) {
+  var rng = random.new(seed)
+  shape = shapes.ball(32, 16)
+  surface = Mesh(shape)
+  (from, to) = (rng.below(shape.vertices.size), rng.below(shape.vertices.size))
+  (a, b) = (shape.vertices[from], shape.vertices[to])
+  if a == b or a.dot(b) < 0 { return }
+
+  // The longest edge is 27.6 mm.
+  (lines, pole) = (cut_lines(shape, from, to, surface.vertices), a.cross(b).normalize_or_zero())
+  expect lines.all(((p, q)) => max(p.dot(pole).abs(), q.dot(pole).abs()) <= 27.6)
+  expect loose_ends(lines) is [p, q] and [(p, q), (q, p)].has((a, b))
 }
