@@ -26,11 +26,15 @@ Write one on each line, in UTF-8, or in UTF-16 with a byte-order mark. A `#` wit
 
 | Mark | Meaning |
 |-|-|
-| `seam POINT POINT …` | Cut through these points, by a short, straight way along the model's edges |
+| `seam POINT POINT …` | Cut through these points, by a short way along the model's edges |
 | `seam around AREA` | Cut along an area's border |
 | `protect AREA` | Never cut inside this area |
 
 A POINT is a vertex's number, counting from 1, or a position such as `0,0,100`. A `seam` line goes through the vertex that's nearest to a position. An AREA is the name of an object, group or material in the OBJ file, or `faces 3 7-9`, or `within DISTANCE of POINT`. That last is every triangle with any part at or within that distance of that very point, and it's refused if there's none. Positions and distances are in the model's unit.
+
+From each point to the next, a seam keeps beside the *direct way*. That's the shortest way over the surface, where a taut thread would lie. Each corner of the seam is no farther from it than the longest edge of a triangle that it crosses there, and on a plate of squares, no farther than one square. The exception is a row of edges that runs straight, within 3°, and is at most 2% longer than the direct way, as over a helmet's crown. A seam may follow that instead.
+
+A seam reaches each point, unless only the rim leads there. Nothing is cut where it follows the rim, and a seam that does only that is refused.
 
 ## Creases
 Foam won't take a sharp fold. With `--crease 45`, each edge where the surface bends by 45° or more is cut as if you'd marked it, so a flat-topped bucket comes out as a wall and a lid. The bend is the angle between the ways that the edge's two triangles face: 0 on a flat sheet, and 90 at the edge of a box. Ridges and valleys count alike, and so does a bend that falls short by under 0.001°. Choose an angle above the bends between the facets of your smooth curves, or those are cut too.

@@ -1,9 +1,9 @@
 // Reads the maker's marks: the seams that she wants, and the areas that must stay unbroken.
+import ./course { Courses }
 import ./cuts { Cuts }
 import ./geometry { V3, distance_to_triangle }
 import ./mesh { Mesh }
 import ./model { BadInput, bad_line, name_in, parse_number, parse_position, words_of }
-import ./routes { Link, Routes }
 
 // In millimeters. A triangle that's at just an area's distance may be measured this much farther.
 const rounding = 1e-9
@@ -124,19 +124,12 @@ fn Scene.line_through(self, points: [Str]) -> List<Int> {
     fail BadInput { message: "a seam needs at least two points" }
   }
 
-  var links = List<Link>()
-  for side, across in @surface.across {
-    (from, to) = (@surface.starts[side], @surface.end(side))
-    links.push(Link { from, to, side })
-    if across is none { links.push(Link { from: to, to: from, side }) }
-  }
-
-  network = Routes(@surface.vertices, links)
+  courses = Courses(@surface)
   var sides = List<Int>()
   for i in 1..points.size {
     (from, to) = (@vertex(points[i - 1]), @vertex(points[i]))
     if from == to { continue }
-    sides += network.find(link => link.from == from, vertex => vertex == to)
+    sides += courses.between(from, to)
       else fail BadInput { message: "no edges lead from {points[i - 1]} to {points[i]}" }
   }
 

@@ -181,6 +181,11 @@ fn cut_lines(shape: Model, from: Int, to: Int, chart: [V3]) -> List<(V3, V3)> {
     .map(edge => (chart[surface.starts[edge]], chart[surface.end(edge)]))
 }
 
+// A vertex can be just one square away, which rounding makes a hair more.
+fn keeps_within_a_square(lines: [(V3, V3)], from: V3, to: V3) -> Bool {
+  lines.all(((a, b)) => [a, b].all(at => distance_to_segment(at, from, to) <= 1 + 1e-12))
+}
+
 // Where a cut stops.
 fn loose_ends(lines: [(V3, V3)]) -> List<V3> {
   ends = lines.flat_map(((a, b)) => [a, b])
@@ -236,9 +241,7 @@ test "on a plate of squares, a seam takes a short way within one square of the s
     }
 
     lines = cut_lines(shape, from, to, chart)
-    expect lines.all(
-      ((p, q)) => max(distance_to_segment(p, a, b), distance_to_segment(q, a, b)) <= 1
-    )
+    expect keeps_within_a_square(lines, a, b)
     expect lines.sum(((p, q)) => (q - p).length()) <= (b - a).abs().x + (b - a).abs().y
 
     // Only the rim leads to a corner of the plate that has just one triangle.
@@ -263,4 +266,31 @@ test "on a ball, a seam keeps within an edge's length of the great circle" (seed
   (lines, pole) = (cut_lines(shape, from, to, surface.vertices), a.cross(b).normalize_or_zero())
   expect lines.all(((p, q)) => max(p.dot(pole).abs(), q.dot(pole).abs()) <= 27.6)
   expect loose_ends(lines) is [p, q] and [(p, q), (q, p)].has((a, b))
+}
+
+test "a seam over a dome's crown keeps to its row of edges" {
+  (columns, row) = (each(8, 16, 48), each(1, 3, 8))
+  dome = shapes.dome(columns, 10)
+  from = row * (columns + 1)
+  lines = cut_lines(dome, from, from + columns / 2, dome.vertices)
+  expect lines.size == 2 * (10 - row) and lines.all(((a, b)) => a.y.abs() + b.y.abs() < 1e-9)
+}
+
+test "a seam along a curved rim is refused, though the direct way shaves it" {
+  shape = each(shapes.dome(16, 6), shapes.tube(16, 6), shapes.sleeve(16, 3, 300, 50, 30))
+  expect cut_lines(shape, 0, each(1, 2, 5), shape.vertices) fails BadInput {
+    message: "line 1: this seam cuts nothing",
+  }
+}
+
+test "a seam crosses a strip of one row just once" {
+  strip = shapes.grid(9, 1, (x, y) => v3(F64(10 * x), F64(10 * y), 0))
+  expect cut_lines(strip, each(0, 1), each(18, 19), strip.vertices).size == 1
+}
+
+test "a seam that runs along a hole's side cuts nothing there" {
+  var plate = shapes.sheet(6)
+  for face in [15, 14] { _ = plate.faces.remove(face) }
+  lines = cut_lines(plate, each(14, 16), 20, plate.vertices)
+  expect lines.all(((a, b)) => a.y == 20 and b.y == 20 and not (20 < a.mix(b, 0.5).x < 40))
 }

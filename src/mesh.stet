@@ -64,6 +64,13 @@ pub fn Mesh.ends(self, side: Int) -> (Int, Int) {
   (min(@starts[side], @end(side)), max(@starts[side], @end(side)))
 }
 
+// For each vertex, the sides that start there.
+pub fn Mesh.sides_leaving(self) -> List<List<Int>> {
+  var leaving = List.filled(@vertices.size, List<Int>())
+  for side, vertex in @starts { leaving[vertex].push(side) }
+  leaving
+}
+
 pub fn Mesh.length(self, side: Int) -> F64 {
   (@vertices[@end(side)] - @vertices[@starts[side]]).length()
 }

@@ -3,8 +3,8 @@
 import graph { Search, Step }
 import ./geometry { V3 }
 
-// One direction of an edge.
-pub data Link { from: Int, to: Int, side: Int }
+// One direction of an edge. It costs as much as if it were longer by `toll`.
+pub data Link { from: Int, to: Int, side: Int, toll: F64 = 0 }
 
 pub type Routes {
   pub readonly links: List<Link>,
@@ -30,7 +30,7 @@ pub fn Routes.explore(self, is_start: fn(Link) -> Bool, is_goal: fn(Int) -> Bool
   var search = Search(@links.size), starts = List<Step>(), arrivals = List<Arrival>()
   for index, link in @links {
     if is_start(link) {
-      starts.push(Step { to: index, cost: to_cost(@spans[index].length()) })
+      starts.push(Step { to: index, cost: to_cost(@spans[index].length() + link.toll) })
     }
   }
 
@@ -42,7 +42,8 @@ pub fn Routes.explore(self, is_start: fn(Link) -> Bool, is_goal: fn(Int) -> Bool
     if is_goal(@links[link].to) { break }
     for onward in @leaving[@links[link].to] {
       if @links[onward].to == @links[link].from { continue }
-      _ = search.relax(Step { to: onward, cost: step_cost(@spans[link], @spans[onward]) })
+      cost = step_cost(@spans[link], @spans[onward], @links[onward].toll)
+      _ = search.relax(Step { to: onward, cost })
     }
   }
 
@@ -68,9 +69,9 @@ pub fn Routes.find(self, is_start: fn(Link) -> Bool, is_goal: fn(Int) -> Bool) -
   if is_goal(@links[last.link].to) { @retrace(arrivals) } else { none }
 }
 
-fn step_cost(before: V3, after: V3) -> u32 {
+fn step_cost(before: V3, after: V3, toll: F64) -> u32 {
   turn = 1 - before.dot(after) / (before.length() * after.length())
-  to_cost(after.length() + turn_cost * turn * min(before.length(), after.length()))
+  to_cost(after.length() + turn_cost * turn * min(before.length(), after.length()) + toll)
 }
 
 // The graph library counts in whole numbers, so a cost is in micrometers, and never zero.

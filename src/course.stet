@@ -1,0 +1,113 @@
+// Chooses the edges that a marked seam follows from one of its points to the next. It keeps beside
+// the direct way between them, and within that takes a short route with few turns.
+import ./geometry { V3 }
+import ./mesh { Mesh, sides_of }
+import ./routes { Link, Routes }
+import ./thread { Thread }
+import ./weld { max_crack }
+
+// A route along the rim cuts nothing, and one that touches it cuts off a piece. These tolls are
+// longer than any edge, so that it does either only where it has to. Following the rim costs less
+// than touching it twice, or a seam would zigzag across a narrow strip.
+const toll_to_touch_rim = 100_000.0
+const toll_to_follow_rim = 150_000.0
+
+// A row of edges is straight if it veers by less than this, in radians, and is as good as the
+// direct way if it's longer by less than this share.
+const max_veer = 0.05
+const max_detour = 0.02
+
+// A file's rounding changes a route's length by less than this share of it.
+const play = 1e-4
+
+pub type Courses { surface: read Mesh, rim: Set<Int>, everywhere: Routes }
+
+pub fn Courses.new(surface: Mesh) -> Courses {
+  var links = List<Link>(), rim = Set<Int>()
+  for side, across in surface.across {
+    (from, to) = (surface.starts[side], surface.end(side))
+    links.push(Link { from, to, side })
+    if across is none {
+      links.push(Link { from: to, to: from, side })
+      rim.add(from)
+    }
+  }
+
+  Courses { surface, rim, everywhere: Routes(surface.vertices, links) }
+}
+
+// The sides from one vertex to another, or none if no edges lead there. Some may be on the rim.
+pub fn Courses.between(self, from: Int, to: Int) -> List<Int>? {
+  easiest = try @everywhere.find(link => link.from == from, vertex => vertex == to)
+  if easiest.size == 1 { return easiest }
+
+  // A row of edges over a helmet's crown is a better seam than steps beside it, though a way
+  // between the rows may be a little shorter.
+  direct = thread.stretch(@surface, from, to) else panic("edges lead there")
+  is_direct = @length(easiest) <= (1 + max_detour) * direct.length
+  if is_direct and @is_straight(easiest, to) { return easiest }
+
+  // The direct way can shave a rim that curves. That's no reason to take a longer way inside it.
+  near = @beside(direct)
+  stepped = @route_among(near, from, to)
+  is_along_rim =
+    easiest.all(side => @surface.across[side] is none and near.has(@surface.starts[side]))
+  if is_along_rim and @length(easiest) < (1 - play) * @length(stepped) { easiest } else { stepped }
+}
+
+fn Courses.length(self, sides: [Int]) -> F64 { sides.sum(side => @surface.length(side)) }
+
+// Whether a route keeps its heading, though it may rise and fall with the surface. Its first side
+// is at `start`.
+fn Courses.is_straight(self, sides: [Int], start: Int) -> Bool {
+  var at = start, headings = List<V3>(), veer = 0.0
+  for i, side in sides {
+    next = if @surface.starts[side] == at { @surface.end(side) } else { @surface.starts[side] }
+    headings.push((@surface.vertices[next] - @surface.vertices[at]).normalize_or_zero())
+    at = next
+    if i == 0 { continue }
+
+    up = (@facing(sides[i - 1]) + @facing(side)).normalize_or_zero()
+    veer += headings[i - 1].cross(headings[i]).dot(up).atan2(headings[i - 1].dot(headings[i]).abs())
+    if veer.abs() >= max_veer { return false }
+  }
+
+  true
+}
+
+// Midway between the ways that an edge's triangles face.
+fn Courses.facing(self, side: Int) -> V3 {
+  other = @surface.across[side] else side
+  @surface.area_vector(side / 3).normalize_or_zero()
+    + @surface.area_vector(other / 3).normalize_or_zero()
+}
+
+// The vertices that a seam may go through: those that the direct way does, and the ends of the
+// edges that it crosses. An end has to be as near as its triangle's middle side is long, which
+// on a plate of squares is one square. The nearer end always is, so they form an unbroken chain.
+fn Courses.beside(self, direct: Thread) -> Set<Int> {
+  var near = Set.of(direct.stops)
+  for crossing in direct.crossings {
+    side = crossing.side
+    nearer = min(crossing.from_start, crossing.from_end)
+    lengths = sides_of(side / 3).map(own => @surface.length(own)).sorted_by(length => length)
+    reach = if nearer <= max_crack { max_crack } else { max(nearer, lengths[1]) }
+    if crossing.from_start <= reach { near.add(@surface.starts[side]) }
+    if crossing.from_end <= reach { near.add(@surface.end(side)) }
+  }
+
+  near
+}
+
+fn Courses.route_among(self, near: Set<Int>, from: Int, to: Int) -> List<Int> {
+  links = @everywhere.links
+    .filter(link => near.has(link.from) and near.has(link.to))
+    .map(link => Link { ..link, toll: @toll(link) })
+  Routes(@surface.vertices, links).find(link => link.from == from, vertex => vertex == to)
+    else panic("they form a chain")
+}
+
+fn Courses.toll(self, link: Link) -> F64 {
+  if @surface.across[link.side] is none { return toll_to_follow_rim }
+  if @rim.has(link.to) { toll_to_touch_rim } else { 0 }
+}
