@@ -32,7 +32,7 @@ Write one on each line, in UTF-8, or in UTF-16 with a byte-order mark. A `#` wit
 
 A POINT is a vertex's number, counting from 1, or a position such as `0,0,100`. A `seam` line goes through the vertex that's nearest to a position. An AREA is the name of an object, group or material in the OBJ file, or `faces 3 7-9`, or `within DISTANCE of POINT`. That last is every triangle with any part at or within that distance of that very point, and it's refused if there's none. Positions and distances are in the model's unit.
 
-From each point to the next, a seam keeps beside the *direct way*. That's the shortest way over the surface, where a taut thread would lie. Each corner of the seam is no farther from it than the longest edge of a triangle that it crosses there, and on a plate of squares, no farther than one square. The exception is a row of edges that runs straight, within 3°, and is at most 2% longer than the direct way, as over a helmet's crown. A seam may follow that instead.
+From each point to the next, a seam keeps beside the *direct way*. On a flat plate that's the straight line, even across a hole. On any other surface it's the shortest way, where a taut thread would lie. Each corner of the seam is no farther from it than the longest edge of a triangle that it crosses there, and on a plate of squares, no farther than one square. The exception is a row of edges that runs straight, within 3°, and is at most 2% longer than the direct way, as over a helmet's crown. A seam may follow that instead.
 
 A seam reaches each point, unless only the rim leads there. Nothing is cut where it follows the rim, and a seam that does only that is refused.
 
@@ -62,6 +62,7 @@ Cut along all the solid black lines. Where allowances fill a gap, one runs throu
 |-|-|
 | A crack in the model that's wider than 0.001 mm is taken for two rims. It gets no number or allowance, even in a protected area, and there's no warning. | Close it in your modeling program, by merging the vertices on its two sides. |
 | A model that's inside out isn't turned round, so its pieces are printed as seen from inside. | Flip its faces' normals in your modeling program, or take the printed side as the inside. |
+| On a surface that isn't flat, within 2°, a `seam` goes round a hole that's in its way, or past its corner. | Give a point on each side of the hole, on its rim. |
 | Unless you ask, a sharp crease gets no preference as a seam, so a plain can may come out in 7 pieces. | Use `--crease`, as in `--crease 45`, which cuts along the can's two circles. |
 
 ## What's proved, checked and tested

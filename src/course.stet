@@ -1,7 +1,9 @@
 // Chooses the edges that a marked seam follows from one of its points to the next. It keeps beside
 // the direct way between them, and within that takes a short route with few turns.
+import graph { UnionFind }
 import ./geometry { V3 }
 import ./mesh { Mesh, sides_of }
+import ./plate
 import ./routes { Link, Routes }
 import ./thread { Thread }
 import ./weld { max_crack }
@@ -36,14 +38,18 @@ pub fn Courses.new(surface: Mesh) -> Courses {
   Courses { surface, rim, everywhere: Routes(surface.vertices, links) }
 }
 
-// The sides from one vertex to another, or none if no edges lead there. Some may be on the rim.
+// The sides from one vertex to another, or none if no edges lead there. Some may be on the rim, and
+// there's a gap where they cross a hole in a flat plate.
 pub fn Courses.between(self, from: Int, to: Int) -> List<Int>? {
   easiest = try @everywhere.find(link => link.from == from, vertex => vertex == to)
   if easiest.size == 1 { return easiest }
 
+  direct = plate.straight_line(@surface, from, to)
+    else thread.stretch(@surface, from, to)
+    else panic("edges lead there")
+
   // A row of edges over a helmet's crown is a better seam than steps beside it, though a way
   // between the rows may be a little shorter.
-  direct = thread.stretch(@surface, from, to) else panic("edges lead there")
   is_direct = @length(easiest) <= (1 + max_detour) * direct.length
   if is_direct and @is_straight(easiest, to) { return easiest }
 
@@ -84,7 +90,7 @@ fn Courses.facing(self, side: Int) -> V3 {
 
 // The vertices that a seam may go through: those that the direct way does, and the ends of the
 // edges that it crosses. An end has to be as near as its triangle's middle side is long, which
-// on a plate of squares is one square. The nearer end always is, so they form an unbroken chain.
+// on a plate of squares is one square. The nearer end always is, so only a hole breaks their chain.
 fn Courses.beside(self, direct: Thread) -> Set<Int> {
   var near = Set.of(direct.stops)
   for crossing in direct.crossings {
@@ -99,12 +105,32 @@ fn Courses.beside(self, direct: Thread) -> Set<Int> {
   near
 }
 
+// Each chain gets a route of its own.
 fn Courses.route_among(self, near: Set<Int>, from: Int, to: Int) -> List<Int> {
   links = @everywhere.links
     .filter(link => near.has(link.from) and near.has(link.to))
     .map(link => Link { ..link, toll: @toll(link) })
-  Routes(@surface.vertices, links).find(link => link.from == from, vertex => vertex == to)
-    else panic("they form a chain")
+  var joined = UnionFind(), chains = Map<Int, List<Int>>(), sides = List<Int>()
+  for link in links { _ = joined.union(link.from, link.to) }
+  for vertex in near { chains.get_or_insert(joined.find(vertex), []).push(vertex) }
+
+  network = Routes(@surface.vertices, links)
+  for _, chain in chains {
+    (first, last) = (@end_toward(from, chain), @end_toward(to, chain))
+    if first == last { continue }
+    sides += network.find(link => link.from == first, vertex => vertex == last)
+      else panic("a chain is connected")
+  }
+
+  sides
+}
+
+// A chain ends at one of the seam's points, or else on the rim, as near to that point as it can.
+fn Courses.end_toward(self, point: Int, chain: [Int]) -> Int {
+  chain.min_by(vertex => {
+    can_end = vertex == point or @rim.has(vertex)
+    (not can_end, (@surface.vertices[vertex] - @surface.vertices[point]).length())
+  }) else panic("a chain has a vertex")
 }
 
 fn Courses.toll(self, link: Link) -> F64 {

@@ -1,6 +1,6 @@
 import math { pi }
 import random
-import ./geometry { V3, distance_to_segment, v3 }
+import ./geometry { V3, distance_to_segment, distance_to_triangle, v3 }
 import ./model { Model }
 import ./pattern { Pattern }
 import ./shapes { CornerCount, Kind, Material }
@@ -293,4 +293,47 @@ test "a seam that runs along a hole's side cuts nothing there" {
   for face in [15, 14] { _ = plate.faces.remove(face) }
   lines = cut_lines(plate, each(14, 16), 20, plate.vertices)
   expect lines.all(((a, b)) => a.y == 20 and b.y == 20 and not (20 < a.mix(b, 0.5).x < 40))
+}
+
+test "on a plate with holes and notches, a seam still keeps to the straight line" (seed: u64) {
+  var rng = random.new(seed), plate = each(Pose.upright, :tilted).plate(14, 14, seed)
+  chart = shapes.grid(14, 14, (x, y) => v3(F64(x), F64(y), 0)).vertices
+
+  // The first row and column stay, and so do the seventh, so it holds together.
+  for (left, bottom) in [(1, 1), (8, 1), (1, 8), (8, 8)] {
+    low = v3(F64(left + rng.below(3)), F64(bottom + rng.below(3)), 0)
+    high = v3(F64(left + 6 - rng.below(3)), F64(bottom + 6 - rng.below(3)), 0)
+    plate.faces.retain(
+      face => face.any(vertex => chart[vertex].max(low).min(high) != chart[vertex])
+    )
+  }
+
+  surface = Mesh(plate)
+  rim = List
+    .filled_by(surface.starts.size, side => side)
+    .filter(side => surface.across[side] is none)
+    .map(side => (chart[surface.starts[side]], chart[surface.end(side)]))
+  for _ in 0..8 {
+    (from, to) = (
+      surface.starts[rng.below(surface.starts.size)],
+      surface.starts[rng.below(surface.starts.size)],
+    )
+    if from == to { continue }
+    lines = cut_lines(plate, from, to, chart) catch _ { List<(V3, V3)>() }
+    (a, b) = (chart[from], chart[to])
+    expect keeps_within_a_square(lines, a, b)
+    expect loose_ends(lines).all(end => end == a or end == b or rim.any(side => side.0 == end))
+
+    // Wherever the line is on the plate, a cut or the rim is near it.
+    for step in 0..=20 {
+      at = a.mix(b, F64(step) / 20)
+      is_on_plate = plate.faces.any(face => {
+        distance_to_triangle(at, [chart[face[0]], chart[face[1]], chart[face[2]]]) == 0
+      })
+
+      if is_on_plate {
+        expect (lines + rim).any(((p, q)) => distance_to_segment(at, p, q) <= 1)
+      }
+    }
+  }
 }
