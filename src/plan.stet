@@ -78,7 +78,12 @@ fn unroll_tube(
   inspected: Piece,
   is_protected: [Bool],
 ) -> Trial? {
-  if inspected.is_ready() or draft.part.outlines().size != 2 { return none }
+  outlines = draft.part.outlines()
+  if inspected.is_ready() or outlines.size != 2 { return none }
+
+  // A ring that earlier cuts left over isn't a tube of the maker's.
+  rims = outlines.flat_map(sides => sides.map(side => job.surface.edge(draft.part.mesh_side(side))))
+  if rims.any(edge => edges.states[edge] is :added) { return none }
 
   sides = try Survey(inspected, draft.positions, is_protected).slit()
   trial = try_cut(job, edges, draft, Proposal { sides })
