@@ -1,7 +1,7 @@
 # Notes
 
 ## Open questions about the spec
-None.
+- Should a fin be refused, if it stands partway along an edge that already has two faces? Its edge meets theirs, as in rule 13, but a seam joins just two edges. For now only open edges are joined, so the fin is a piece of its own, with no seam or message.
 
 ## Rules that must always hold
 1. Every triangle of my model is in exactly one piece.
@@ -36,6 +36,7 @@ None.
 - A vertex more than 20 m from the origin is refused. That's a wrong unit, and exact arithmetic needs some range.
 - A text STL file's keywords may be in any mix of cases. A model in UTF-16 is refused, though marks may be in it.
 - A name may have a `#` in it, as `Material #25` does, and needn't be UTF-8. An object, a group and a material with the same name are one area. `g Helmet Visor` puts faces in `Helmet Visor`, and also in `Helmet` and `Visor`.
+- A seam between two points of one rim follows the rim, if that's shorter than any other way beside the direct one. On a strip that's one square wide, a slanting seam crosses just once.
 - A seam that cuts nothing, such as one along the rim, is refused, and so is an empty area.
 - A tube that one slit lays flat, with at most a quarter of the strain that's allowed, gets just that slit, where it's shortest. A ring that's so shallow that it's ready uncut gets none.
 - A piece is split in two where a dart can't help, as on a saddle, where its banks would overlap.

@@ -68,7 +68,7 @@ Cut along all the solid black lines. Where allowances fill a gap, one runs throu
 ## What's proved, checked and tested
 The proofs and the checks are about the pieces and their seams. Reading your files is only tested. So is where each line and number lands on the paper, and that it's at full size.
 
-Two triangles count as neighbors only if they share both ends of an edge. They don't at a crack that's too wide to close. The pattern is cut there with no number, even in a protected area.
+Two triangles count as neighbors only if they share both ends of an edge. They don't at a crack that's too wide to close, or at a T that isn't joined, as where a fin stands on an edge that already has two faces. The pattern is cut there with no number, even in a protected area.
 
 Proved:
 - A piece is called ready only if none of its triangles flips over, no two overlap, and each one's measured strain is within the limit. Rounding can't hide a flip or an overlap. The formula that measures strain is only tested.
@@ -87,12 +87,12 @@ Checked on every run. If a check fails, the command stops, and it's proved that 
 - The finished pieces have no seam inside a protected area, and have every seam that you marked.
 
 Only tested:
-- Reading models and marks: closing cracks, joining faces at a T, dividing faces into triangles, which side is the outside, which triangles an area has, and the way that a seam takes. So it's only tested that seams keep their distance from a protected spot.
+- Reading models and marks: closing cracks, joining faces at a T, dividing faces into triangles, which side is the outside, which triangles an area has, and the way that a seam takes. So it's only tested that seams keep their distance from a protected spot, and keep near the direct way. The tests draw chains of cracks, patchworks with Ts, faces wound either way, and seams on plates, rolls and balls.
 - Which edges are creases. The tests compare them with a slow search, and turn, move, scale, round and rewind generated shapes. They also check that the file is the same as if you'd marked those edges yourself. There's one known exception: a file's rounding can hide a crease that bends by just the angle that you gave, so ask for a little less, such as 85 for a right angle.
-- The flattening, the choice of darts, and the exit codes. A protected area can be left unready though a ready pattern exists.
+- The flattening, the choice of darts, that a plain tube or tapered sleeve is one piece with one straight slit, and the exit codes. A protected area can be left unready though a ready pattern exists.
 - That only a wholly protected piece is left unready. There's one known exception: with `--stretch` near 0.01, a triangle about 0.00001 mm thick can be, and the report then says to use a larger one.
 - The SVG file. The tests read it back and trace each piece over its picture, for generated shapes, marks and allowances. That checks its size, its cutting line and allowance, that the rim is cut, that every seam is cut open and no cut enters a piece, its seam lines, dots and notches, that each number is nearest to its own edge, and that pieces are clear of each other. There's one known exception: a notch that's nearly two allowances wide may get no cut through its allowance. A piece that flips or overlaps isn't traced. The units, the ruler and the limit are compared with figures worked out by hand.
 - The PDF file. The tests read it back, tape its pages by their crosses and lay them over the SVG, for generated shapes, sizes, marks, allowances and papers. That checks that every piece is there once, whole and at full size, that each seam number is whole on some page, and the margins, footers, order and number of pages. The reader is the tests' own, and not a real viewer.
-- Models of 20,000 triangles, whose files test/large.py and test/pages.py measure, and whose creases test/creases.py counts. Those scripts need Python 3.10 or later.
+- Models of 20,000 triangles, whose files test/large.py and test/pages.py measure, whose creases test/creases.py counts, and whose pieces and seams test/joins.py checks. Those scripts need Python 3.10 or later.
 
 The search for darts is greedy, so a pattern may not be symmetric or have the fewest cuts.
