@@ -62,7 +62,7 @@ Cut along all the solid black lines. Where allowances fill a gap, one runs throu
 |-|-|
 | A crack in the model that's wider than 0.001 mm is taken for two rims. It gets no number or allowance, even in a protected area, and there's no warning. | Close it in your modeling program, by merging the vertices on its two sides. |
 | A model that's inside out isn't turned round, so its pieces are printed as seen from inside. | Flip its faces' normals in your modeling program, or take the printed side as the inside. |
-| On a surface that isn't flat, within 2°, a `seam` goes round a hole that's in its way, or past its corner. | Give a point on each side of the hole, on its rim. |
+| On a surface that isn't flat, within 2°, a `seam` goes round a hole that's in its way, or past its corner. | Mark two seams, one on each side of the hole, that end on its rim. |
 | Unless you ask, a sharp crease gets no preference as a seam, so a plain can may come out in 7 pieces. | Use `--crease`, as in `--crease 45`, which cuts along the can's two circles. |
 
 ## What's proved, checked and tested

@@ -55,10 +55,12 @@ pub fn Courses.between(self, from: Int, to: Int) -> List<Int>? {
 
   // The direct way can shave a rim that curves. That's no reason to take a longer way inside it.
   near = @beside(direct)
-  stepped = @route_among(near, from, to)
-  is_along_rim =
-    easiest.all(side => @surface.across[side] is none and near.has(@surface.starts[side]))
-  if is_along_rim and @length(easiest) < (1 - play) * @length(stepped) { easiest } else { stepped }
+  links = @everywhere.links.filter(link => near.has(link.from) and near.has(link.to))
+  stepped = @route_among(near, links, from, to)
+  along_rim = Routes(@surface.vertices, links.filter(link => @surface.across[link.side] is none))
+      .find(link => link.from == from, vertex => vertex == to)
+    else return stepped
+  if @length(along_rim) < (1 - play) * @length(stepped) { along_rim } else { stepped }
 }
 
 fn Courses.length(self, sides: [Int]) -> F64 { sides.sum(side => @surface.length(side)) }
@@ -106,15 +108,12 @@ fn Courses.beside(self, direct: Thread) -> Set<Int> {
 }
 
 // Each chain gets a route of its own.
-fn Courses.route_among(self, near: Set<Int>, from: Int, to: Int) -> List<Int> {
-  links = @everywhere.links
-    .filter(link => near.has(link.from) and near.has(link.to))
-    .map(link => Link { ..link, toll: @toll(link) })
+fn Courses.route_among(self, near: Set<Int>, links: [Link], from: Int, to: Int) -> List<Int> {
   var joined = UnionFind(), chains = Map<Int, List<Int>>(), sides = List<Int>()
   for link in links { _ = joined.union(link.from, link.to) }
   for vertex in near { chains.get_or_insert(joined.find(vertex), []).push(vertex) }
 
-  network = Routes(@surface.vertices, links)
+  network = Routes(@surface.vertices, links.map(link => Link { ..link, toll: @toll(link) }))
   for _, chain in chains {
     (first, last) = (@end_toward(from, chain), @end_toward(to, chain))
     if first == last { continue }

@@ -283,6 +283,16 @@ test "a seam along a curved rim is refused, though the direct way shaves it" {
   }
 }
 
+test "on a dome, nothing is cut between the foot of a hole and its top" {
+  (width, height) = (each(2..8), each(2..5))
+  var dome = shapes.dome(32, 12)
+  for row in reverse 1..=height { dome.faces.remove_range(32 * row + 2, 32 * row + 2 + width) }
+  foot = 33 + 2 + each(1..width)
+  expect cut_lines(dome, foot, foot + 33 * height, dome.vertices) fails BadInput {
+    message: "line 1: this seam cuts nothing",
+  }
+}
+
 test "a seam crosses a strip of one row just once" {
   strip = shapes.grid(9, 1, (x, y) => v3(F64(10 * x), F64(10 * y), 0))
   expect cut_lines(strip, each(0, 1), each(18, 19), strip.vertices).size == 1
