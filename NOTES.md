@@ -1,23 +1,16 @@
 # Notes
 
-## Open questions about the spec
-- Should a fin be refused, if it stands partway along an edge that already has two faces? Its edge meets theirs, as in rule 13, but a seam joins just two edges. For now only open edges are joined, so the fin is a piece of its own, with no seam or message.
-
 ## Rules that must always hold
 1. Every triangle of my model is in exactly one piece.
-2. Each seam number is on exactly two edges, and those two are the ones that join.
-3. No cut crosses an area that I protected.
+2. Each seam number is on exactly two edges, and those two are the ones that join. That's so on one sheet, and on pages that are taped together.
+3. No cut crosses an area that I protected, and no seam passes nearer to a spot that I protected than the distance that I gave.
 4. A piece that flips, overlaps itself or stretches beyond my material's limit is never marked ready to cut.
-5. Every seam that I marked is cut.
-6. What I print is full size.
-7. On a ready piece, cutting along the black lines opens every numbered seam, and never cuts into the piece.
-8. No seam passes nearer to a spot that I protected than the distance that I gave.
-9. Taped together by their crosses, the pages give every piece once, whole and at full size, with each seam number on exactly two edges.
-10. No page has a solid black line, except where a ready piece is to be cut.
-11. A seam that I mark is cut where I marked it, whichever way it slants.
-12. The same edges count as creases however my model is turned or moved, and whatever its unit.
-13. Faces whose edges meet, within 0.001 mm, are either in one piece there or joined by a numbered seam.
-14. The printed side is the side that most of a surface's area faces.
+5. Every seam that I marked is cut, and it's cut where I marked it, whichever way it slants.
+6. What I print is full size. Taped together by their crosses, the pages give every piece once, whole and at that size.
+7. No page has a solid black line, except where a ready piece is to be cut. Cutting along those lines opens every numbered seam of the piece, and never cuts into it.
+8. The same edges count as creases however my model is turned or moved, and whatever its unit.
+9. Faces whose open edges meet, within 0.001 mm, are either in one piece there or joined by a numbered seam. An edge is open if only one face has it.
+10. The printed side is the side that most of a surface's area faces.
 
 ## Other rules
 - Squeezing counts as stretching, and the one limit applies to both.
@@ -31,6 +24,7 @@
 - A face of four or more corners that isn't flat can have a crease across it. To measure creases, a face is divided so that rounding has no say: diagonals within 0.1% of the shortest are a tie, which the lowest-numbered corner wins by being clipped, and slivers are a last resort. In the pattern, only a face with a crease across it is divided that way.
 - Vertices that are in the same place are one vertex, and so are two on open edges that are at most 0.001 mm apart as the model writes them, and any that a chain of such steps links, even if that makes a model that's refused. A face that this leaves with fewer than three corners is no triangle: it's left out, and the report counts it.
 - A corner at a T counts as listed in both faces, even if that makes a model that's refused, or closes the sides of a flap that's folded quite flat. It doesn't if the edge that it's on already has two faces, or if both faces are no wider than 0.001 mm on average, as in a spike.
+- A fin that stands partway along an edge which already has two faces is a loose piece, with no seam or message.
 - A face that's wound the other way from most of its surface, by area, is turned round. In a tie, the earliest face wins.
 - A model is refused if a face has no area (it's under a millionth of a millimeter thick) or repeats another, if more than two faces share an edge, or if it's one-sided, like a Möbius strip.
 - A vertex more than 20 m from the origin is refused. That's a wrong unit, and exact arithmetic needs some range.
