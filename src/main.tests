@@ -24,6 +24,49 @@ fn with_tool(scene: fn()) {
   scenarios.run(main, autostart: false, files: files.map(x => (x.0, x.1.bytes)), scene)
 }
 
+// Writes a model and any marks, and runs the command on them.
+fn run_on(model: Str, marked: Str? = none, options: Str = "", out: Str = "p.svg") -> CommandResult {
+  write_file("any.obj", model)
+  var arguments = "any.obj -o {out}"
+  if marked is some(text) {
+    write_file("any.txt", text)
+    arguments += " --marks any.txt"
+  }
+
+  run_command("{arguments} {options}".trim())
+}
+
+// Checks the whole report on a model, and that there's no other message.
+fn expect_report(
+  model: Str,
+  stdout: Text,
+  marked: Str? = none,
+  options: Str = "",
+  exit_code: Int = 0,
+) {
+  with_tool(() => expect run_on(model, marked, options) == CommandResult { exit_code, stdout })
+}
+
+// Reads back the pattern that a run wrote to p.svg.
+fn read_sheet() -> Printout { printout.read(read_file("p.svg") else "") }
+
+// Runs the command on files that are there already, and reads back its pattern.
+fn printed(arguments: Str) -> Printout {
+  expect run_command("{arguments} -o p.svg").exit_code == 0
+  read_sheet()
+}
+
+// The same, for a model and marks of the test's own.
+fn printed_from(
+  model: Str,
+  marked: Str? = none,
+  options: Str = "",
+  exit_code: Int = 0,
+) -> Printout {
+  expect run_on(model, marked, options).exit_code == exit_code
+  read_sheet()
+}
+
 test "writes a pattern and says what's in it" with scenarios {
   with_tool(() => {
     stdout = """
@@ -39,12 +82,6 @@ test "writes a pattern and says what's in it" with scenarios {
   })
 }
 
-// Runs the command, and reads back the pattern that it writes.
-fn printed(arguments: Str, exit_code: Int = 0) -> Printout {
-  expect run_command("{arguments} -o p.svg").exit_code == exit_code
-  printout.read(read_file("p.svg") else "")
-}
-
 // The file gives positions to a micrometer.
 fn is_about(measured: F64, wanted: F64) -> Bool { (measured - wanted).abs() <= 0.01 }
 
@@ -57,8 +94,8 @@ test "a square of 4 units is printed at full size, in every unit" with scenarios
     ("--unit m", 4000.0),
   )
   with_tool(() => {
-    write_file("square.obj", "v 0 0 0\nv 4 0 0\nv 4 4 0\nv 0 4 0\nf 1 2 3 4")
-    [square] = printed("square.obj {option}").pieces else panic("it's one piece")
+    model = "v 0 0 0\nv 4 0 0\nv 4 4 0\nv 0 4 0\nf 1 2 3 4"
+    [square] = printed_from(model, options: option).pieces else panic("it's one piece")
     expect is_about(length(square.cuts[0]), 4 * side) and is_about(area(square.cuts).sqrt(), side)
   })
 }
@@ -91,10 +128,8 @@ test "a hole beside a slit is cut out, though the allowance reaches over it" wit
   var plate = shapes.grid(5, 5, (x, y) => v3(steps[x], steps[y], 0))
   _ = plate.faces.remove(12)
   with_tool(() => {
-    write_file("plate.obj", shapes.to_obj(plate))
-    write_file("slit.txt", "seam 50,0,0 50,70,0")
-    [only] =
-      printed("plate.obj --marks slit.txt --allowance 10").pieces else panic("it's one piece")
+    [only] = printed_from(shapes.to_obj(plate), "seam 50,0,0 50,70,0", "--allowance 10").pieces
+      else panic("it's one piece")
     expect only.black_lines().any(line => is_about(length(line), 16))
   })
 }
@@ -123,7 +158,6 @@ const peak = """
 
 test "a narrow dart is cut midway between its banks" with scenarios {
   with_tool(() => {
-    write_file("peak.obj", peak)
     stdout = """
       Model: 4 triangles, 100 x 100 x 10 mm
       Piece A: 4 triangles, ready to cut, 0% strain
@@ -131,8 +165,8 @@ test "a narrow dart is cut midway between its banks" with scenarios {
       Every piece is ready to cut.
 
       """
-    expect run_command("peak.obj --stretch 0.1 -o p.svg") == CommandResult { stdout }
-    [only] = printout.read(read_file("p.svg") else "").pieces else panic("it's one piece")
+    expect run_on(peak, options: "--stretch 0.1") == CommandResult { stdout }
+    [only] = read_sheet().pieces else panic("it's one piece")
     (first, second) = (only.seams[0], only.seams[1])
     middle = [first[0].mix(second[1], 0.5), first[1].mix(second[0], 0.5)]
     expect distance(middle[0].mix(middle[1], each(0.0, 0.3, 0.9, 1.0)), only.black_lines()) <= 0.01
@@ -141,9 +175,8 @@ test "a narrow dart is cut midway between its banks" with scenarios {
 
 test "a plain dome's darts are cut right to their tips" with scenarios {
   with_tool(() => {
-    write_file("plain.obj", shapes.to_obj(shapes.dome(12, 4)))
     var misses = List<F64>()
-    for piece in printed("plain.obj").pieces {
+    for piece in printed_from(shapes.to_obj(shapes.dome(12, 4))).pieces {
       // A dart's two banks come one after the other, and meet at its tip.
       for i in 1..piece.seams.size {
         if piece.numbers[i - 1].text != piece.numbers[i].text { continue }
@@ -169,8 +202,6 @@ test "a hole or a slot is cut for the piece that goes in it, though it's narrow"
     (plate_with("v 47 0 0\nv 53 0 0\nv 53 60 0\nv 47 60 0", sides), 6, 126),
   )
   with_tool(() => {
-    write_file("plate.obj", plate)
-    write_file("inset.txt", "seam around faces 1")
     stdout = """
       Model: {triangles + 2} triangles, 100 x 100 x 0 mm
       Piece A: {triangles} triangles, ready to cut, 0% strain
@@ -179,8 +210,8 @@ test "a hole or a slot is cut for the piece that goes in it, though it's narrow"
       Every piece is ready to cut.
 
       """
-    expect run_command("plate.obj --marks inset.txt -o p.svg") == CommandResult { stdout }
-    large = printout.read(read_file("p.svg") else "").pieces[0]
+    expect run_on(plate, "seam around faces 1") == CommandResult { stdout }
+    large = read_sheet().pieces[0]
     expect large.seams[0].all(at => distance(at, large.black_lines()) <= 10)
   })
 }
@@ -189,9 +220,8 @@ test "a keyhole's neck is cut through, though it's near a cutting line at each e
   // The neck is 6 mm wide and 4 mm long. It leads from the rim to a hole that's 40 mm square.
   (xs, ys) = ([0.0, 30, 47, 53, 70, 100], [0.0, 4, 44, 100])
   with_tool(() => {
-    write_file("plate.obj", shapes.to_obj(shapes.grid(5, 3, (x, y) => v3(xs[x], ys[y], 0))))
-    write_file("key.txt", "seam around faces 3 7-9")
-    large = printed("plate.obj --marks key.txt").pieces[0]
+    plate = shapes.to_obj(shapes.grid(5, 3, (x, y) => v3(xs[x], ys[y], 0)))
+    large = printed_from(plate, "seam around faces 3 7-9").pieces[0]
     expect large.cuts.size == 2 and large.slits.any(slit => {
       large.cuts.all(ring => slit.any(at => distance(at, [ring]) <= 0.01))
     })
@@ -202,9 +232,8 @@ test "a shallow notch is cut, though all of it is near the line across its mouth
   // It's 6 mm wide and 8 mm deep.
   with_tool(() => {
     corners = "v 47 0 0\nv 53 0 0\nv 53 8 0\nv 47 8 0"
-    write_file("plate.obj", plate_with(corners, "f 6 2 3 7\nf 3 4 8 7\nf 4 1 5 8\n"))
-    write_file("inset.txt", "seam around faces 1")
-    large = printed("plate.obj --marks inset.txt").pieces[0]
+    plate = plate_with(corners, "f 6 2 3 7\nf 3 4 8 7\nf 4 1 5 8\n")
+    large = printed_from(plate, "seam around faces 1").pieces[0]
     expect large.seams[0].all(at => distance(at, large.black_lines()) <= 6.01)
   })
 }
@@ -225,17 +254,14 @@ test "the marks' positions and distances are in the model's unit" with scenarios
 
 test "a protected spot is where she says, however far that is from a vertex" with scenarios {
   with_tool(() => {
-    write_file("square.obj", "v 0 0 0\nv 100 0 0\nv 100 100 0\nv 0 100 0\nf 1 2 4\nf 2 3 4\n")
-    command = "square.obj --marks square.txt -o p.svg"
+    square = "v 0 0 0\nv 100 0 0\nv 100 100 0\nv 0 100 0\nf 1 2 4\nf 2 3 4\n"
     (marked, message) = each(
       ("protect within 30 of 49,49,0\nseam 2 4\n", "line 2: this seam crosses a protected area"),
       ("protect within 10 of 0,0,40\n", "line 1: this area is empty"),
     )
-    write_file("square.txt", marked)
-    refused = run_command(command)
+    refused = run_on(square, marked)
     expect refused.exit_code == 2 and refused.stdout == "" and refused.stderr.contains(message)
 
-    write_file("square.txt", "protect within 5 of 70,10,0\nseam 2 4\n")
     stdout = """
       Model: 2 triangles, 100 x 100 x 0 mm
       Piece A: 1 triangle, ready to cut, 0% strain
@@ -244,7 +270,7 @@ test "a protected spot is where she says, however far that is from a vertex" wit
       Every piece is ready to cut.
 
       """
-    expect run_command(command) == CommandResult { stdout }
+    expect run_on(square, "protect within 5 of 70,10,0\nseam 2 4\n") == CommandResult { stdout }
   })
 }
 
@@ -303,10 +329,8 @@ test "--stretch is the most that a ready piece stretches, in percent" with scena
   (slant, option, exit_code) =
     each((1.058, "", 0), (1.062, "", 1), (1.058, "--stretch 2.8", 1), (1.062, "--stretch 3.2", 0))
   with_tool(() => {
-    write_file("cone.obj", cone(slant))
-    write_file("cone.txt", "protect faces 1-4")
-    [only] =
-      printed("cone.obj --marks cone.txt {option}", exit_code).pieces else panic("it's one piece")
+    [only] = printed_from(cone(slant), "protect faces 1-4", option, exit_code).pieces
+      else panic("it's one piece")
     expect only.cuts.size == 1 - exit_code and only.warnings.size == exit_code
   })
 }
@@ -431,10 +455,9 @@ fn expect_shown(shape: Model, marked: Str, limit: F64, allowance: F64) {
   surface = Mesh(shape)
   whole = Pattern(surface, marks.parse(marked, surface, Map()), limit)
   with_tool(() => {
-    write_file("any.obj", shapes.to_obj(shape))
-    write_file("any.txt", marked)
-    arguments = "any.obj --marks any.txt --stretch {100 * limit} --allowance {allowance}"
-    sheet = printed(arguments, if whole.is_ready() { 0 } else { 1 })
+    options = "--stretch {100 * limit} --allowance {allowance}"
+    sheet =
+      printed_from(shapes.to_obj(shape), marked, options, if whole.is_ready() { 0 } else { 1 })
     expect_alike(sheet, whole, allowance)
   })
 }
@@ -457,25 +480,22 @@ test "a piece that isn't ready is drawn, but not to be cut, and the exit code is
 test "a closed model that's protected all over gets only a caption, and isn't ready"
     with scenarios {
   with_tool(() => {
-    write_file("ball.obj", shapes.to_obj(shapes.ball(6, 4)))
-    outcome = run_command("ball.obj --marks all.txt -o p.svg --allowance {each(0, 5)}")
+    ball = shapes.to_obj(shapes.ball(6, 4))
+    outcome = run_on(ball, "protect faces 1-24", "--allowance {each(0, 5)}")
     expect outcome.exit_code == 1 and outcome.stdout.contains("Piece A: 36 triangles, NOT READY")
     expect read_file("p.svg")?.count(">A: NOT READY") == 1
   })
 }
 
 test "a triangle that's too thin to lay flat isn't blamed on a protected area" with scenarios {
-  with_tool(() => {
-    write_file("sliver.obj", "v 0 0 0\nv 600 0 0\nv 360 0.000002 0\nf 1 2 3\n")
-    stdout = """
-      Model: 1 triangle, 600 x 0 x 0 mm
-      Piece A: 1 triangle, NOT READY, 0.01% strain is over the limit
-      NOT READY: a triangle is too thin to lay flat. Use a larger --stretch.
+  sliver = "v 0 0 0\nv 600 0 0\nv 360 0.000002 0\nf 1 2 3\n"
+  stdout = """
+    Model: 1 triangle, 600 x 0 x 0 mm
+    Piece A: 1 triangle, NOT READY, 0.01% strain is over the limit
+    NOT READY: a triangle is too thin to lay flat. Use a larger --stretch.
 
-      """
-    outcome = run_command("sliver.obj --stretch 0.01 -o p.svg")
-    expect outcome == CommandResult { exit_code: 1, stdout }
-  })
+    """
+  expect_report(sliver, stdout, options: "--stretch 0.01", exit_code: 1)
 }
 
 test "marks whose lines end in CR aren't lost in their first comment" with scenarios {
@@ -548,17 +568,14 @@ fn rectangle(width: Int, height: Int) -> Text {
 }
 
 // Runs the command on a model, and checks its report and the pages that it writes.
-fn expect_pages(model: Str, marked: Str, options: Str, stdout: Text, exit_code: Int = 0) {
+fn expect_pages(model: Str, stdout: Text, marked: Str = "", options: Str = "", exit_code: Int = 0) {
   with_tool(() => expect print_pages(model, marked, options) == CommandResult { exit_code, stdout })
 }
 
 // Compares the PDF and its report with the SVG and its report. Any --paper comes last.
 fn print_pages(model: Str, marked: Str, options: Str) -> CommandResult {
-  write_file("any.obj", model)
-  write_file("any.txt", marked)
-  on_one_sheet =
-    run_command("any.obj --marks any.txt -o p.svg {options.cut_text("--paper").0}".trim())
-  outcome = run_command("any.obj --marks any.txt -o p.pdf {options}".trim())
+  on_one_sheet = run_on(model, marked, options.cut_text("--paper").0)
+  outcome = run_on(model, marked, options, out: "p.pdf")
   expect outcome.exit_code == on_one_sheet.exit_code
   expect outcome.stdout.lines()
       .filter(line => not line.starts_with("Page") and not line.starts_with("Print"))
@@ -566,7 +583,7 @@ fn print_pages(model: Str, marked: Str, options: Str) -> CommandResult {
 
   leaves = viewer.open(read_file("p.pdf") else "")
   expect outcome.stdout.contains("Print {leaves.size} page")
-  expect_printed(leaves, outcome.stdout, printout.read(read_file("p.svg") else ""))
+  expect_printed(leaves, outcome.stdout, read_sheet())
   outcome
 }
 
@@ -581,7 +598,7 @@ test "two small pieces share a page" with scenarios {
     Every piece is ready to cut.
 
     """
-  expect_pages(rectangle(50, 50), "seam 2 4", "", stdout)
+  expect_pages(rectangle(50, 50), stdout, marked: "seam 2 4")
 }
 
 test "a piece isn't divided if it fits on its side, or corner to corner" with scenarios {
@@ -594,7 +611,7 @@ test "a piece isn't divided if it fits on its side, or corner to corner" with sc
     Every piece is ready to cut.
 
     """
-  expect_pages(rectangle(width, height), "", option, stdout)
+  expect_pages(rectangle(width, height), stdout, options: option)
 }
 
 test "a large piece is divided, and has a map" with scenarios {
@@ -610,7 +627,7 @@ test "a large piece is divided, and has a map" with scenarios {
 
     """
   chest = rectangle(500, 400) + "v 0 0 20\nv 60 0 20\nv 0 40 20\nf 5 6 7\n"
-  expect_pages(chest, "", "--paper letter", stdout)
+  expect_pages(chest, stdout, options: "--paper letter")
 }
 
 test "the page in the middle of a border is left out" with scenarios {
@@ -628,7 +645,7 @@ test "the page in the middle of a border is left out" with scenarios {
     Every piece is ready to cut.
 
     """
-  expect_pages(border, "", "", stdout)
+  expect_pages(border, stdout)
 }
 
 test "a piece that isn't ready still gets its pages, and the exit code is 1" with scenarios {
@@ -645,7 +662,7 @@ test "a piece that isn't ready still gets its pages, and the exit code is 1" wit
     NOT READY: a protected area won't lie flat. Protect less of it, or use a stretchier material.
 
     """
-  expect_pages(wide_peak, "protect faces 1-4", "--stretch 0.1", stdout, 1)
+  expect_pages(wide_peak, stdout, "protect faces 1-4", "--stretch 0.1", exit_code: 1)
 }
 
 test "the pages show the pattern, for any shape, size, marks, allowance and paper" (
@@ -719,9 +736,8 @@ test "a refusal to print leaves the old file alone" with scenarios {
     ("--paper a5", "plate.pdf", "a4 a3 letter"),
   )
   with_tool(() => {
-    write_file("plate.obj", rectangle(300, 200))
     write_file(name, "old")
-    outcome = run_command("plate.obj {options} -o {name}")
+    outcome = run_on(rectangle(300, 200), options: options, out: name)
     expect outcome.exit_code == 2 and outcome.stdout == "" and read_file(name) == "old"
     expect words.words().all(word => outcome.stderr.contains(word))
   })
@@ -734,13 +750,6 @@ const bend = """
 
   """
 
-fn expect_report(model: Str, options: Str, stdout: Text) {
-  with_tool(() => {
-    write_file("any.obj", model)
-    expect run_command("any.obj {options} -o p.svg") == CommandResult { stdout }
-  })
-}
-
 test "a bend of just --crease gets a seam" with scenarios {
   stdout = """
     Model: 4 triangles, 60 x 40 x 30 mm
@@ -750,7 +759,7 @@ test "a bend of just --crease gets a seam" with scenarios {
     Every piece is ready to cut.
 
     """
-  expect_report(bend, "--crease 90", stdout)
+  expect_report(bend, stdout, options: "--crease 90")
 }
 
 test "a bend gets no seam without --crease, or if it's less than that" with scenarios {
@@ -760,7 +769,7 @@ test "a bend gets no seam without --crease, or if it's less than that" with scen
     Every piece is ready to cut.
 
     """
-  expect_report(bend, each("--unit mm", "--crease 90.1", "--crease 180"), stdout)
+  expect_report(bend, stdout, options: each("--unit mm", "--crease 90.1", "--crease 180"))
 }
 
 test "a ridge and a valley get seams, and a gentler ridge doesn't" with scenarios {
@@ -779,7 +788,7 @@ test "a ridge and a valley get seams, and a gentler ridge doesn't" with scenario
     Every piece is ready to cut.
 
     """
-  expect_report(step, "--crease 45", stdout)
+  expect_report(step, stdout, options: "--crease 45")
 }
 
 test "a flat sheet has no crease, though a face is wound the wrong way" with scenarios {
@@ -793,7 +802,7 @@ test "a flat sheet has no crease, though a face is wound the wrong way" with sce
     Every piece is ready to cut.
 
     """
-  expect_report(flat, "--crease 1", stdout)
+  expect_report(flat, stdout, options: "--crease 1")
 }
 
 test "three creases that meet are three seams" with scenarios {
@@ -808,7 +817,7 @@ test "three creases that meet are three seams" with scenarios {
     Every piece is ready to cut.
 
     """
-  expect_report(bend + "v 0 40 -30\nf 4 3 6 7\n", "--crease 60 --allowance 0", stdout)
+  expect_report(bend + "v 0 40 -30\nf 4 3 6 7\n", stdout, options: "--crease 60 --allowance 0")
 }
 
 test "a crease that she also marked is one seam" with scenarios {
@@ -822,7 +831,7 @@ test "a crease that she also marked is one seam" with scenarios {
     Every piece is ready to cut.
 
     """
-  expect_pages(bend, "seam 2 3", "--crease 30", stdout)
+  expect_pages(bend, stdout, marked: "seam 2 3", options: "--crease 30")
 }
 
 // The report and the file, for a run in which every piece is ready.
@@ -875,13 +884,10 @@ test "the file is as if she'd marked each crease that isn't protected, for any s
     traced += line
   }
 
-  options = "any.obj --stretch {100 * material.limit} --allowance {margin.width}"
+  options = "--stretch {100 * material.limit} --allowance {margin.width}"
   with_tool(() => {
-    write_file("any.obj", shapes.to_obj(shape))
-    write_file("kept.txt", kept)
-    write_file("traced.txt", traced)
-    found = run_command("{options} --marks kept.txt --crease {degrees} -o p.svg")
-    expect found == run_command("{options} --marks traced.txt -o q.svg")
+    found = run_on(shapes.to_obj(shape), kept, "{options} --crease {degrees}")
+    expect found == run_on(shapes.to_obj(shape), traced, options, out: "q.svg")
     expect read_file("p.svg") is some(file) and read_file("q.svg") == file
   })
 }
@@ -909,23 +915,13 @@ test "a small backward face doesn't mirror a piece" with scenarios {
 
     """
   with_tool(() => {
-    write_file("tab.obj", tab)
-    expect run_command("tab.obj -o p.svg") == CommandResult { stdout }
-    [ring] = printout.read(read_file("p.svg") else "").pieces[0].cuts else panic("it has no hole")
+    expect run_on(tab) == CommandResult { stdout }
+    [ring] = read_sheet().pieces[0].cuts else panic("it has no hole")
     sides = List.filled_by(ring.size - 1, i => length(ring[i..=i + 1]).round())
     first = sides.find(200) else panic("it has a side of 200 mm")
 
     // A ring that runs counterclockwise has a positive area.
     expect area([ring]) > 0 and sides[first..] + sides[..first] == [200, 7, 20, 20, 7, 224, 150]
-  })
-}
-
-// Checks the report on a model that has marks.
-fn expect_marked(model: Str, marked: Str, stdout: Text) {
-  with_tool(() => {
-    write_file("any.obj", model)
-    write_file("any.txt", marked)
-    expect run_command("any.obj --marks any.txt -o p.svg") == CommandResult { stdout }
   })
 }
 
@@ -941,7 +937,7 @@ test "a crack of just 0.001 mm is closed" with scenarios {
     Every piece is ready to cut.
 
     """
-  expect_marked(plate, "protect faces 1-2", stdout)
+  expect_report(plate, stdout, marked: "protect faces 1-2")
 }
 
 test "two corners are one if a later corner is near them both" with scenarios {
@@ -956,7 +952,7 @@ test "two corners are one if a later corner is near them both" with scenarios {
     Every piece is ready to cut.
 
     """
-  expect_marked(plate, "protect faces 1-3", stdout)
+  expect_report(plate, stdout, marked: "protect faces 1-3")
 }
 
 test "faces that meet at a T are one piece" with scenarios {
@@ -971,7 +967,7 @@ test "faces that meet at a T are one piece" with scenarios {
     Every piece is ready to cut.
 
     """
-  expect_marked(square, "protect within 30 of 50,50,0", stdout)
+  expect_report(square, stdout, marked: "protect within 30 of 50,50,0")
 }
 
 test "a seam runs through a T, and a face that touches at a point stays apart" with scenarios {
@@ -989,7 +985,7 @@ test "a seam runs through a T, and a face that touches at a point stays apart" w
     Every piece is ready to cut.
 
     """
-  expect_marked(plate, "seam around faces 1", stdout)
+  expect_report(plate, stdout, marked: "seam around faces 1")
 }
 
 test "a four-sided tapered sleeve is one piece with one slit" with scenarios {
@@ -1004,23 +1000,22 @@ test "a four-sided tapered sleeve is one piece with one slit" with scenarios {
     Every piece is ready to cut.
 
     """
-  expect_marked(sleeve, each("", "seam 1 5"), stdout)
+  expect_report(sleeve, stdout, marked: each("", "seam 1 5"))
 }
 
 test "a slanting seam doesn't dodge a protected spot by way of the rim" with scenarios {
   with_tool(() => {
-    write_file("plate.obj", shapes.to_obj(shapes.scaled(shapes.sheet(10), 2, 2)))
-    write_file("slant.txt", "seam 0,20,0 200,200,0\nprotect within 30 of 100,110,0")
-    refused = run_command("plate.obj --marks slant.txt -o p.svg")
+    plate = shapes.to_obj(shapes.scaled(shapes.sheet(10), 2, 2))
+    refused = run_on(plate, "seam 0,20,0 200,200,0\nprotect within 30 of 100,110,0")
     expect refused.exit_code == 2 and refused.stdout == "" and refused.stderr.contains("protected")
   })
 }
 
 test "a plate is cut along either diagonal" with scenarios {
   with_tool(() => {
-    write_file("plate.obj", shapes.to_obj(shapes.scaled(shapes.sheet(10), 2, 2)))
-    write_file("slant.txt", each("seam 0,0,0 200,200,0", "seam 200,0,0 0,200,0"))
-    pieces = printed("plate.obj --marks slant.txt --allowance 0").pieces
+    plate = shapes.to_obj(shapes.scaled(shapes.sheet(10), 2, 2))
+    diagonal = each("seam 0,0,0 200,200,0", "seam 200,0,0 0,200,0")
+    pieces = printed_from(plate, diagonal, "--allowance 0").pieces
     expect pieces.size == 2 and pieces.all(piece => area(piece.cuts).is_near(20_000, 2001))
   })
 }
@@ -1035,5 +1030,5 @@ test "a seam steps across a plate, to reach both its points" with scenarios {
     Every piece is ready to cut.
 
     """
-  expect_marked(shapes.to_obj(plate), "seam 0,50,0 100,100,0", stdout)
+  expect_report(shapes.to_obj(plate), stdout, marked: "seam 0,50,0 100,100,0")
 }
