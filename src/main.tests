@@ -359,34 +359,23 @@ test "the file shows the pattern, for any shape, holes, marks and allowance" (
 ) with scenarios {
   shape = kind.model(holes)
   surface = Mesh(shape) catch _ { return }
-  var marked = ""
-  for mark in wanted {
-    vertices = shape.vertices.size
-    line = match mark {
-      :seam(from, to) => "seam {1 + Int(from) % vertices} {1 + Int(to) % vertices}\n"
-      :protect(center, radius) => "protect within {radius / 4} of {1 + Int(center) % vertices}\n"
-    }
+  vertices = shape.vertices.size
+  drawn = wanted.map(mark => match mark {
+    :seam(from, to) => "seam {1 + Int(from) % vertices} {1 + Int(to) % vertices}\n"
+    :protect(center, radius) => "protect within {radius / 4} of {1 + Int(center) % vertices}\n"
+  })
 
-    _ = marks.parse(marked + line, surface, Map()) catch _ { continue }
-    marked += line
-  }
-
-  expect_shown(shape, marked, material.limit, margin.width)
+  expect_shown(shape, shapes.accepted_marks(surface, drawn), material.limit, margin.width)
 }
 
 test "the file shows a plate whose holes and slits are within an allowance of each other" (
   seed: u64,
 ) with scenarios {
   var rng = random.new(seed)
-  var plate = shapes.crumpled(6, F64(rng.below(4)), seed), marked = ""
+  var plate = shapes.crumpled(6, F64(rng.below(4)), seed)
   for _ in 0..4 { _ = plate.faces.remove(rng.below(plate.faces.size)) }
-  for _ in 0..3 {
-    line = "seam {1 + rng.below(49)} {1 + rng.below(49)}\n"
-    _ = marks.parse(line, Mesh(plate), Map()) catch _ { continue }
-    marked += line
-  }
-
-  expect_shown(plate, marked, 0.03, 1 + 24 * rng.float())
+  drawn = List.filled_by(3, _ => "seam {1 + rng.below(49)} {1 + rng.below(49)}\n")
+  expect_shown(plate, shapes.accepted_marks(Mesh(plate), drawn), 0.03, 1 + 24 * rng.float())
 }
 
 test "the file shows a plate with insets of any shape, for any allowance" (seed: u64)
@@ -689,21 +678,19 @@ test "a piece that folds over gets no pages for a rim that isn't drawn" with sce
 
 // The seed chooses the model's size and its marks.
 fn print_drawn(model: Model, margin: Margin, size: Paper, seed: u64) {
-  var rng = random.new(seed), marked = ""
+  var rng = random.new(seed)
   shape = shapes.scaled(model, 0.3 + 4 * rng.float(), 0.3 + 4 * rng.float())
   surface = Mesh(shape) catch _ { return }
-  for _ in 0..rng.below(4) {
+  drawn = List.filled_by(rng.below(4), _ => {
     (from, to) = (1 + rng.below(shape.vertices.size), 1 + rng.below(shape.vertices.size))
-    line = if rng.below(3) == 0 {
+    if rng.below(3) == 0 {
       "protect within {rng.below(300)} of {from}\n"
     } else {
       "seam {from} {to}\n"
     }
+  })
 
-    _ = marks.parse(marked + line, surface, Map()) catch _ { continue }
-    marked += line
-  }
-
+  marked = shapes.accepted_marks(surface, drawn)
   options = "--allowance {margin.width} --paper {size.name}"
   with_tool(() => { _ = print_pages(shapes.to_obj(shape), marked, options) })
 }
@@ -877,13 +864,8 @@ test "the file is as if she'd marked each crease that isn't protected, for any s
   (surface, creased) = creases.find(shape, 1, degrees)
   corner = 1 + surface.starts[rng.below(surface.starts.size)]
   kept = each("", "protect within {rng.below(40)} of {corner}\n")
-  var traced = copy kept
-  for edge in creased {
-    line = "seam {surface.starts[edge] + 1} {surface.end(edge) + 1}\n"
-    _ = marks.parse(kept + line, surface, Map()) catch _ { continue }
-    traced += line
-  }
-
+  seams = creased.map(edge => "seam {surface.starts[edge] + 1} {surface.end(edge) + 1}\n")
+  traced = kept + seams.filter(line => shapes.accepts(surface, kept + line)).join("")
   options = "--stretch {100 * material.limit} --allowance {margin.width}"
   with_tool(() => {
     found = run_on(shapes.to_obj(shape), kept, "{options} --crease {degrees}")

@@ -106,13 +106,12 @@ test "no seam passes nearer to a protected spot than the distance that she gave"
   var rng = random.new(seed)
   surface = Mesh(kind.model([]))
   (spot, radius) = (spot_near(surface, edit rng), 9 + 30 * rng.float())
-  var text = "protect within {radius} of {spot.x},{spot.y},{spot.z}\n"
-  for _ in 0..4 {
-    line = "seam {1 + rng.below(surface.welded.size)} {1 + rng.below(surface.welded.size)}\n"
-    _ = parse(text + line, surface, Map()) catch _ { continue }
-    text += line
-  }
+  drawn = List.filled_by(4, _ => {
+    "seam {1 + rng.below(surface.welded.size)} {1 + rng.below(surface.welded.size)}\n"
+  })
 
+  protection = "protect within {radius} of {spot.x},{spot.y},{spot.z}\n"
+  text = shapes.accepted_marks(surface, drawn, given: protection)
   whole = Pattern(surface, parse(text, surface, Map()), material.limit)
   for edge in whole.edges {
     part = whole.pieces[edge.bank.piece].part

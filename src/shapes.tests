@@ -1,4 +1,4 @@
-// Shapes for the other tests.
+// Shapes and marks for the other tests.
 import math { pi, tau }
 import random
 import ./geometry { V3, v3 }
@@ -184,4 +184,20 @@ pub fn uncut(shape: Model) -> Patch {
 pub fn pattern_of(shape: Model, marked: Str = "", limit: F64 = 0.03) -> Pattern {
   surface = Mesh(shape)
   Pattern(surface, marks.parse(marked, surface, shape.groups), limit)
+}
+
+pub fn accepts(surface: Mesh, marked: Str) -> Bool {
+  _ = marks.parse(marked, surface, Map()) catch _ { return false }
+  true
+}
+
+// The marks that are `given`, and then each drawn line that's accepted along with those before it.
+// Many aren't, since they cut nothing or put a seam in a protected area.
+pub fn accepted_marks(surface: Mesh, drawn: [Text], given: Str = "") -> Text {
+  var marked: Text = given
+  for line in drawn {
+    if accepts(surface, marked + line) { marked += line }
+  }
+
+  marked
 }
