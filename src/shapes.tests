@@ -165,6 +165,13 @@ pub table Material | limit: F64 {
   spandex          | 0.5
 }
 
+// The width of an allowance, in millimeters.
+pub table Margin | width: F64 {
+  glued          | 0
+  narrow         | 1.5
+  wide           | 12
+}
+
 pub fn to_obj(shape: Model) -> Text {
   var text = ""
   for vertex in shape.vertices { text.add("v {vertex.x} {vertex.y} {vertex.z}\n") }
