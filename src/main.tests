@@ -1,8 +1,10 @@
-// These tests run the real main on a simulated machine.
+// These tests run the real main on a simulated machine. This file has the helpers that do so, and
+// the tests of verdicts, mistakes and saving. Each other subject has a file of its own:
+// main_models, main_marks, main_creases, main_svg and main_pdf.
 import server/scenarios {
   CommandResult, check_all_or_nothing, check_concurrent, read_file, run_command, write_file,
 }
-import ./printout { Printout, area, length }
+import ./printout { Printout }
 import ./shapes
 
 pub fn with_tool(scene: fn()) {
@@ -81,6 +83,28 @@ test "writes a pattern and says what's in it" with scenarios {
   })
 }
 
+test "a four-sided tapered sleeve is one piece with one slit" with scenarios {
+  sleeve = """
+    v 50 0 0\nv 0 50 0\nv -50 0 0\nv 0 -50 0\nv 40 0 100\nv 0 40 100\nv -40 0 100\nv 0 -40 100
+    f 1 2 6 5\nf 2 3 7 6\nf 3 4 8 7\nf 4 1 5 8
+    """
+  stdout = """
+    Model: 8 triangles, 100 x 100 x 100 mm
+    Piece A: 8 triangles, ready to cut, 0.01% strain
+    Seam 1: joins A to itself, 100.5 mm
+    Every piece is ready to cut.
+
+    """
+  expect_report(sleeve, stdout, marked: each("", "seam 1 5"))
+}
+
+// A pyramid with no base, whose faces are `slant` times as tall as they look from above.
+fn cone(slant: F64) -> Text {
+  height = 100 * (slant * slant - 1).sqrt()
+  corners = "v 100 100 0\nv -100 100 0\nv -100 -100 0\nv 100 -100 0\nv 0 0 {height}\n"
+  corners + "f 1 2 5\nf 2 3 5\nf 3 4 5\nf 4 1 5\n"
+}
+
 test "--stretch is the most that a ready piece stretches, in percent" with scenarios {
   // At best the faces grow one way by as much as they shrink the other, which is a strain of
   // (slant - 1) / (slant + 1). That's 2.82% for a slant of 1.058, and 3.01% for 1.062. The layout
@@ -92,13 +116,6 @@ test "--stretch is the most that a ready piece stretches, in percent" with scena
       else panic("it's one piece")
     expect only.cuts.size == 1 - exit_code and only.warnings.size == exit_code
   })
-}
-
-// A pyramid with no base, whose faces are `slant` times as tall as they look from above.
-fn cone(slant: F64) -> Text {
-  height = 100 * (slant * slant - 1).sqrt()
-  corners = "v 100 100 0\nv -100 100 0\nv -100 -100 0\nv 100 -100 0\nv 0 0 {height}\n"
-  corners + "f 1 2 5\nf 2 3 5\nf 3 4 5\nf 4 1 5\n"
 }
 
 test "a piece that isn't ready is drawn, but not to be cut, and the exit code is 1" with scenarios {
@@ -132,27 +149,6 @@ test "a triangle that's too thin to lay flat isn't blamed on a protected area" w
   expect_report(sliver, stdout, options: "--stretch 0.01", exit_code: 1)
 }
 
-test "a text STL file in capitals is read" with scenarios {
-  with_tool(() => {
-    write_file(
-      "plate.stl",
-      """
-        SOLID PLATE\nFACET NORMAL 0 0 1\nOUTER LOOP
-        VERTEX 0 0 0\nVERTEX 1.0E+02 0 0\nVERTEX 0 50 0
-        ENDLOOP\nENDFACET\nENDSOLID PLATE
-
-        """,
-    )
-    stdout = """
-      Model: 1 triangle, 100 x 50 x 0 mm
-      Piece A: 1 triangle, ready to cut, 0% strain
-      Every piece is ready to cut.
-
-      """
-    expect run_command("plate.stl -o p.svg") == CommandResult { stdout }
-  })
-}
-
 test "a mistake is explained, and nothing is written" with scenarios {
   (arguments, exit_code, message) = each(
     ("none.obj -o p.svg", 2, "none.obj: no such file or folder"),
@@ -180,105 +176,4 @@ test "whatever fails, the file is the old pattern or the new one" with scenarios
 
 test "two runs that write one file act as if one ran after the other" with scenarios {
   with_tool(() => check_concurrent("sheet.obj -o p.svg", "sheet.obj --marks seam.txt -o p.svg"))
-}
-
-test "a small backward face doesn't mirror a piece" with scenarios {
-  // The last face is a tab, with three of the five triangles and under 2% of the area.
-  tab = """
-    v 0 0 0\nv 200 0 0\nv 200 50 0\nv 0 150 0\nv 205 5 0\nv 208 25 0\nv 205 45 0
-    f 1 2 3\nf 1 3 4\nf 3 7 6 5 2
-    """
-  stdout = """
-    Model: 5 triangles, 208 x 150 x 0 mm
-    Piece A: 5 triangles, ready to cut, 0% strain
-    Every piece is ready to cut.
-
-    """
-  with_tool(() => {
-    expect run_on(tab) == CommandResult { stdout }
-    [ring] = read_sheet().pieces[0].cuts else panic("it has no hole")
-    sides = List.filled_by(ring.size - 1, i => length(ring[i..=i + 1]).round())
-    first = sides.find(200) else panic("it has a side of 200 mm")
-
-    // A ring that runs counterclockwise has a positive area.
-    expect area([ring]) > 0 and sides[first..] + sides[..first] == [200, 7, 20, 20, 7, 224, 150]
-  })
-}
-
-test "a crack of just 0.001 mm is closed" with scenarios {
-  plate = """
-    v 0 0 0\nv 100 0 0\nv 100 50 0\nv 0 50 0
-    v 100.001 0 0\nv 200 0 0\nv 200 50 0\nv 100.001 50 0
-    f 1 2 3 4\nf 5 6 7 8
-    """
-  stdout = """
-    Model: 4 triangles, 200 x 50 x 0 mm
-    Piece A: 4 triangles, ready to cut, 0% strain
-    Every piece is ready to cut.
-
-    """
-  expect_report(plate, stdout, marked: "protect faces 1-2")
-}
-
-test "two corners are one if a later corner is near them both" with scenarios {
-  plate = """
-    v 50 50 0\nv 0 0 0\nv 100 0 0\nf -3 -2 -1
-    v 50.0012 50 0\nv 50 100 0\nv 0 0 0\nf -3 -2 -1
-    v 50.0006 50 0\nv 100 0 0\nv 50 100 0\nf -3 -2 -1
-    """
-  stdout = """
-    Model: 3 triangles, 100 x 100 x 0 mm
-    Piece A: 3 triangles, ready to cut, 0% strain
-    Every piece is ready to cut.
-
-    """
-  expect_report(plate, stdout, marked: "protect faces 1-3")
-}
-
-test "faces that meet at a T are one piece" with scenarios {
-  // Vertex 7 is midway between 2 and 3.
-  square = """
-    v 0 0 0\nv 50 0 0\nv 50 100 0\nv 0 100 0\nv 100 0 0\nv 100 50 0\nv 50 50 0\nv 100 100 0
-    f 1 2 3 4\nf 2 5 6 7\nf 7 6 8 3
-    """
-  stdout = """
-    Model: 7 triangles, 100 x 100 x 0 mm
-    Piece A: 7 triangles, ready to cut, 0% strain
-    Every piece is ready to cut.
-
-    """
-  expect_report(square, stdout, marked: "protect within 30 of 50,50,0")
-}
-
-test "a seam runs through a T, and a face that touches at a point stays apart" with scenarios {
-  plate = """
-    v 0 0 0\nv 50 0 0\nv 50 100 0\nv 0 100 0\nv 120 0 0\nv 120 50 0\nv 50 50 0\nv 120 100 0
-    f 1 2 3 4\nf 2 5 6 7\nf 7 6 8 3
-    v 25 0 0\nv 10 -30 0\nv 40 -30 0\nf 9 10 11
-    """
-  stdout = """
-    Model: 8 triangles, 120 x 130 x 0 mm
-    Piece A: 4 triangles, ready to cut, 0% strain
-    Piece B: 3 triangles, ready to cut, 0% strain
-    Piece C: 1 triangle, ready to cut, 0% strain
-    Seam 1: joins A to B, 100 mm
-    Every piece is ready to cut.
-
-    """
-  expect_report(plate, stdout, marked: "seam around faces 1")
-}
-
-test "a four-sided tapered sleeve is one piece with one slit" with scenarios {
-  sleeve = """
-    v 50 0 0\nv 0 50 0\nv -50 0 0\nv 0 -50 0\nv 40 0 100\nv 0 40 100\nv -40 0 100\nv 0 -40 100
-    f 1 2 6 5\nf 2 3 7 6\nf 3 4 8 7\nf 4 1 5 8
-    """
-  stdout = """
-    Model: 8 triangles, 100 x 100 x 100 mm
-    Piece A: 8 triangles, ready to cut, 0.01% strain
-    Seam 1: joins A to itself, 100.5 mm
-    Every piece is ready to cut.
-
-    """
-  expect_report(sleeve, stdout, marked: each("", "seam 1 5"))
 }
