@@ -128,6 +128,23 @@ test "a crease in a protected area is left whole, and that's no mistake" with sc
   })
 }
 
+test "a crease is cut on a protected material's border, but not inside it" with scenarios {
+  badge = """
+    v 0 0 0\nv 60 0 0\nv 60 40 0\nv 0 40 0\nv 60 0 -30\nv 60 40 -30\nv 80 0 -30\nv 80 40 -30
+    usemtl Material #25\nf 1 2 3 4\nf 2 5 6 3
+    usemtl Material #26\nf 5 7 8 6
+    """
+  stdout = """
+    Model: 6 triangles, 80 x 40 x 30 mm
+    Piece A: 4 triangles, ready to cut, 0% strain
+    Piece B: 2 triangles, ready to cut, 0% strain
+    Seam 1: joins A to B, 40 mm
+    Every piece is ready to cut.
+
+    """
+  expect_report(badge, stdout, marked: "protect Material #25\n", options: "--crease 45")
+}
+
 test "the file is as if she'd marked each crease that isn't protected, for any shape and angle" (
   kind: Kind,
   material: Material,

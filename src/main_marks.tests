@@ -5,7 +5,7 @@ import ./geometry { v3 }
 import ./main { expect_report, printed, printed_from, run_on, with_tool }
 import ./model { Model }
 import ./printout { area }
-import ./shapes { Material }
+import ./shapes
 
 test "marks whose lines end in CR aren't lost in their first comment" with scenarios {
   with_tool(() => {
@@ -104,6 +104,46 @@ test "an area is just the faces with its name, whatever bytes the names have" (s
     report = run_command("named.obj --marks named.txt -o p.svg").stdout
     expect report.contains("Piece A: 10 triangles") and report.contains("Piece B: 2 triangles")
   })
+}
+
+test "a group's name also takes in a group that has it as a word" with scenarios {
+  strip = """
+    v 0 0 0\nv 30 0 0\nv 50 0 0\nv 150 0 0\nv 0 40 0\nv 30 40 0\nv 50 40 0\nv 150 40 0
+    g Visor\nf 1 2 6 5\ng Visor Frame\nf 2 3 7 6\ng Shell\nf 3 4 8 7
+    """
+  stdout = """
+    Model: 6 triangles, 150 x 40 x 0 mm
+    Piece A: 2 triangles, ready to cut, 0% strain
+    Piece B: 4 triangles, ready to cut, 0% strain
+    Seam 1: joins A to B, 40 mm
+    Every piece is ready to cut.
+
+    """
+  expect_report(strip, stdout, marked: "seam around Visor # both groups\n")
+}
+
+test "a seam along the rim is refused" with scenarios {
+  plate = shapes.to_obj(shapes.grid(2, 2, (x, y) => v3(F64(50 * x), F64(40 * y), 0)))
+  with_tool(() => {
+    refused = run_on(plate, "seam 0,0,0 100,0,0\n")
+    expect refused.exit_code == 2 and refused.stdout == "" and refused.stderr.contains("nothing")
+  })
+}
+
+test "a seam goes straight across a visor's opening, and is a seam on each side" with scenarios {
+  xs = [0.0, 3, 5, 7, 12]
+  var visor = shapes.grid(4, 3, (x, y) => v3(xs[x], F64(3 * y), 0))
+  visor.faces.remove_range(5, 7)
+  stdout = """
+    Model: 20 triangles, 120 x 90 x 0 mm
+    Piece A: 10 triangles, ready to cut, 0% strain
+    Piece B: 10 triangles, ready to cut, 0% strain
+    Seam 1: joins A to B, 30 mm
+    Seam 2: joins A to B, 30 mm
+    Every piece is ready to cut.
+
+    """
+  expect_report(shapes.to_obj(visor), stdout, marked: "seam 5,0,0 5,9,0\n", options: "--unit cm")
 }
 
 test "a slanting seam doesn't dodge a protected spot by way of the rim" with scenarios {

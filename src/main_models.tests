@@ -62,6 +62,23 @@ test "a crack of just 0.001 mm is closed" with scenarios {
   expect_report(plate, stdout, marked: "protect faces 1-2")
 }
 
+test "a crack of 0.002 mm stays open, and a face that's just a line is counted" with scenarios {
+  plate = """
+    v 0 0 0\nv 100 0 0\nv 100 50 0\nv 0 50 0
+    v 100.002 0 0\nv 160 0 0\nv 160 50 0\nv 100.002 50 0
+    f 1 2 3 4\nf 5 6 7 8\nf 1 2 2
+    """
+  stdout = """
+    Model: 4 triangles, 160 x 50 x 0 mm
+    Left out: 1 face with under three distinct corners
+    Piece A: 2 triangles, ready to cut, 0% strain
+    Piece B: 2 triangles, ready to cut, 0% strain
+    Every piece is ready to cut.
+
+    """
+  expect_report(plate, stdout, marked: "protect faces 1-2\n")
+}
+
 test "two corners are one if a later corner is near them both" with scenarios {
   plate = """
     v 50 50 0\nv 0 0 0\nv 100 0 0\nf -3 -2 -1
@@ -108,4 +125,27 @@ test "a seam runs through a T, and a face that touches at a point stays apart" w
 
     """
   expect_report(plate, stdout, marked: "seam around faces 1")
+}
+
+test "a fin on an edge that already has two faces is a loose piece" with scenarios {
+  plate = """
+    v 0 0 0\nv 50 0 0\nv 100 0 0\nv 0 100 0\nv 50 100 0\nv 100 100 0\nf 1 2 5 4\nf 2 3 6 5
+    v 50 20 0\nv 50 80 0\nv 50 50 30\nf 7 8 9
+    """
+  stdout = """
+    Model: 5 triangles, 100 x 100 x 30 mm
+    Piece A: 4 triangles, ready to cut, 0% strain
+    Piece B: 1 triangle, ready to cut, 0% strain
+    Every piece is ready to cut.
+
+    """
+  expect_report(plate, stdout)
+}
+
+test "three faces that share an edge are refused" with scenarios {
+  vanes = "v 0 0 0\nv 50 0 0\nv 0 50 0\nv 0 0 50\nv 0 -50 0\nf 1 2 3\nf 1 2 4\nf 1 2 5\n"
+  with_tool(() => {
+    refused = run_on(vanes)
+    expect refused.exit_code == 2 and refused.stdout == "" and refused.stderr.contains("meet")
+  })
 }
