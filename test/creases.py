@@ -3,9 +3,8 @@
 tilted, and rounded to six places as an exporter would. It runs in an empty folder."""
 import cmath
 import math
-import os
-import re
-import subprocess
+
+from runner import pieces_and_seams, run
 
 COLUMNS, ROWS = 200, 50
 RADIUS, HEIGHT = 11, 25  # In centimeters.
@@ -23,13 +22,7 @@ with open("helm.obj", "w") as file:
 
 
 def cut_at(degrees):
-    """Returns how many triangles each ready piece has, and how long each seam is."""
-    command = [os.environ["PROGRAM"], *f"helm.obj --unit cm --crease {degrees} -o helm.pdf".split()]
-    report = subprocess.run(command, stdout=subprocess.PIPE, text=True, check=True).stdout
-    report = report.replace(",", "")
-    counts = re.findall(r"Piece \w+: (\d+) triangles ready to cut", report)
-    lengths = re.findall(r"Seam \d+: .* ([\d.]+) mm", report)
-    return sorted(map(int, counts)), sorted(map(float, lengths))
+    return pieces_and_seams(run(f"helm.obj --unit cm --crease {degrees} -o helm.pdf"))
 
 
 # The lid comes off, and the wall gets one slit.

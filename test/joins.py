@@ -4,9 +4,8 @@ cracks, and which have slanting seams. They're tilted, and rounded to six places
 would. It runs in an empty folder."""
 import cmath
 import math
-import os
-import re
-import subprocess
+
+from runner import pieces_and_seams, run
 
 
 def cut(faces, marks=""):
@@ -21,12 +20,7 @@ def cut(faces, marks=""):
     with open("model.marks", "w") as file:
         file.write(marks)
 
-    command = [os.environ["PROGRAM"], *"model.obj --marks model.marks -o model.svg".split()]
-    report = subprocess.run(command, stdout=subprocess.PIPE, text=True, check=True).stdout
-    report = report.replace(",", "")
-    counts = re.findall(r"Piece \w+: (\d+) triangles? ready to cut", report)
-    lengths = re.findall(r"Seam \d+: .* ([\d.]+) mm", report)
-    return sorted(map(int, counts)), sorted(map(float, lengths))
+    return pieces_and_seams(run("model.obj --marks model.marks -o model.svg"))
 
 
 def grid(columns, rows, position):

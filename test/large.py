@@ -2,10 +2,10 @@
 """Runs the built program, $PROGRAM, on a dome of 20,000 triangles, and measures the SVG file that
 it writes against the model. A real XML parser reads the file. It runs in an empty folder."""
 import math
-import os
 import re
-import subprocess
 from xml.etree import ElementTree
+
+from runner import pieces_and_seams, run
 
 COLUMNS, ROWS = 160, 63
 RADIUS = 12  # In centimeters.
@@ -64,10 +64,9 @@ with open("dome.marks", "w") as file:
     file.write(f"protect within 2 of 0,0,{RADIUS}\nseam {RADIUS},0,0 8.5,0,8.5\n")
 
 options = f"--marks dome.marks --unit cm --stretch {100 * LIMIT} --allowance {ALLOWANCE}"
-command = [os.environ["PROGRAM"], "dome.obj", "-o", "dome.svg", *options.split()]
-report = subprocess.run(command, stdout=subprocess.PIPE, text=True, check=True).stdout
-counts = re.findall(r"Piece \w+: ([\d,]+) triangles?, ready to cut", report)
-assert sum(int(count.replace(",", "")) for count in counts) == len(triangles) == 20_000, report
+report = run(f"dome.obj -o dome.svg {options}")
+counts, _ = pieces_and_seams(report)
+assert sum(counts) == len(triangles) == 20_000, report
 
 sheet = ElementTree.parse("dome.svg").getroot()
 width, height = sheet.get("viewBox").split()[2:]

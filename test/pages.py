@@ -2,9 +2,9 @@
 """Runs the built program, $PROGRAM, on a plate of 20,000 triangles that takes nearly the most pages
 that are allowed, and measures the PDF file that it writes. It runs in an empty folder."""
 import math
-import os
 import re
-import subprocess
+
+from runner import run
 
 CELLS = 100
 WIDTH, HEIGHT = 3770, 5900  # With 20 mm to spare, that's 21 by 23 frames of A4.
@@ -17,8 +17,7 @@ with open("plate.obj", "w") as file:
         firsts = (1 + y * (CELLS + 1) + x for x in range(CELLS))
         file.writelines(f"f {a} {a + 1} {a + CELLS + 2} {a + CELLS + 1}\n" for a in firsts)
 
-command = [os.environ["PROGRAM"], "plate.obj", "-o", "plate.pdf"]
-report = subprocess.run(command, stdout=subprocess.PIPE, text=True, check=True).stdout
+report = run("plate.obj -o plate.pdf")
 assert "Pages 1 to 483: A\nPage 484: maps\nPrint 484 pages of A4 at 100%.\n" in report, report
 
 with open("plate.pdf", encoding="ascii", newline="") as file:
