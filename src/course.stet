@@ -57,7 +57,7 @@ pub fn Courses.between(self, from: Int, to: Int) -> List<Int>? {
   near = @beside(direct)
   links = @everywhere.links.filter(link => near.has(link.from) and near.has(link.to))
   stepped = @route_among(near, links, from, to)
-  along_rim = Routes(@surface.vertices, links.filter(link => @surface.across[link.side] is none))
+  along_rim = Routes(@surface.vertices, links.filter(link => @surface.is_on_rim(link.side)))
       .find(link => link.from == from, vertex => vertex == to)
     else return stepped
   if @length(along_rim) < (1 - play) * @length(stepped) { along_rim } else { stepped }
@@ -133,6 +133,6 @@ fn Courses.end_toward(self, point: Int, chain: [Int]) -> Int {
 }
 
 fn Courses.toll(self, link: Link) -> F64 {
-  if @surface.across[link.side] is none { return toll_to_follow_rim }
+  if @surface.is_on_rim(link.side) { return toll_to_follow_rim }
   if @rim.has(link.to) { toll_to_touch_rim } else { 0 }
 }

@@ -26,10 +26,7 @@ pub fn find(shape: Model, scale: F64, degrees: F64) -> (Mesh, List<Int>) {
   }
 
   surface = Mesh(shape, scale, steady: folded)
-  edges = List
-    .filled_by(surface.starts.size, side => side)
-    .filter(side => surface.edge(side) == side and sharp.has(surface.ends(side)))
-  (surface, edges)
+  (surface, surface.edges().filter(edge => sharp.has(surface.ends(edge))))
 }
 
 // The angle between the ways that two triangles face, in degrees.

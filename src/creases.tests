@@ -64,8 +64,7 @@ test "creases join her seams, and stop at an area that she protected" {
   )
   var marked = marks.parse(text, surface, Map())
   mark(edit marked, edges)
-  cut = List.filled_by(surface.starts.size, edge => edge).filter(edge => marked.is_cut(edge))
-  expect ends_of(surface, cut) == wanted
+  expect ends_of(surface, cuts.cut_edges(surface, marked)) == wanted
 }
 
 test "the creases are those that a slow search of every two triangles finds" (

@@ -32,7 +32,7 @@ pub fn parse(text: Str, surface: Mesh, groups: Map<Text, List<Int>>, scale: F64 
   // The seams go in last, so that the order of the lines doesn't matter.
   var marked = Cuts(surface, is_protected)
   for (line_number, sides) in seams {
-    inner = sides.filter(side => surface.across[side] is not none)
+    inner = sides.filter(side => not surface.is_on_rim(side))
     if inner.is_empty() { fail bad_line(line_number, "this seam cuts nothing") }
     for side in inner {
       if not marked.mark(surface.edge(side)) {

@@ -17,9 +17,7 @@ fn read(text: Str) -> Cuts {
 // The vertices at the ends of each edge that the marks cut.
 fn cut_by(text: Str) -> List<(Int, Int)> {
   (surface, marked) = (square(), read(text))
-  List
-    .filled_by(surface.starts.size, edge => edge)
-    .filter(edge => marked.is_cut(edge))
+  cuts.cut_edges(surface, marked)
     .map(edge => (surface.starts[edge] + 1, surface.end(edge) + 1))
     .map(((a, b)) => (min(a, b), max(a, b)))
     .sorted()
@@ -174,9 +172,7 @@ test "a mistake in the marks is reported with its line" {
 fn cut_lines(shape: Model, from: Int, to: Int, chart: [V3]) -> List<(V3, V3)> {
   surface = Mesh(shape)
   marked = parse("seam {from + 1} {to + 1}", surface, Map())
-  List
-    .filled_by(surface.starts.size, edge => edge)
-    .filter(edge => marked.is_cut(edge))
+  cuts.cut_edges(surface, marked)
     .map(edge => (chart[surface.starts[edge]], chart[surface.end(edge)]))
 }
 
@@ -318,10 +314,7 @@ test "on a plate with holes and notches, a seam still keeps to the straight line
   }
 
   surface = Mesh(plate)
-  rim = List
-    .filled_by(surface.starts.size, side => side)
-    .filter(side => surface.across[side] is none)
-    .map(side => (chart[surface.starts[side]], chart[surface.end(side)]))
+  rim = surface.rim().map(side => (chart[surface.starts[side]], chart[surface.end(side)]))
   for _ in 0..8 {
     (from, to) = (
       surface.starts[rng.below(surface.starts.size)],

@@ -34,12 +34,7 @@ test "an added slit that can't open is closed wherever it is, and a marked one i
   var edges = Cuts(surface, List.filled(surface.triangle_count(), false)), marked = 0
 
   // The slits keep clear of the rim and of each other.
-  var touched = Set.of(
-    List
-      .filled_by(surface.starts.size, side => side)
-      .filter(side => surface.across[side] is none)
-      .map(side => surface.starts[side])
-  )
+  var touched = Set.of(surface.rim().map(side => surface.starts[side]))
   for _ in 0..20 {
     edge = surface.edge(rng.below(surface.starts.size))
     ends = [surface.starts[edge], surface.end(edge)]

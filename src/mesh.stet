@@ -54,6 +54,15 @@ pub fn Mesh.triangle_count(self) -> Size { @faces.size }
 
 pub fn Mesh.triangles(self) -> List<Int> { List.filled_by(@faces.size, triangle => triangle) }
 
+pub fn Mesh.sides(self) -> List<Int> { List.filled_by(@starts.size, side => side) }
+
+// Each edge once, by the side that it's known by.
+pub fn Mesh.edges(self) -> List<Int> { @sides().filter(side => @edge(side) == side) }
+
+pub fn Mesh.is_on_rim(self, side: Int) -> Bool { @across[side] is none }
+
+pub fn Mesh.rim(self) -> List<Int> { @sides().filter(side => @is_on_rim(side)) }
+
 pub fn Mesh.end(self, side: Int) -> Int { @starts[next_side(side)] }
 
 // An edge is known by the lower of its sides.

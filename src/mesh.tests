@@ -8,16 +8,14 @@ import ./shapes { CornerCount, Kind }
 
 fn read(text: Str) -> Mesh { Mesh(obj.parse(text)) }
 
-fn Mesh.rim_size(self) -> Int { @across.count(other => other is none) }
-
 fn Mesh.areas_from_above(self) -> List<F64> {
   List.filled_by(@triangle_count(), triangle => @area_vector(triangle).z)
 }
 
 test "repeated vertices are welded, so that only a real rim is open" {
-  expect Mesh(shapes.ball(8, 4)).rim_size() == 0
-  expect Mesh(shapes.dome(8, 3)).rim_size() == 8
-  expect Mesh(shapes.tube(8, 2)).rim_size() == 16
+  expect Mesh(shapes.ball(8, 4)).rim().size == 0
+  expect Mesh(shapes.dome(8, 3)).rim().size == 8
+  expect Mesh(shapes.tube(8, 2)).rim().size == 16
 }
 
 test "the two sides of an edge run opposite ways, however the faces were wound" (turned: List<u8>) {
@@ -88,12 +86,12 @@ test "each face is covered by triangles that bear its number, or is counted as l
 test "a tube and a ball are closed, though rounding leaves their ends a hair apart" {
   // The sine of a whole turn is 2e-16, and not 0.
   spin = shapes.grid(8, 4, (x, y) => v3((tau * F64(x) / 8).cos(), (tau * F64(x) / 8).sin(), F64(y)))
-  expect Mesh(spin, scale: 50).rim_size() == 16
+  expect Mesh(spin, scale: 50).rim().size == 16
   ball = spin.vertices.map(at => {
     v3(at.x, at.y, 0) * (tau * at.z / 8).sin() - v3(0, 0, (tau * at.z / 8).cos())
   })
 
-  expect Mesh(Model { ..spin, vertices: ball }, scale: 50).rim_size() == 0
+  expect Mesh(Model { ..spin, vertices: ball }, scale: 50).rim().size == 0
 }
 
 test "rounding in the copies of a vertex doesn't change a model's rim" (kind: Kind, seed: u64) {
@@ -109,7 +107,7 @@ test "rounding in the copies of a vertex doesn't change a model's rim" (kind: Ki
 
   (exact, surface) = (Mesh(shape), Mesh(rounded))
   expect surface.triangle_count() == exact.triangle_count()
-    and surface.rim_size() == exact.rim_size()
+    and surface.rim().size == exact.rim().size
 }
 
 // Flat faces that cover a square of 160 mm. Each is split with no regard to its neighbors, so many
@@ -146,10 +144,7 @@ test "faces whose edges meet are one surface, as if each listed every corner tha
 
   scale = each(1.0, 25.4)
   surface = Mesh(shapes.placed(shape, seed, scale, each(7, 13)), scale)
-  rim = List
-    .filled_by(surface.starts.size, side => side)
-    .filter(side => surface.across[side] is none)
-  expect rim.sum(side => surface.length(side)).is_near(4 * 160, 0.01)
+  expect surface.rim().sum(side => surface.length(side)).is_near(4 * 160, 0.01)
 
   var places = List<V3>()
   for at in faces.flat_map(face => copy face) {
@@ -177,8 +172,8 @@ test "vertices that are over a micrometer apart stay apart" {
   // The first is on the edge from 1 to 2, so its face meets the other at a T.
   (near, rim_size) = each(("0.0011 0 0", 5), ("0 0.0011 0", 6), ("0 0 0.0011", 6))
   surface = read("{points}v {near}\nf 1 2 3\nf 2 7 4")
-  expect surface.welded[6] == 6 and surface.rim_size() == rim_size
-  expect read("{points}v -0 0 0\nf 1 2 3\nf 2 7 4").rim_size() == 4
+  expect surface.welded[6] == 6 and surface.rim().size == rim_size
+  expect read("{points}v -0 0 0\nf 1 2 3\nf 2 7 4").rim().size == 4
 }
 
 test "a face may be far from flat" {
@@ -187,7 +182,7 @@ test "a face may be far from flat" {
 
 test "two faces may meet along two edges" {
   ridge = read("v -10 0 0\nv 10 0 0\nv 0 30 0\nv 0 -30 0\nv 0 0 4\nf 1 5 2 3\nf 2 5 1 4")
-  expect ridge.triangle_count() == 4 and ridge.rim_size() == 4
+  expect ridge.triangle_count() == 4 and ridge.rim().size == 4
 }
 
 test "a closed model stays closed when its edges are divided and bent" (seed: u64) {
@@ -210,7 +205,7 @@ test "a closed model stays closed when its edges are divided and bent" (seed: u6
     }
   }
 
-  expect Mesh(shape).rim_size() == 0
+  expect Mesh(shape).rim().size == 0
 }
 
 test "a repeated face is refused, from whichever corner and whichever way round" (

@@ -5,7 +5,7 @@ import ./obj
 // How many triangles the model has, and how many edges join two faces.
 fn joins_of(text: Str, scale: F64 = 1) -> (Int, Int) {
   surface = Mesh(obj.parse(text), scale)
-  joined = List.filled_by(surface.starts.size, side => side).count(side => {
+  joined = surface.sides().count(side => {
     surface.across[side] is some(other) and surface.faces[side / 3] < surface.faces[other / 3]
   })
 

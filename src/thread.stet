@@ -103,7 +103,7 @@ fn Search.leave(edit self, source: Int) {
 // Whether the beams that pass a vertex leave a gap behind it, as on a saddle, at a hole's corner or
 // where two rims touch. A thread bends nowhere else.
 fn Search.casts_shadow(self, vertex: Int) -> Bool {
-  rims = @leaving[vertex].count(side => @surface.across[side] is none)
+  rims = @leaving[vertex].count(side => @surface.is_on_rim(side))
   angle = @leaving[vertex].sum(side => {
     apex = @apex(side, V2.zero(), v2(1, 0))
     apex.y.atan2(apex.x)
