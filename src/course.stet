@@ -5,7 +5,8 @@ import ./geometry { V3 }
 import ./mesh { Mesh, sides_of }
 import ./plate
 import ./routes { Link, Routes }
-import ./thread { Thread }
+import ./thread
+import ./way { Way }
 import ./weld { max_crack }
 
 // A route along the rim cuts nothing, and one that touches it cuts off a piece. These tolls are
@@ -45,7 +46,7 @@ pub fn Courses.between(self, from: Int, to: Int) -> List<Int>? {
   if easiest.size == 1 { return easiest }
 
   direct = plate.straight_line(@surface, from, to)
-    else thread.stretch(@surface, from, to)
+    else thread.shortest_way(@surface, from, to)
     else panic("edges lead there")
 
   // A row of edges over a helmet's crown is a better seam than steps beside it, though a way
@@ -93,7 +94,7 @@ fn Courses.facing(self, side: Int) -> V3 {
 // The vertices that a seam may go through: those that the direct way does, and the ends of the
 // edges that it crosses. An end has to be as near as its triangle's middle side is long, which
 // on a plate of squares is one square. The nearer end always is, so only a hole breaks their chain.
-fn Courses.beside(self, direct: Thread) -> Set<Int> {
+fn Courses.beside(self, direct: Way) -> Set<Int> {
   var near = Set.of(direct.stops)
   for crossing in direct.crossings {
     side = crossing.side

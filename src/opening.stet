@@ -20,7 +20,7 @@ const most_tries = 8
 data Stroke { from: V2, to: V2, network: Int }
 
 // A straight part of an outline, and the stroke that it faces, if one is within reach.
-data Stretch { from: V2, to: V2, stroke: Int? }
+data Frontage { from: V2, to: V2, stroke: Int? }
 
 // A straight way from one line to a stroke of another. Both are known by a stroke.
 data Link { from: V2, to: V2, start: Int, end: Int }
@@ -45,7 +45,7 @@ pub fn open_seams(
     opening.join(rings_by[i])
     if outline.any(corner => corner.is_seam) {
       ring = piece[i]
-      sides = List.filled_by(ring.size, j => opening.stretches(ring[j], after(ring, j)))
+      sides = List.filled_by(ring.size, j => opening.frontages(ring[j], after(ring, j)))
       opening.follow(ring, sides.flat_map(side => copy side))
       opening.join_strays()
       opening.snip_notches(ring, sides)
@@ -124,39 +124,40 @@ fn Opening.shortest_link(self, points: [V2], start: Int, first: Int, count: Int)
 // Goes round an outline, and cuts along it wherever it faces no stroke. Each such slit runs on at
 // both ends to the strokes there, so that what filled the gap falls out. A wedge needs just a snip
 // into its corner. This also joins any networks that no straight way could.
-fn Opening.follow(edit self, outline: [V2], stretches: [Stretch]) {
-  first = stretches.find_where(stretch => stretch.stroke is not none)
+fn Opening.follow(edit self, outline: [V2], frontages: [Frontage]) {
+  first = frontages.find_where(frontage => frontage.stroke is not none)
     else return @cut(outline + [outline[0]], [])
 
   var path = List<V2>(), behind = 0
-  for i in first..=first + stretches.size {
-    stretch = stretches[i % stretches.size]
-    ahead = stretch.stroke else {
-      path.push(stretch.to)
+  for i in first..=first + frontages.size {
+    frontage = frontages[i % frontages.size]
+    ahead = frontage.stroke else {
+      path.push(frontage.to)
       continue
     }
 
     if i > first and (path.size > 1 or not @are_joined(behind, ahead)) {
-      (way_in, way_out) = (@strokes[behind].nearest(path[0]), @strokes[ahead].nearest(stretch.from))
+      (way_in, way_out) =
+        (@strokes[behind].nearest(path[0]), @strokes[ahead].nearest(frontage.from))
       is_wedge = path.size == 3
         and (way_out - way_in).length() < shortest_slit
         and stays_out(@piece, path[1], way_in)
       @cut(if is_wedge { [path[1], way_in] } else { [way_in] + path + [way_out] }, [behind, ahead])
     }
 
-    path = [stretch.to]
+    path = [frontage.to]
     behind = ahead
   }
 }
 
 // A notch may be so shallow that all of it faces the line across its mouth. It's opened by a snip
 // from there to the deeper end of a wall, and to its other end if that isn't enough.
-fn Opening.snip_notches(edit self, outline: [V2], sides: [List<Stretch>]) {
+fn Opening.snip_notches(edit self, outline: [V2], sides: [List<Frontage>]) {
   for side in sides {
     (first, last) = (side[0], side[side.size - 1])
     var snips = List<Link>()
-    for (end, stretch) in [(first.from, first), (last.to, last)] {
-      if stretch.stroke is some(stroke) { snips.push(@link(end, stroke, stroke)) }
+    for (end, frontage) in [(first.from, first), (last.to, last)] {
+      if frontage.stroke is some(stroke) { snips.push(@link(end, stroke, stroke)) }
     }
 
     for snip in snips.sorted_by(link => -link.length()) {
@@ -186,15 +187,15 @@ fn Opening.is_bridged(self, outline: [V2], from: V2, to: V2) -> Bool {
 }
 
 // Halves a side until each part faces one stroke, or is too short for that to matter.
-fn Opening.stretches(self, from: V2, to: V2) -> List<Stretch> {
+fn Opening.frontages(self, from: V2, to: V2) -> List<Frontage> {
   stroke = @stroke_facing(from, to)
   if stroke is not none or (to - from).length() < @reach / 20 {
-    return [Stretch { from, to, stroke }]
+    return [Frontage { from, to, stroke }]
   }
 
   middle = from.mix(to, 0.5)
-  var parts = @stretches(from, middle)
-  for part in @stretches(middle, to) {
+  var parts = @frontages(from, middle)
+  for part in @frontages(middle, to) {
     edit last = parts[parts.size - 1]
     if part.stroke == last.stroke { last.to = part.to } else { parts.push(part) }
   }
@@ -202,7 +203,7 @@ fn Opening.stretches(self, from: V2, to: V2) -> List<Stretch> {
   parts
 }
 
-// The nearest stroke that's in front of both ends of a stretch, within reach and in plain sight.
+// The nearest stroke that's in front of both ends of a segment, within reach and in plain sight.
 // All that's between the ends faces it too, since both are straight.
 fn Opening.stroke_facing(self, from: V2, to: V2) -> Int? {
   front = outward(to - from)

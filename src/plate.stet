@@ -2,14 +2,14 @@
 import graph { reachable }
 import ./geometry { V3, v2 }
 import ./mesh { Mesh }
-import ./thread { Crossing, Thread }
+import ./way { Crossing, Way }
 import ./weld { max_crack }
 
 // The cosine of 2 degrees. No triangle of a flat plate is tilted by more than that.
 const level = 0.99939
 
 // Returns none unless the surface that the two vertices are on is flat.
-pub fn straight_line(surface: Mesh, from: Int, to: Int) -> Thread? {
+pub fn straight_line(surface: Mesh, from: Int, to: Int) -> Way? {
   leaving = surface.sides_leaving()
   vertices = reachable([from], vertex => leaving[vertex].map(side => surface.end(side))).keys()
   sides = vertices.flat_map(vertex => copy leaving[vertex])
@@ -28,7 +28,7 @@ pub fn straight_line(surface: Mesh, from: Int, to: Int) -> Thread? {
     v2(offset.dot(ahead), offset.dot(left))
   })
 
-  var line = Thread { length: span.length(), stops: [from, to] }
+  var line = Way { length: span.length(), stops: [from, to] }
   line.stops += vertices.filter(vertex => {
     places[vertex].y.abs() <= max_crack and 0 < places[vertex].x < line.length
   })

@@ -6,7 +6,7 @@ import ./piece { Piece }
 // A triangle or a side of one of the pieces.
 pub data Place { piece: Int, index: Int }
 
-// A stretch of a piece's outline. It runs from one meeting of seams to the next.
+// A part of a piece's outline. It runs from one meeting of seams to the next.
 pub data Bank { piece: Int, sides: List<Int> }
 
 // The two banks run opposite ways.

@@ -9,6 +9,7 @@ import math { pi, tau }
 import ./geometry { V2, V3, distance_to_segment, v2 }
 import ./mesh { Mesh, next_side }
 import ./polygon
+import ./way { Crossing, Way }
 
 // In millimeters. Two lengths that are equal may be measured to differ by this much.
 const rounding = 1e-9
@@ -16,12 +17,6 @@ const rounding = 1e-9
 // In radians. A file's rounding gives a flat vertex a shadow that's thinner than this, and beams
 // from all of those would take a hundred times as long.
 const least_shadow = 0.001
-
-// Where a thread crosses an edge: how far the side's start and end are from its line.
-pub data Crossing { side: Int, from_start: F64, from_end: F64 }
-
-// `stops` are the vertices that it goes through.
-pub data Thread { length: F64, stops: List<Int> = [], crossings: List<Crossing> = [] }
 
 // A side, unfolded into the plane whose origin is a beam's source. `previous` is the position of
 // the one that the beam came through before it.
@@ -31,7 +26,7 @@ data Gate { side: Int, start: V2, end: V2, previous: Int? }
 // `right`. The way to the source is `behind` long.
 data Beam { source: Int, behind: F64, gate: Gate, left: V2, right: V2 }
 
-// The shortest way to a vertex so far. Its last stretch comes straight from `source`, through
+// The shortest way to a vertex so far. Its last leg comes straight from `source`, through
 // `gate` unless it's along an edge, and heads for `at` in the source's plane.
 data Arrival { length: F64, source: Int, gate: Int? = none, at: V2 = V2.zero() }
 
@@ -50,7 +45,7 @@ type Search {
 }
 
 // Returns none if the two aren't on one surface.
-pub fn stretch(surface: Mesh, from: Int, to: Int) -> Thread? {
+pub fn shortest_way(surface: Mesh, from: Int, to: Int) -> Way? {
   leaving = surface.sides_leaving()
   var search = Search {
     surface,
@@ -189,8 +184,8 @@ fn Search.is_beaten(self, beam: Beam) -> Bool {
   })
 }
 
-fn Search.retrace(self, from: Int, to: Int) -> Thread {
-  var found = Thread { length: @arrivals[to].length, stops: [to] }, vertex = to
+fn Search.retrace(self, from: Int, to: Int) -> Way {
+  var found = Way { length: @arrivals[to].length, stops: [to] }, vertex = to
   while vertex != from {
     arrival = @arrivals[vertex]
     var next = arrival.gate

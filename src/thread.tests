@@ -5,7 +5,7 @@ import ./obj
 import ./shapes { Kind }
 
 fn length_between(surface: Mesh, from: Int, to: Int) -> F64? {
-  stretch(surface, surface.welded[from], surface.welded[to])?.length
+  shortest_way(surface, surface.welded[from], surface.welded[to])?.length
 }
 
 test "on a tube, a thread is the straight line of the unrolled wall, the shorter way round" (
