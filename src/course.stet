@@ -1,5 +1,10 @@
-// Chooses the edges that a marked seam follows from one of its points to the next. It keeps beside
-// the direct way between them, and within that takes a short route with few turns.
+// Chooses the edges that a marked seam follows from one of its points to the next.
+//
+// A seam keeps to the *direct way*, which is the straight line on a flat plate, and otherwise the
+// shortest way over the surface. Edges seldom lie just there, so it takes the first of these:
+// 1. A straight row of edges that's hardly longer than the direct way.
+// 2. The rim, if that leads there beside the direct way, and is shorter than the steps would be.
+// 3. Steps beside the direct way, which are short, have few turns and keep off the rim.
 import graph { UnionFind }
 import ./geometry { V3 }
 import ./mesh { Mesh, sides_of }
@@ -25,6 +30,9 @@ const play = 1e-4
 
 pub type Courses { surface: read Mesh, rim: Set<Int>, everywhere: Routes }
 
+// The vertices beside a direct way, and the links between them.
+data Corridor { vertices: Set<Int>, links: List<Link> }
+
 pub fn Courses.new(surface: Mesh) -> Courses {
   var links = List<Link>(), rim = Set<Int>()
   for side, across in surface.across {
@@ -42,33 +50,36 @@ pub fn Courses.new(surface: Mesh) -> Courses {
 // The sides from one vertex to another, or none if no edges lead there. Some may be on the rim, and
 // there's a gap where they cross a hole in a flat plate.
 pub fn Courses.between(self, from: Int, to: Int) -> List<Int>? {
-  easiest = try @everywhere.find(link => link.from == from, vertex => vertex == to)
-  if easiest.size == 1 { return easiest }
+  // The only row that's tried is the route that costs least in length and turns.
+  cheapest = try @everywhere.between(from, to)
 
-  direct = plate.straight_line(@surface, from, to)
+  // One edge is a straight row, and no way is shorter. That saves the search for the direct way.
+  if cheapest.size == 1 { return cheapest }
+
+  direct = @direct_way(from, to)
+  if @is_straight_row(cheapest, to, direct) { return cheapest }
+
+  corridor = @corridor_beside(direct)
+  steps = @steps_through(corridor, from, to)
+  @shorter_by_rim(corridor, from, to, steps) else steps
+}
+
+fn Courses.direct_way(self, from: Int, to: Int) -> Way {
+  plate.straight_line(@surface, from, to)
     else thread.shortest_way(@surface, from, to)
     else panic("edges lead there")
-
-  // A row of edges over a helmet's crown is a better seam than steps beside it, though a way
-  // between the rows may be a little shorter.
-  is_direct = @length(easiest) <= (1 + max_detour) * direct.length
-  if is_direct and @is_straight(easiest, to) { return easiest }
-
-  // The direct way can shave a rim that curves. That's no reason to take a longer way inside it.
-  near = @beside(direct)
-  links = @everywhere.links.filter(link => near.has(link.from) and near.has(link.to))
-  stepped = @route_among(near, links, from, to)
-  along_rim = Routes(@surface.vertices, links.filter(link => @surface.is_on_rim(link.side)))
-      .find(link => link.from == from, vertex => vertex == to)
-    else return stepped
-  if @length(along_rim) < (1 - play) * @length(stepped) { along_rim } else { stepped }
 }
 
 fn Courses.length(self, sides: [Int]) -> F64 { sides.sum(side => @surface.length(side)) }
 
-// Whether a route keeps its heading, though it may rise and fall with the surface. Its first side
-// is at `start`.
-fn Courses.is_straight(self, sides: [Int], start: Int) -> Bool {
+// A row of edges over a helmet's crown is a better seam than steps beside it, though a way between
+// the rows may be a little shorter. The row's first side is at `start`.
+fn Courses.is_straight_row(self, sides: [Int], start: Int, direct: Way) -> Bool {
+  @length(sides) <= (1 + max_detour) * direct.length and @keeps_heading(sides, start)
+}
+
+// A route that keeps its heading may still rise and fall with the surface.
+fn Courses.keeps_heading(self, sides: [Int], start: Int) -> Bool {
   var at = start, headings = List<V3>(), veer = 0.0
   for i, side in sides {
     next = if @surface.starts[side] == at { @surface.end(side) } else { @surface.starts[side] }
@@ -94,7 +105,7 @@ fn Courses.facing(self, side: Int) -> V3 {
 // The vertices that a seam may go through: those that the direct way does, and the ends of the
 // edges that it crosses. An end has to be as near as its triangle's middle side is long, which
 // on a plate of squares is one square. The nearer end always is, so only a hole breaks their chain.
-fn Courses.beside(self, direct: Way) -> Set<Int> {
+fn Courses.corridor_beside(self, direct: Way) -> Corridor {
   var near = Set.of(direct.stops)
   for crossing in direct.crossings {
     side = crossing.side
@@ -105,21 +116,36 @@ fn Courses.beside(self, direct: Way) -> Set<Int> {
     if crossing.from_end <= reach { near.add(@surface.end(side)) }
   }
 
-  near
+  links = @everywhere.links.filter(link => near.has(link.from) and near.has(link.to))
+  Corridor { vertices: near, links }
 }
 
-// Each chain gets a route of its own.
-fn Courses.route_among(self, near: Set<Int>, links: [Link], from: Int, to: Int) -> List<Int> {
-  var joined = UnionFind(), chains = Map<Int, List<Int>>(), sides = List<Int>()
-  for link in links { _ = joined.union(link.from, link.to) }
-  for vertex in near { chains.get_or_insert(joined.find(vertex), []).push(vertex) }
+// The direct way can shave a rim that curves, and that's no reason to take longer steps inside it.
+// Returns none unless a route along the corridor's rim is shorter than those steps.
+fn Courses.shorter_by_rim(
+  self,
+  corridor: Corridor,
+  from: Int,
+  to: Int,
+  steps: [Int],
+) -> List<Int>? {
+  links = corridor.links.filter(link => @surface.is_on_rim(link.side))
+  sides = try Routes(@surface.vertices, links).between(from, to)
+  if @length(sides) < (1 - play) * @length(steps) { sides } else { none }
+}
 
-  network = Routes(@surface.vertices, links.map(link => Link { ..link, toll: @toll(link) }))
+// Holes can break a corridor into several chains of vertices. Each gets a route of its own.
+fn Courses.steps_through(self, corridor: Corridor, from: Int, to: Int) -> List<Int> {
+  var joined = UnionFind(), chains = Map<Int, List<Int>>(), sides = List<Int>()
+  for link in corridor.links { _ = joined.union(link.from, link.to) }
+  for vertex in corridor.vertices { chains.get_or_insert(joined.find(vertex), []).push(vertex) }
+
+  tolled = corridor.links.map(link => Link { ..link, toll: @toll(link) })
+  network = Routes(@surface.vertices, tolled)
   for _, chain in chains {
     (first, last) = (@end_toward(from, chain), @end_toward(to, chain))
     if first == last { continue }
-    sides += network.find(link => link.from == first, vertex => vertex == last)
-      else panic("a chain is connected")
+    sides += network.between(first, last) else panic("a chain is connected")
   }
 
   sides

@@ -69,6 +69,10 @@ pub fn Routes.find(self, is_start: fn(Link) -> Bool, is_goal: fn(Int) -> Bool) -
   if is_goal(@links[last.link].to) { @retrace(arrivals) } else { none }
 }
 
+pub fn Routes.between(self, from: Int, to: Int) -> List<Int>? {
+  @find(link => link.from == from, point => point == to)
+}
+
 fn step_cost(before: V3, after: V3, toll: F64) -> u32 {
   turn = 1 - before.dot(after) / (before.length() * after.length())
   to_cost(after.length() + turn_cost * turn * min(before.length(), after.length()) + toll)
