@@ -5,7 +5,7 @@
 import ./geometry { V3, area_vector }
 import ./model { BadInput, Model }
 import ./tees
-import ./triangulate { triangulate }
+import ./triangulate { Slack, triangulate }
 import ./weld { weld }
 
 // No costume is this large, and it keeps a flat piece within the range that's checked exactly.
@@ -13,6 +13,9 @@ const max_meters = 20.0
 
 // Two areas that are equal may be measured to differ by this share.
 const area_rounding = 1e-9
+
+// A file's rounding changes a length by less than this share of it.
+const play = 0.001
 
 pub type Mesh {
   pub readonly vertices: List<V3>,
@@ -122,7 +125,8 @@ fn Mesh.add_faces(edit self, written: [List<Int>], steady: Set<Int>) {
     first = first_with.get_or_insert(corners.sorted(), index)
     if first != index { fail repeat(index, first) }
     wobble = if listed[index].size > written[index].size { tees.wobble } else { 0.0 }
-    triangles = triangulate(@vertices, corners, steady.has(index), wobble, (a, b) => {
+    slack = Slack { distance: wobble, fraction: if steady.has(index) { play } else { 0 } }
+    triangles = triangulate(@vertices, corners, slack, (a, b) => {
       faces_at[a].any(other => other != index and faces_at[b].has(other))
     }) else fail BadInput { message: "face {index + 1} has no area or crosses itself" }
 

@@ -4,29 +4,36 @@ import ./geometry { V3, area_vector, face_area_vector }
 // A triangle that's thinner than this, in millimeters, has no shape to preserve.
 const min_height = 1e-6
 
-// A file's rounding changes a length by less than this share of it.
-const play = 0.001
+// How far a face's corners may be from where they were meant to be. Three corners that are in a
+// line, give or take this much, make a *sliver*, which is a last resort.
+pub data Slack {
+  distance: F64 = 0,  // In millimeters.
+  fraction: F64 = 0,  // Of a triangle's longest side. Two diagonals that are this close are a tie.
+}
 
-// The kinds of corner to clip, best first.
-table Attempt | margin: F64 | minds_wobble: Bool | may_share: Bool {
-  stout       | play        | true               | false
-  firm        | 0           | true               | false
-  unshared    | 0           | false              | false
-  shared_too  | 0           | false              | true
+// What it takes for a corner to be clipped. Its triangle has to be thicker than `height`, and than
+// `fraction` of its longest side. Its diagonal is shared if another face has both its ends.
+data Standard { height: F64 = min_height, fraction: F64 = 0, allows_shared: Bool = false }
+
+// Strictest first. Each is tried only if no corner meets the one before it.
+fn Slack.standards(self) -> List<Standard> {
+  height = max(min_height, @distance)
+  var standards: List<Standard> = [
+    Standard { height, fraction: @fraction },  // It's no sliver, by either measure.
+    Standard { height },                       // It may be thin for its length.
+    Standard {},                               // It may be any sliver that has an area.
+    Standard { allows_shared: true },          // The other face may join those two ends too.
+  ]
+  standards.dedup()
+  standards
 }
 
 // Returns none if the face has no area, or crosses itself too badly to be divided. `is_shared` says
-// whether another face has both of two vertices. That face may join them too, so a diagonal between
-// them is a last resort.
-//
-// Rounding can break a tie between two diagonals, or make a sliver of three corners in a line. If
-// `is_steady`, it does neither, so the face is divided the same way however it's placed or wound.
-// Corners that are within `wobble` of a line count as in it, so a sliver of them is a last resort.
+// whether another face has both of two vertices.
 pub fn triangulate(
   vertices: [V3],
   face: [Int],
-  is_steady: Bool,
-  wobble: F64,
+  slack: Slack,
   is_shared: fn(Int, Int) -> Bool,
 ) -> List<[Int; 3]>? {
   // No corner is left over, and none is made up.
@@ -35,19 +42,19 @@ pub fn triangulate(
       and made.all(triangle => triangle.all(vertex => face.has(vertex)))
   }
 
-  normal = face_area_vector(vertices, face)
+  (normal, standards) = (face_area_vector(vertices, face), slack.standards())
   var left = copy face, triangles = List<[Int; 3]>()
   while left.size >= 3 {
     invariant left.all(vertex => face.has(vertex))
 
     var found: Int? = none
-    for attempt in Attempt.all {
-      if found is not none or (attempt is :stout and not is_steady) { continue }
-      height = if attempt.minds_wobble { max(min_height, wobble) } else { min_height }
-      found = best_ear(vertices, left, is_steady, corner => {
-        (attempt.may_share or left.size == 3 or not is_shared(corner[0], corner[2]))
-          and can_clip(vertices, left, corner, normal, height, attempt.margin)
+    for standard in standards {
+      found = best_ear(vertices, left, slack, corner => {
+        (standard.allows_shared or left.size == 3 or not is_shared(corner[0], corner[2]))
+          and can_clip(vertices, left, corner, normal, standard)
       })
+
+      if found is not none { break }
     }
 
     ear = try found
@@ -58,9 +65,9 @@ pub fn triangulate(
   triangles
 }
 
-// The shortest diagonal goes first, which avoids slivers. If `is_steady`, those that are nearly as
-// short tie with it, and the corner at the lowest vertex wins.
-fn best_ear(vertices: [V3], face: [Int], is_steady: Bool, is_ear: fn([Int; 3]) -> Bool) -> Int? {
+// The shortest diagonal goes first, which avoids slivers. If there's slack in its length, those
+// that are nearly as short tie with it, and the corner at the lowest vertex wins.
+fn best_ear(vertices: [V3], face: [Int], slack: Slack, is_ear: fn([Int; 3]) -> Bool) -> Int? {
   diagonals = List.filled_by(face.size, i => {
     [before, _, after] = corner_at(face, i)
     (vertices[before] - vertices[after]).length()
@@ -68,9 +75,9 @@ fn best_ear(vertices: [V3], face: [Int], is_steady: Bool, is_ear: fn([Int; 3]) -
 
   order = List.filled_by(face.size, i => i).sorted_by(i => diagonals[i])
   shortest = try order.first_where(i => is_ear(corner_at(face, i)))
-  if not is_steady { return shortest }
+  if slack.fraction == 0 { return shortest }
 
-  tied = order.filter(i => diagonals[i] <= diagonals[shortest] * (1 + play))
+  tied = order.filter(i => diagonals[i] <= diagonals[shortest] * (1 + slack.fraction))
   tied.sorted_by(i => face[i]).first_where(i => is_ear(corner_at(face, i)))
 }
 
@@ -79,19 +86,12 @@ fn corner_at(face: [Int], i: Int) -> [Int; 3] {
 }
 
 // A corner can be clipped if it's convex, and no other corner is in it or on its diagonal. Both
-// have to be so by `height`, and by `margin`, which is a share of its longest side.
-fn can_clip(
-  vertices: [V3],
-  face: [Int],
-  corner: [Int; 3],
-  normal: V3,
-  height: F64,
-  margin: F64,
-) -> Bool {
+// have to be so by the standard's thickness.
+fn can_clip(vertices: [V3], face: [Int], corner: [Int; 3], normal: V3, standard: Standard) -> Bool {
   (a, b, c) = (vertices[corner[0]], vertices[corner[1]], vertices[corner[2]])
   area = area_vector(a, b, c)
   longest = max((b - a).length(), max((c - b).length(), (a - c).length()))
-  least_area = max(height, margin * longest) * longest / 2
+  least_area = max(standard.height, standard.fraction * longest) * longest / 2
   if area.length() <= least_area or area.dot(normal) <= 0 { return false }
 
   up = normal / normal.length()
