@@ -2,10 +2,9 @@
 //
 // Triangle t has the *sides* 3t, 3t + 1 and 3t + 2, which run counterclockwise. An *edge* is made
 // of two sides that run opposite ways, or of one on the model's rim.
+import ./faces { Faces, repeated }
 import ./geometry { V3, area_vector }
 import ./model { BadInput, Model }
-import ./tees
-import ./triangulate { Slack, triangulate }
 import ./weld { weld }
 
 // No costume is this large, and it keeps a flat piece within the range that's checked exactly.
@@ -14,12 +13,13 @@ const max_meters = 20.0
 // Two areas that are equal may be measured to differ by this share.
 const area_rounding = 1e-9
 
-// A file's rounding changes a length by less than this share of it.
-const play = 0.001
-
 pub type Mesh {
   pub readonly vertices: List<V3>,
-  pub readonly welded: List<Int>,  // For each vertex, the first one that's in the same place.
+
+  // For each vertex, the first of its copies. A copy is in the same place or just across a crack,
+  // and a copy of a copy is one too.
+  pub readonly welded: List<Int>,
+
   pub readonly face_count: Size,
   pub readonly faces: List<Int> = [],     // For each triangle, the model's face that it came from.
   pub readonly starts: List<Int> = [],    // For each side, the vertex where it starts.
@@ -101,44 +101,20 @@ fn Mesh.total_area(self, triangles: [Int]) -> F64 {
   triangles.sum(triangle => @area_vector(triangle).length())
 }
 
-fn Mesh.welded_corners(self, face: [Int]) -> List<Int> {
-  var corners = face.map(vertex => @welded[vertex])
-  corners.dedup()
-  if corners.first() == corners.last() { _ = corners.pop() }
-  corners
-}
-
 fn Mesh.add_faces(edit self, written: [List<Int>], steady: Set<Int>) {
-  listed = tees.list_corners(@vertices, written, @welded)
-  faces = listed.map(face => @welded_corners(face))
-  var faces_at = List.filled(@vertices.size, List<Int>()), first_with = Map<List<Int>, Int>()
-  for index, corners in faces {
-    for vertex in corners { faces_at[vertex].push(index) }
-  }
-
-  for index, corners in faces {
-    if corners.size < 3 {
+  joined = Faces(@vertices, written, @welded)
+  for face in 0..written.size {
+    if joined.is_collapsed(face) {
       @collapsed_faces += 1
       continue
     }
 
-    first = first_with.get_or_insert(corners.sorted(), index)
-    if first != index { fail repeat(index, first) }
-    wobble = if listed[index].size > written[index].size { tees.wobble } else { 0.0 }
-    slack = Slack { distance: wobble, fraction: if steady.has(index) { play } else { 0 } }
-    triangles = triangulate(@vertices, corners, slack, (a, b) => {
-      faces_at[a].any(other => other != index and faces_at[b].has(other))
-    }) else fail BadInput { message: "face {index + 1} has no area or crosses itself" }
-
-    for triangle in triangles {
-      @faces.push(index)
+    joined.refuse_repeat(face)
+    for triangle in joined.divide(face, is_steady: steady.has(face)) {
+      @faces.push(face)
       @starts.extend(triangle)
     }
   }
-}
-
-fn repeat(face: Int, first: Int) -> BadInput {
-  BadInput { message: "face {face + 1} repeats face {first + 1}" }
 }
 
 fn Mesh.link_sides(edit self) {
@@ -153,7 +129,7 @@ fn Mesh.link_sides(edit self) {
     }
 
     if @end(next_side(first)) == @end(next_side(side)) {
-      fail repeat(@faces[side / 3], @faces[first / 3])
+      fail repeated(@faces[side / 3], @faces[first / 3])
     }
 
     @across[first] = side

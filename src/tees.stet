@@ -11,22 +11,26 @@ pub const wobble = 4 * max_crack
 // each may end on the other.
 const max_slant = 0.05
 
+// `has_tee` says whether any of its corners was added, partway along one of its edges.
+pub data Face { corners: List<Int>, has_tee: Bool }
+
 // Distances are measured as the model writes its vertices, and `welded` says which of them are one.
 type Layout { vertices: [V3], faces: [List<Int>], welded: [Int] }
 
 // The faces, each with the corners that lie along its edges.
-pub fn list_corners(vertices: [V3], faces: [List<Int>], welded: [Int]) -> List<List<Int>> {
-  var tees = Layout { vertices, faces, welded }.tees(), listed = List<List<Int>>()
+pub fn list_corners(vertices: [V3], faces: [List<Int>], welded: [Int]) -> List<Face> {
+  var tees = Layout { vertices, faces, welded }.tees(), listed = List<Face>()
   for index, face in faces {
-    var corners = List<Int>()
+    var corners = List<Int>(), has_tee = false
     for i, vertex in face {
       (from, to) = (vertices[vertex], vertices[face[(i + 1) % face.size]])
       along = tees.swap_remove((index, i)) else []
+      if not along.is_empty() { has_tee = true }
       corners.push(vertex)
       corners += along.sorted_by(corner => (vertices[corner] - from).dot(to - from))
     }
 
-    listed.push(corners)
+    listed.push(Face { corners, has_tee })
   }
 
   listed
