@@ -5,10 +5,8 @@
 // every crossing gives rings that don't cross, and those with bare material beside them are kept.
 import random
 import ./geometry { V2, direction, v2 }
+import ./outlines { Outlines }
 import ./polygon { after, area, winding }
-
-// A point of an outline, and whether the side that starts there is part of a seam.
-pub data Corner { at: V2, is_seam: Bool }
 
 const arc_step = 0.15       // In radians. An arc is then true to 0.3% of the allowance.
 const smallest_hole = 0.01  // In square millimeters.
@@ -16,15 +14,14 @@ const smallest_hole = 0.01  // In square millimeters.
 // The rough line is shaken by up to this many millimeters, so that no two parts of it just touch.
 const shake = 1e-5
 
-// The piece is to the left of each of its outlines, and of each ring in the result.
-pub fn cutting_lines(outlines: [List<Corner>], width: F64) -> List<List<V2>> {
-  if width == 0 {
-    return outlines.map(outline => outline.map(corner => corner.at))
-  }
+// The piece is to the left of each ring in the result.
+pub fn cutting_lines(outlines: Outlines, width: F64) -> List<List<V2>> {
+  if width == 0 { return outlines.rings }
 
   var rng = random.new(1)
-  rough = outlines.map(outline => {
-    trace_around(outline, width).map(point => point + v2(rng.float(), rng.float()) * shake)
+  rough = List.filled_by(outlines.rings.size, r => {
+    trace_around(outlines.rings[r], outlines.is_seam[r], width)
+      .map(point => point + v2(rng.float(), rng.float()) * shake)
   })
 
   var rings = uncross(rough)
@@ -32,19 +29,19 @@ pub fn cutting_lines(outlines: [List<Corner>], width: F64) -> List<List<V2>> {
   [outer] + rings.filter(ring => area(ring) < -smallest_hole and winding(rough, beside(ring)) <= 0)
 }
 
-fn trace_around(outline: [Corner], width: F64) -> List<V2> {
+fn trace_around(ring: [V2], is_seam: [Bool], width: F64) -> List<V2> {
   var line = List<V2>()
-  for i, corner in outline {
-    before = outline[(i + outline.size - 1) % outline.size]
-    (arriving, leaving) = (corner.at - before.at, outline[(i + 1) % outline.size].at - corner.at)
-    offsets: List<V2> = match (before.is_seam, corner.is_seam) {
+  for i, corner in ring {
+    before = (i + ring.size - 1) % ring.size
+    (arriving, leaving) = (corner - ring[before], after(ring, i) - corner)
+    offsets: List<V2> = match (is_seam[before], is_seam[i]) {
       (false, false) => [V2.zero()]
       (true, false) => [outward(arriving), V2.zero()]
       (false, true) => [V2.zero(), outward(leaving)]
       (true, true) => round_corner(arriving, leaving, width)
     }
 
-    line += offsets.map(offset => corner.at + offset * width)
+    line += offsets.map(offset => corner + offset * width)
   }
 
   line

@@ -1,18 +1,18 @@
 import math { tau }
+import ./outlines { all_seams }
 import ./polygon { Extent, depth }
 
-fn all_seams(ring: [V2]) -> List<Corner> { ring.map(at => Corner { at, is_seam: true }) }
-
 test "only a seam gets an allowance" {
-  square = [v2(0, 0), v2(20, 0), v2(20, 20), v2(0, 20)]
-  lines = cutting_lines([square.map(at => Corner { at, is_seam: at == v2(20, 0) })], 5)
+  square: List<V2> = [v2(0, 0), v2(20, 0), v2(20, 20), v2(0, 20)]
+  outlines = Outlines { rings: [square], is_seam: [[false, true, false, false]] }
+  lines = cutting_lines(outlines, 5)
   expect lines.size == 1 and area(lines[0]).is_near(500, 0.01)
   expect (Extent.of(lines[0]).high - v2(25, 20)).length() < 0.001
 }
 
 test "the cut doesn't enter a dart that's narrower than its two allowances" {
   gap = each(0.0, 1e-7, 2.0)
-  outline = all_seams([
+  ring: List<V2> = [
     v2(0, 0),
     v2(50 - gap, 0),
     v2(50, 60),
@@ -20,8 +20,8 @@ test "the cut doesn't enter a dart that's narrower than its two allowances" {
     v2(100, 0),
     v2(100, 100),
     v2(0, 100),
-  ])
-  lines = cutting_lines([outline], 5)
+  ]
+  lines = cutting_lines(all_seams([ring]), 5)
   expect lines.size == 1 and depth(lines, v2(50, 0)) > 4.5
 }
 
@@ -32,7 +32,7 @@ test "the cut encloses just what's within the allowance of a jagged piece with a
     List.filled_by(count, i => direction(tau * F64(i) / F64(count)) * (25 + 40 * rng.float())),
     List.filled_by(count, i => direction(-tau * F64(i) / F64(count)) * (5 + 15 * rng.float())),
   ]
-  lines = cutting_lines(rings.map(ring => all_seams(ring)), width)
+  lines = cutting_lines(all_seams(rings), width)
   for point in lines.flat_map(line => copy line) {
     expect depth(rings, point).is_near(-width, 0.004 * width)
   }

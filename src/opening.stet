@@ -3,8 +3,9 @@
 //
 // A seam is open once each part of it faces a cut nearby, and all the cuts on that side of its
 // outline are joined up. Paper that bridged a gap would keep two of them apart.
-import ./allowance { Corner, outward }
+import ./allowance { outward }
 import ./geometry { V2 }
+import ./outlines { Outlines }
 import ./polygon { after, depth, nearest_on_segment }
 import ./slits { crossing, hair, shortest_slit, stays_out }
 
@@ -30,21 +31,20 @@ type Opening { piece: [List<V2>], reach: F64, strokes: List<Stroke> = [], slits:
 
 // Returns `slits` and the others that are needed.
 pub fn open_seams(
-  outlines: [List<Corner>],
+  outlines: Outlines,
   cut_lines: [List<V2>],
   slits: [List<V2>],
   allowance: F64,
 ) -> List<List<V2>> {
   // It's a little under twice the allowance, so that it's no more than that once it's printed.
   reach = max(1.95 * allowance, 2 * shortest_slit)
-  piece = outlines.map(outline => outline.map(corner => corner.at))
+  piece = outlines.rings
   (rings_by, slits_by) = (by_outline(piece, cut_lines), by_outline(piece, slits))
   var all = List<List<V2>>()
-  for i, outline in outlines {
+  for i, ring in piece {
     var opening = Opening { piece, reach, slits: slits_by[i] }
     opening.join(rings_by[i])
-    if outline.any(corner => corner.is_seam) {
-      ring = piece[i]
+    if outlines.is_seam[i].has(true) {
       sides = List.filled_by(ring.size, j => opening.frontages(ring[j], after(ring, j)))
       opening.follow(ring, sides.flat_map(side => copy side))
       opening.join_strays()

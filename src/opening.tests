@@ -1,10 +1,11 @@
 import ./allowance { cutting_lines }
 import ./geometry { v2 }
+import ./outlines { all_seams }
 
 // The slits in a square of 100 mm that's all seams, and has a notch with these corners.
 fn slits_for(notch: [V2]) -> List<List<V2>> {
   ring = [v2(100, 0), v2(100, 100), v2(0, 100), v2(0, 0)].map(at => at) + notch
-  outlines = [ring.map(at => Corner { at, is_seam: true })]
+  outlines = all_seams([ring])
   open_seams(outlines, cutting_lines(outlines, 5), [], 5)
 }
 

@@ -1,7 +1,8 @@
 // An allowance can reach across a narrow gap, and cover something that still has to be cut. A slit
 // is a line to cut along there. It has material on both sides, and never enters the piece.
-import ./allowance { Corner, outward }
+import ./allowance { outward }
 import ./geometry { V2 }
+import ./outlines { Outlines }
 import ./polygon { after, depth, distance_to_segment, nearest_on_segment, winding }
 
 // In millimeters. The rim is followed this far outside it, clear of the cutting line's rounding.
@@ -9,14 +10,14 @@ pub const hair = 0.001
 pub const shortest_slit = 0.01
 
 // The parts of the model's rim that the cutting lines don't follow.
-pub fn along_rim(outlines: [List<Corner>], cut_lines: [List<V2>]) -> List<List<V2>> {
+pub fn along_rim(outlines: Outlines, cut_lines: [List<V2>]) -> List<List<V2>> {
   var slits = List<List<V2>>()
-  for outline in outlines {
-    for i, corner in outline {
-      if corner.is_seam { continue }
-      end = outline[(i + 1) % outline.size].at
-      shift = outward(end - corner.at) * hair
-      for (from, to) in split_by(cut_lines, corner.at + shift, end + shift) {
+  for r, ring in outlines.rings {
+    for i, start in ring {
+      if outlines.is_seam[r][i] { continue }
+      end = after(ring, i)
+      shift = outward(end - start) * hair
+      for (from, to) in split_by(cut_lines, start + shift, end + shift) {
         if winding(cut_lines, from.mix(to, 0.5)) > 0 { extend(edit slits, from, to) }
       }
     }
@@ -32,7 +33,7 @@ pub data Gap { first: List<V2>, second: List<V2> }
 // Parts the two banks, by cutting midway between them wherever their allowances meet.
 pub fn down_the_middle(
   gap: Gap,
-  outlines: [List<V2>],
+  piece: [List<V2>],
   cut_lines: [List<V2>],
   allowance: F64,
 ) -> List<List<V2>> {
@@ -41,13 +42,13 @@ pub fn down_the_middle(
   // The banks of a seam along just one edge can't move apart.
   if gap.first == gap.second { return [middle] }
 
-  rings = outlines + cut_lines
+  rings = piece + cut_lines
   var slits = List<List<V2>>()
   for i in 1..middle.size {
     for (from, to) in split_by(rings, middle[i - 1], middle[i]) {
       at = from.mix(to, 0.5)
-      is_spare = winding(cut_lines, at) > 0 and winding(outlines, at) == 0
-      if is_spare and [from, at, to].any(point => gap.has(point, outlines, 2 * allowance)) {
+      is_spare = winding(cut_lines, at) > 0 and winding(piece, at) == 0
+      if is_spare and [from, at, to].any(point => gap.has(point, piece, 2 * allowance)) {
         extend(edit slits, from, to)
       }
     }
@@ -58,19 +59,19 @@ pub fn down_the_middle(
 
 // Whether both banks are within reach of a point, and in plain sight. If they're at two ends of the
 // piece, what's midway between them is in no gap of theirs.
-fn Gap.has(self, point: V2, outlines: [List<V2>], reach: F64) -> Bool {
+fn Gap.has(self, point: V2, piece: [List<V2>], reach: F64) -> Bool {
   [@first[..], @second[..]].all(bank => any i in 1..bank.size {
     spot = nearest_on_segment(point, bank[i - 1], bank[i])
-    (spot - point).length() <= reach and stays_out(outlines, spot, point)
+    (spot - point).length() <= reach and stays_out(piece, spot, point)
   })
 }
 
 // Whether a straight cut stays out of the piece. It may run along an outline.
-pub fn stays_out(outlines: [List<V2>], from: V2, to: V2) -> Bool {
+pub fn stays_out(piece: [List<V2>], from: V2, to: V2) -> Bool {
   // A cut that runs along a side can enter the piece at its corner, without quite crossing it.
-  var stops = split_by(outlines, from, to).map(part => part.1)
-  for outline in outlines {
-    for corner in outline {
+  var stops = split_by(piece, from, to).map(part => part.1)
+  for ring in piece {
+    for corner in ring {
       if distance_to_segment(corner, from, to) < hair {
         stops.push(nearest_on_segment(corner, from, to))
       }
@@ -78,7 +79,7 @@ pub fn stays_out(outlines: [List<V2>], from: V2, to: V2) -> Bool {
   }
 
   stops = [from] + stops.sorted_by(stop => (stop - from).length())
-  every i in 1..stops.size { depth(outlines, stops[i - 1].mix(stops[i], 0.5)) < hair / 10 }
+  every i in 1..stops.size { depth(piece, stops[i - 1].mix(stops[i], 0.5)) < hair / 10 }
 }
 
 // Divides a segment wherever a ring meets it, so that each part is all inside or all outside.

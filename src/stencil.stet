@@ -1,11 +1,12 @@
 // Draws one piece as it's printed, seen from the outside of the costume.
 import math { tau }
-import ./allowance { Corner, cutting_lines }
+import ./allowance { cutting_lines }
 import ./drawing { Drawing, Label, Pen, Shape, black, red }
 import ./figure { Figure, span_for }
 import ./geometry { V2, direction, v2 }
 import ./mesh { next_side }
 import ./opening { open_seams }
+import ./outlines { Outlines }
 import ./pattern { Pattern, piece_name }
 import ./piece { Piece, is_sound }
 import ./polygon { Extent, depth, distance_to_segment, turned }
@@ -48,17 +49,14 @@ pub fn figure_of(whole: Pattern, piece: Int, allowance: F64) -> Figure {
   made = whole.pieces[piece]
   edges = whole.edges.filter(edge => edge.bank.piece == piece)
   seam_sides = Set.of(edges.flat_map(edge => edge.bank.sides))
-  outlines = made.part.outlines().map(sides => {
-    sides.map(side => Corner { at: made.start(side), is_seam: seam_sides.has(side) })
-  })
-
+  outlines = outlines_of(made, seam_sides)
   cut_lines = cutting_lines(outlines, allowance)
   color = if made.is_ready() { black } else { red }
   text = "{piece_name(piece)}: {status(made)}"
   caption = Label { text, at: V2.zero(), height: 2.8, color, is_centered: false }
 
   // A piece that folds over may stray outside its cutting line, and a closed one has no outline.
-  corners = outlines.flat_map(outline => outline.map(corner => corner.at))
+  corners = outlines.rings.join([])
   outermost = cut_lines.flat_map(line => copy line) + corners + [made.start(0)]
   turn = List.filled_by(180, degrees => direction(F64(degrees).to_radians())).min_by(each_turn => {
     span = span_for(Extent.of(turned(outermost, each_turn)).span(), caption)
@@ -66,7 +64,7 @@ pub fn figure_of(whole: Pattern, piece: Int, allowance: F64) -> Figure {
   }) else panic("there are turns to choose from")
 
   var marked = Stencil { made, turn, seam_sides: seam_sides.keys() }
-  marked.outlines = outlines.map(outline => outline.map(corner => corner.at.rotate(turn)))
+  marked.outlines = outlines.rings.map(ring => turned(ring, turn))
   var shapes = cut_lines.map(line => Shape.ring(outline_pen(made), turned(line, turn)))
   if made.is_ready() and allowance > 0 {
     shapes += slits_in(whole, piece, outlines, cut_lines, allowance)
@@ -97,15 +95,23 @@ pub fn figure_of(whole: Pattern, piece: Int, allowance: F64) -> Figure {
   }
 }
 
+fn outlines_of(made: Piece, seam_sides: Set<Int>) -> Outlines {
+  loops = made.part.outlines()
+  Outlines {
+    rings: loops.map(sides => sides.map(side => made.start(side))),
+    is_seam: loops.map(sides => sides.map(side => seam_sides.has(side))),
+  }
+}
+
 // The rim and the seams are cut even where an allowance covers them.
 fn slits_in(
   whole: Pattern,
   piece: Int,
-  outlines: [List<Corner>],
+  outlines: Outlines,
   cut_lines: [List<V2>],
   allowance: F64,
 ) -> List<List<V2>> {
-  (made, rings) = (whole.pieces[piece], outlines.map(outline => outline.map(corner => corner.at)))
+  made = whole.pieces[piece]
   var lines = slits.along_rim(outlines, cut_lines)
   for pair in whole.edges.chunks(2) {
     if pair.any(edge => edge.bank.piece != piece) { continue }
@@ -115,7 +121,7 @@ fn slits_in(
       second: made.line_along(pair[1].bank.sides).reversed(),
     }
 
-    lines += slits.down_the_middle(gap, rings, cut_lines, allowance)
+    lines += slits.down_the_middle(gap, outlines.rings, cut_lines, allowance)
   }
 
   open_seams(outlines, cut_lines, lines, allowance)
