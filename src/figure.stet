@@ -29,8 +29,16 @@ pub fn Figure.captioned(self, padding: F64 = least_padding) -> Drawing {
 }
 
 // The paper that a piece of some width and height takes, with its caption.
-pub fn span_for(piece: V2, caption: Label, padding: F64 = least_padding) -> V2 {
+fn span_for(piece: V2, caption: Label, padding: F64 = least_padding) -> V2 {
   v2(max(piece.x, caption.width()) + 2 * padding, piece.y + (padding + caption_height) + padding)
+}
+
+// The turn, by a whole number of degrees, at which a piece and its caption take the least paper.
+pub fn turn_for_least_paper(outermost: [V2], caption: Label) -> V2 {
+  List.filled_by(180, degrees => direction(F64(degrees).to_radians())).min_by(turn => {
+    span = span_for(Extent.of(turned(outermost, turn)).span(), caption)
+    span.x * span.y
+  }) else panic("there are turns to choose from")
 }
 
 // A page shows nothing beyond its frame, so there the padding has to hold the numbers too.

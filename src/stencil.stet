@@ -1,16 +1,17 @@
 // Draws one piece as it's printed, seen from the outside of the costume.
 import math { tau }
 import ./allowance { cutting_lines }
-import ./drawing { Drawing, Label, Pen, Shape, black, red }
-import ./figure { Figure, span_for }
+import ./drawing { Color, Drawing, Label, Pen, Shape, black, red }
+import ./figure { Figure, turn_for_least_paper }
 import ./geometry { V2, direction, v2 }
 import ./mesh { next_side }
 import ./opening { open_seams }
 import ./outlines { Outlines }
 import ./pattern { Pattern, piece_name }
 import ./piece { Piece, is_sound }
-import ./polygon { Extent, depth, distance_to_segment, turned }
+import ./polygon { depth, distance_to_segment, turned }
 import ./report { status }
+import ./seams { NumberedEdge }
 import ./slits { Gap }
 
 const notch_spacing = 45.0
@@ -23,7 +24,7 @@ type Stencil {
   made: read Piece,
   turn: V2,
   seam_sides: List<Int>,
-  outlines: List<List<V2>> = [],
+  rings: List<List<V2>>,  // Its outlines, turned.
   labels: List<Label> = [],
 }
 
@@ -48,46 +49,27 @@ pub fn figure_of(whole: Pattern, piece: Int, allowance: F64) -> Figure {
 
   made = whole.pieces[piece]
   edges = whole.edges.filter(edge => edge.bank.piece == piece)
-  seam_sides = Set.of(edges.flat_map(edge => edge.bank.sides))
-  outlines = outlines_of(made, seam_sides)
+  seam_sides = edges.flat_map(edge => edge.bank.sides)
+  outlines = outlines_of(made, Set.of(seam_sides))
   cut_lines = cutting_lines(outlines, allowance)
-  color = if made.is_ready() { black } else { red }
-  text = "{piece_name(piece)}: {status(made)}"
-  caption = Label { text, at: V2.zero(), height: 2.8, color, is_centered: false }
+  caption = caption_of(made, piece)
 
   // A piece that folds over may stray outside its cutting line, and a closed one has no outline.
-  corners = outlines.rings.join([])
-  outermost = cut_lines.flat_map(line => copy line) + corners + [made.start(0)]
-  turn = List.filled_by(180, degrees => direction(F64(degrees).to_radians())).min_by(each_turn => {
-    span = span_for(Extent.of(turned(outermost, each_turn)).span(), caption)
-    span.x * span.y
-  }) else panic("there are turns to choose from")
+  outermost = cut_lines.join([]) + outlines.rings.join([]) + [made.start(0)]
+  turn = turn_for_least_paper(outermost, caption)
 
-  var marked = Stencil { made, turn, seam_sides: seam_sides.keys() }
-  marked.outlines = outlines.rings.map(ring => turned(ring, turn))
-  var shapes = cut_lines.map(line => Shape.ring(outline_pen(made), turned(line, turn)))
-  if made.is_ready() and allowance > 0 {
-    shapes += slits_in(whole, piece, outlines, cut_lines, allowance)
-      .map(line => Shape.line(:cut, turned(line, turn)))
+  var marked = Stencil {
+    made,
+    turn,
+    seam_sides,
+    rings: outlines.rings.map(ring => turned(ring, turn)),
   }
 
-  for i, edge in edges {
-    invariant marked.labels.size == i
-    invariant every done in 0..i { marked.labels[done].text == "{edges[done].number}" }
-
-    shapes += marked.edge_marks(edge.bank.sides, allowance)
-    marked.labels.push(marked.place_number(edge.number, edge.bank.sides))
-  }
-
-  title = if made.is_ready() { piece_name(piece) } else { "{piece_name(piece)}: DO NOT CUT" }
-  if marked.place_title(title) is some(label) { marked.labels.push(Label { ..label, color }) }
-  spec first = shapes.size
-  shapes += marked.labels.map(label => Shape.label(label))
-  prove made.is_ready() or not shapes.any(shape => shape.is_to_cut())
-  prove every i, edge in edges { shapes[first + i].says("{edge.number}") }
-  prove every edge in edges { shapes.any(shape => shape.says("{edge.number}")) }
+  marked.add_numbers(edges)
+  marked.add_title(piece)
+  lines = lines_round(whole, piece, outlines, cut_lines, allowance).map(line => line.turned(turn))
   Figure {
-    shapes,
+    shapes: lines + marked.markings(edges, allowance),
     cover: cut_lines.map(ring => turned(ring, turn)),
     outermost: turned(outermost, turn),
     overhang: marked.overhang(),
@@ -103,28 +85,45 @@ fn outlines_of(made: Piece, seam_sides: Set<Int>) -> Outlines {
   }
 }
 
-// The rim and the seams are cut even where an allowance covers them.
-fn slits_in(
+fn caption_of(made: Piece, piece: Int) -> Label {
+  text = "{piece_name(piece)}: {status(made)}"
+  Label { text, at: V2.zero(), height: 2.8, color: text_color(made), is_centered: false }
+}
+
+fn text_color(made: Piece) -> Color {
+  if made.is_ready() { black } else { red }
+}
+
+// The lines round a piece, and if it's to be cut, the slits through its allowance.
+fn lines_round(
   whole: Pattern,
   piece: Int,
   outlines: Outlines,
   cut_lines: [List<V2>],
   allowance: F64,
-) -> List<List<V2>> {
+) -> List<Shape> {
+  claim if not whole.pieces[piece].is_ready() { not result.any(shape => shape.is_to_cut()) }
+
   made = whole.pieces[piece]
+  rings = cut_lines.map(line => Shape.ring(outline_pen(made), line))
+  if not made.is_ready() or allowance == 0 { return rings }
+
+  // The rim and the seams are cut even where an allowance covers them.
   var lines = slits.along_rim(outlines, cut_lines)
-  for pair in whole.edges.chunks(2) {
-    if pair.any(edge => edge.bank.piece != piece) { continue }
-
-    gap = Gap {
-      first: made.line_along(pair[0].bank.sides),
-      second: made.line_along(pair[1].bank.sides).reversed(),
-    }
-
+  for gap in gaps_in(whole, piece) {
     lines += slits.down_the_middle(gap, outlines.rings, cut_lines, allowance)
   }
 
-  open_seams(outlines, cut_lines, lines, allowance)
+  rings + open_seams(outlines, cut_lines, lines, allowance).map(line => Shape.line(:cut, line))
+}
+
+// The seams that join a piece to itself.
+fn gaps_in(whole: Pattern, piece: Int) -> List<Gap> {
+  made = whole.pieces[piece]
+  whole.edges.chunks(2).filter(pair => pair.all(edge => edge.bank.piece == piece)).map(pair => Gap {
+    first: made.line_along(pair[0].bank.sides),
+    second: made.line_along(pair[1].bank.sides).reversed(),
+  })
 }
 
 fn outline_pen(made: Piece) -> Pen {
@@ -150,6 +149,15 @@ fn Stencil.spot_along(self, sides: [Int], share: F64) -> (V2, V2) {
     from.mix(to, left / @made.part.length(sides[at])),
     (to - from).perpendicular().normalize_or_zero(),
   )
+}
+
+// The edges' seam lines, dots and notches, and then the labels that have been added.
+fn Stencil.markings(self, edges: [NumberedEdge], allowance: F64) -> List<Shape> {
+  claim not result.any(shape => shape.is_to_cut())
+  claim every label in @labels { result.any(shape => shape.says(label.text)) }
+
+  edges.flat_map(edge => @edge_marks(edge.bank.sides, allowance))
+    + @labels.map(label => Shape.label(label))
 }
 
 fn Stencil.edge_marks(self, sides: [Int], allowance: F64) -> List<Shape> {
@@ -185,6 +193,13 @@ fn dot(center: V2) -> Shape {
   :fill(Pen.mark.color, List.filled_by(10, i => center + direction(tau * F64(i) / 10) * 0.6))
 }
 
+// Each number keeps clear of those before it.
+fn Stencil.add_numbers(edit self, edges: [NumberedEdge]) {
+  claim every edge in edges { @labels.any(label => label.text == "{edge.number}") }
+
+  for edge in edges { @labels.push(@place_number(edge.number, edge.bank.sides)) }
+}
+
 // A number goes inside the piece, where it survives the cutting, and as large and as near the
 // middle of its edge as there's room for. Only on a sliver does it go outside. It's never nearer to
 // another seam than to its own, even if that means printing it on the line.
@@ -195,7 +210,7 @@ fn Stencil.place_number(self, number: Int, sides: [Int]) -> Label {
     for height in if way > 0 { number_heights[..] } else { number_heights.last_items(1) } {
       for share in [0.5, 0.42, 0.58, 0.25, 0.75] {
         label = @number_at(number, height, sides, share, way)
-        room = min(way * depth(@outlines, label.at), @room_at(label.at))
+        room = min(way * depth(@rings, label.at), @room_at(label.at))
         if room >= radius(label) and @is_nearest_seam(sides, label.at) { return label }
       }
     }
@@ -230,11 +245,14 @@ fn Stencil.number_at(self, number: Int, height: F64, sides: [Int], share: F64, w
 }
 
 // The title goes where there's most room. A tiny piece makes do with its caption.
-fn Stencil.place_title(self, text: Str) -> Label? {
-  var label = Label { text, at: V2.zero(), height: 1 }, most_room = 0.0
+fn Stencil.add_title(edit self, piece: Int) {
+  claim every label in old @labels { @labels.any(kept => kept.text == label.text) }
+
+  text = if @made.is_ready() { piece_name(piece) } else { "{piece_name(piece)}: DO NOT CUT" }
+  var label = Label { text, at: V2.zero(), height: 1, color: text_color(@made) }, most_room = 0.0
   for triangle in 0..@made.flat.size by @made.flat.size / 500 + 1 {
     center = (@start(3 * triangle) + @start(3 * triangle + 1) + @start(3 * triangle + 2)) / 3
-    room = min(depth(@outlines, center), @room_at(center))
+    room = min(depth(@rings, center), @room_at(center))
     if room > most_room {
       label.at = center
       most_room = room
@@ -242,7 +260,7 @@ fn Stencil.place_title(self, text: Str) -> Label? {
   }
 
   label.height = min(14, 0.9 * most_room / radius(label))
-  if label.height >= 2 { label } else { none }
+  if label.height >= 2 { @labels.push(label) }
 }
 
 // How far outside the piece a number may reach. Only one of the least height is ever there.
