@@ -19,7 +19,7 @@ fn parts_in(shape: Shape, box: Extent) -> List<Shape> {
     :ring(_, points) if points.all(point => box.has(point)) => [shape]
     :ring(pen, points) => runs_in(pen, points + [points[0]], box)
     :fill(_, points) => if Extent.of(points).meets(box) { [shape] } else { [] }
-    :label(label) => if label.extent().meets(box) { [shape] } else { [] }
+    :label(label) => if label.printed_box().meets(box) { [shape] } else { [] }
   }
 }
 

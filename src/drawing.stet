@@ -67,18 +67,22 @@ pub spec fn Shape.says(self, text: Str) -> Bool { self is :label(label) and labe
 
 pub fn Label.baseline(self) -> F64 { @at.y - 0.36 * @height }
 
-// The width in Helvetica, which is exact for digits and close for the rest.
-pub fn Label.width(self) -> F64 { @height * @text.bytes.sum(letter => relative_width(letter)) }
+// The width to set aside for a label, when it's given a place on a piece or a piece is given one on
+// paper. It's only an estimate, except for digits, but a better one would move the layouts.
+pub fn Label.reserved_width(self) -> F64 {
+  @height * @text.bytes.sum(letter => estimated_width(letter))
+}
 
-table relative_width(letter: u8) -> F64 {
+table estimated_width(letter: u8) -> F64 {
   '0'..='9'                => 0.556
   'A'..='Z' or '%'         => 0.7
   ' ' or '.' or ',' or ':' => 0.278
   else                     => 0.5
 }
 
-// The box that the text takes up. It doesn't use `width`, which is what the SVG's layout goes by.
-pub fn Label.extent(self) -> Extent {
+// Where a label that has its place is printed, in a PDF's Helvetica. Use it to center the text, and
+// to tell which pages show it.
+pub fn Label.printed_box(self) -> Extent {
   span = v2(@text.bytes.sum(letter => helvetica_width(letter)), 1) * @height
   Extent.around(if @is_centered { @at } else { @at + v2(span.x / 2, 0) }, span)
 }

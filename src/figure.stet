@@ -30,7 +30,10 @@ pub fn Figure.captioned(self, padding: F64 = least_padding) -> Drawing {
 
 // The paper that a piece of some width and height takes, with its caption.
 fn span_for(piece: V2, caption: Label, padding: F64 = least_padding) -> V2 {
-  v2(max(piece.x, caption.width()) + 2 * padding, piece.y + (padding + caption_height) + padding)
+  v2(
+    max(piece.x, caption.reserved_width()) + 2 * padding,
+    piece.y + (padding + caption_height) + padding,
+  )
 }
 
 // The turn, by a whole number of degrees, at which a piece and its caption take the least paper.
@@ -52,7 +55,7 @@ pub fn Figure.as_drawn(take self) -> Figure {
     :line(_, points) | :ring(_, points) | :fill(_, points) => copy points
     :label(label) => {
       // The padding makes up for the corners that a ring of 16 cuts.
-      radius = label.extent().span().length() / 2
+      radius = label.printed_box().span().length() / 2
       List.filled_by(16, i => label.at + direction(tau * F64(i) / 16) * radius)
     }
   })

@@ -22,7 +22,7 @@ test "six maps fit in a frame, clear of each other" {
   boxes = List.filled_by(6, slot => {
     Extent.of(draw_map(tiles, 100, slot).flat_map(shape => match shape {
       :line(_, points) | :ring(_, points) | :fill(_, points) => copy points
-      :label(label) => label.extent().corners()
+      :label(label) => label.printed_box().corners()
     }))
   })
 

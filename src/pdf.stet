@@ -57,7 +57,7 @@ fn paint(shape: Shape) -> Text {
     :ring(pen, points) => "{take_up(pen)}\n{path(points)} h S"
     :fill(color, points) => "{rgb(color)} rg\n{path(points)} h f"
     :label(label) => {
-      start = pair(v2(label.extent().low.x, label.baseline()))
+      start = pair(v2(label.printed_box().low.x, label.baseline()))
       text = label.text.replace(`\`, `\\`).replace("(", `\(`).replace(")", `\)`)
       "{rgb(label.color)} rg\nBT /F1 {label.height.to_fixed(3)} Tf {start} Td ({text}) Tj ET"
     }

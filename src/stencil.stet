@@ -283,4 +283,4 @@ fn Stencil.room_at(self, point: V2) -> F64 {
   room
 }
 
-fn radius(label: Label) -> F64 { label.width().hypot(0.72 * label.height) / 2 }
+fn radius(label: Label) -> F64 { label.reserved_width().hypot(0.72 * label.height) / 2 }

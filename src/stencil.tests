@@ -75,7 +75,7 @@ test "at any turn, a figure's padding holds the numbers that are outside a slive
   picture = sliver.captioned(sliver.padding())
   expect edge.number == 109 and sliver.padding() > 3
   for label in picture.labels().filter(label => label.is_centered) {
-    half = v2(label.width(), label.height) / 2
+    half = v2(label.reserved_width(), label.height) / 2
     expect half.x <= label.at.x <= picture.span.x - half.x
     expect 3 + half.y <= label.at.y <= picture.span.y - half.y
   }

@@ -66,7 +66,7 @@ fn Grid.keep_readable(self, shape: Shape) -> Shape {
   :label(label) = shape else return shape
   if label.text.to_int() is none { return shape }
 
-  text = label.extent()
+  text = label.printed_box()
   column = ((text.low.x - clearance - @corner.x) / @stride().x).floor()
   excess = text.high.x + clearance - (@corner.x + column * @stride().x + @frame.x)
   shape.moved(v2(-max(excess, 0), 0))
