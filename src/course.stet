@@ -34,16 +34,14 @@ pub type Courses { surface: read Mesh, rim: Set<Int>, everywhere: Routes }
 data Corridor { vertices: Set<Int>, links: List<Link> }
 
 pub fn Courses.new(surface: Mesh) -> Courses {
-  var links = List<Link>(), rim = Set<Int>()
+  var links = List<Link>()
   for side, across in surface.across {
     (from, to) = (surface.starts[side], surface.end(side))
     links.push(Link { from, to, side })
-    if across is none {
-      links.push(Link { from: to, to: from, side })
-      rim.add(from)
-    }
+    if across is none { links.push(Link { from: to, to: from, side }) }
   }
 
+  rim = Set.of(surface.rim().map(side => surface.starts[side]))
   Courses { surface, rim, everywhere: Routes(surface.vertices, links) }
 }
 
