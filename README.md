@@ -1,45 +1,78 @@
 # flatpat
 
-Flattens a curved costume piece into a pattern at full size. It lays each piece flat with the least strain energy that it can find, cuts darts where the material can't cope, and draws the outlines with seam allowances and numbered edges.
+flatpat turns a 3D model of a curved costume piece, such as a helmet, into a pattern that you can print at full size and cut out of foam.
+
+You mark the seams that you want and the areas that must stay unbroken. It lays each piece flat with as little stretching as it can find, and where your material still can't cope, it adds darts, which are wedge-shaped cuts. Then it draws each piece with its seam allowances, and with numbers that show which edges to join.
+
+## Making a pattern
+You need a model in an OBJ or STL file. This example uses examples/cap.obj, which is half a ball, 200 mm across. Its top is a group of faces named `crown`. These are its marks, in examples/cap.marks:
+
+    # Keep the top and a badge at the front whole, and put a seam up the back.
+    protect crown
+    protect within 10 of 97,0,26
+    seam -100,0,0 -50,0,87
+
+From this folder, build the program, and then run it for foam that can stretch by 3%:
 
     stet build
     tmp/main examples/cap.obj --marks examples/cap.marks --stretch 3 -o tmp/cap.pdf
 
-The model is an OBJ or STL file. Cuts follow its edges. A few thousand triangles take about a second, and 20,000 about half a minute.
+It writes the pattern to tmp/cap.pdf, and prints this report:
 
-Faces are joined where their open edges run together, within 0.001 mm. That includes a T, where one's corner lies partway along another's edge. The corner then counts as listed in both, which adds a triangle. Faces that touch only at a point stay apart.
+    Model: 176 triangles, 200 x 200 x 100 mm
+    Piece A: 176 triangles, ready to cut, 2.92% strain
+    Seam 1: joins A to itself, 78.3 mm
+    Seam 2: joins A to itself, 52.2 mm
+    Seam 3: joins A to itself, 130.5 mm
+    Seam 4: joins A to itself, 78.3 mm
+    Seam 5: joins A to itself, 52.2 mm
+    Seam 6: joins A to itself, 130.5 mm
+    Seam 7: joins A to itself, 52.2 mm
+    Seam 8: joins A to itself, 130.5 mm
+    Seam 9: joins A to itself, 104.4 mm
+    Seam 10: joins A to itself, 104.4 mm
+    Seam 11: joins A to itself, 78.3 mm
+    Pages 1 to 4: A
+    Page 5: maps
+    Print 5 pages of A4 at 100%.
+    Every piece is ready to cut.
 
+So the cap is one piece with 11 seams, of which one is yours and the rest are darts. Its strain is the most that any part of it has to stretch or shrink. Check that the last line says that every piece is ready, and then [print it](#printing) and [cut it out](#using-the-pattern). If something looks wrong, see [Limits](#limits).
+
+A model of a few thousand triangles usually takes about a second, and one of 20,000 about half a minute.
+
+## Options
 | Option | Meaning |
 |-|-|
-| `-o FILE` | The file to write: PDF pages if its name ends in `.pdf`, and otherwise one SVG sheet |
-| `--paper a4\|a3\|letter` | The size of a PDF's pages (a4) |
-| `--marks FILE` | Seams to cut and areas to protect |
-| `--crease DEGREES` | Put a seam wherever the surface bends by at least this much, from 1 to 180 |
-| `--stretch PERCENT` | How much the material can stretch or shrink (3) |
-| `--allowance MM` | Extra material along each seam (5). Use 0 for foam that's glued edge to edge |
-| `--unit mm\|cm\|m\|inch` | The model's unit (mm) |
+| `-o FILE` | This is the file to write. It has PDF pages if its name ends in `.pdf`, and otherwise it's one SVG sheet. |
+| `--paper a4\|a3\|letter` | This is the size of a PDF's pages. The default is a4. |
+| `--marks FILE` | This file lists the seams to cut and the areas to protect. |
+| `--crease DEGREES` | This puts a seam wherever the surface bends by at least that much, from 1 to 180. |
+| `--stretch PERCENT` | This is how much the material can stretch or shrink, from 0.01 to 100. The default is 3. |
+| `--allowance MM` | This is the extra material along each seam, from 0 to 1000. The default is 5. Use 0 for foam that's glued edge to edge. |
+| `--unit mm\|cm\|m\|inch` | This is the model's unit of length. The default is mm. |
 
-It exits with 0 if every piece is ready to cut, 1 if one isn't, 2 for a mistake in the input, and 3 if the output couldn't be written. A PDF of over 500 pages counts as a mistake, since `--unit` is probably wrong.
+The program exits with 0 if every piece is ready to cut, 1 if one isn't, 2 for a mistake in the input, and 3 if the output couldn't be written.
 
 ## Marks
-Write one on each line, in UTF-8, or in UTF-16 with a byte-order mark. A `#` with a space on each side starts a comment, and so does one at the start of a line.
+Write one mark on each line, in UTF-8, or in UTF-16 with a byte-order mark. A `#` with a space on each side starts a comment, and so does one at the start of a line.
 
 | Mark | Meaning |
 |-|-|
-| `seam POINT POINT …` | Cut through these points, by a short way along the model's edges |
-| `seam around AREA` | Cut along an area's border |
-| `protect AREA` | Never cut inside this area |
+| `seam POINT POINT …` | Cut through these points, by a short way along the model's edges. |
+| `seam around AREA` | Cut along an area's border. |
+| `protect AREA` | Never cut inside this area. |
 
-A POINT is a vertex's number, counting from 1, or a position such as `0,0,100`. A `seam` line goes through the vertex that's nearest to a position. An AREA is the name of an object, group or material in the OBJ file, or `faces 3 7-9`, or `within DISTANCE of POINT`. That last is every triangle with any part at or within that distance of that very point, and it's refused if there's none. Positions and distances are in the model's unit.
+A POINT is a vertex's number, counting from 1, or a position such as `0,0,100`. A `seam` line goes through the vertex that's nearest to a position. An AREA is the name of an object, group or material in the OBJ file, or `faces 3 7-9`, or `within DISTANCE of POINT`. That last is every triangle with any part at or within that distance of that very point. Positions and distances are in the model's unit. If an area is empty, or a seam crosses a protected area, the marks are refused and nothing is written.
 
-From each point to the next, a seam keeps beside the *direct way*. On a flat plate that's the straight line, even across a hole. On any other surface it's the shortest way, where a taut thread would lie. Each corner of the seam is no farther from it than the longest edge of a triangle that it crosses there, and on a plate of squares, no farther than one square. The exception is a row of edges that runs straight, within 3°, and is at most 2% longer than the direct way, as over a helmet's crown. A seam may follow that instead.
+Every cut follows the model's edges. From each point to the next, a seam keeps beside the *direct way*. On a flat plate that's the straight line, even across a hole. On any other surface it's the shortest way, where a taut thread would lie. Each corner of the seam is no farther from it than the longest edge of a triangle that it crosses there, and on a plate of squares, no farther than one square. The exception is a row of edges that runs straight, within 3°, and is at most 2% longer than the direct way, as over a helmet's crown. A seam may follow that instead.
 
-A seam reaches each point, unless only the rim leads there. Nothing is cut where it follows the rim, and a seam that does only that is refused.
+A seam reaches each point, unless only the rim leads there. The rim is wherever the surface ends, as at a hem or round a hole. Nothing is cut where a seam follows the rim, and a seam that cuts nothing is refused.
 
 ## Creases
 Foam won't take a sharp fold. With `--crease 45`, each edge where the surface bends by 45° or more is cut as if you'd marked it, so a flat-topped bucket comes out as a wall and a lid. The bend is the angle between the ways that the edge's two triangles face: 0 on a flat sheet, and 90 at the edge of a box. Ridges and valleys count alike, and so does a bend that falls short by under 0.001°. Choose an angle above the bends between the facets of your smooth curves, or those are cut too.
 
-It works together with `--marks`. A crease isn't cut inside an area that you protected, though it is along the area's border.
+It works together with `--marks`. A crease isn't cut inside an area that you protected, though it is along the area's border. A model with no crease gets the same pattern as without the option.
 
 ## Printing
 An SVG is one sheet, of any size. Print it at 100%, and measure its 100 mm ruler.
@@ -57,20 +90,50 @@ The printed side is the outside, which is the side that most of a surface's area
 
 Cut along all the solid black lines. Where allowances fill a gap, one runs through it: down the middle of a dart, or along the seam line of a narrow hole or slot, which then has no allowance. Join the two edges that have the same number along their dashed blue lines, matching the dots and notches. A piece in dashed red is **not** ready to cut, and its caption says why.
 
+## How a model's faces are joined
+An edge is *open* if only one face has it. Faces are joined where their open edges run together, within 0.001 mm. That includes a T, where one face's corner lies partway along another's edge. The corner then counts as listed in both, which adds a triangle. Faces that touch only at a point stay apart.
+
 ## Limits
-| Limit | What you can do |
+| Limits on the model | What you can do |
 |-|-|
-| A crack in the model that's wider than 0.001 mm is taken for two rims. It gets no number or allowance, even in a protected area, and there's no warning. | Close it in your modeling program, by merging the vertices on its two sides. |
+| A model is refused if a face has no area (it's under a millionth of a millimeter thick) or repeats another, if more than two faces share an edge, or if it's one-sided, like a Möbius strip. | The message names the faces or vertices. Mend them in your modeling program. |
+| A model is refused if it's in UTF-16, or if a vertex is more than 20 m from the origin. | Save it as UTF-8. Check `--unit`, and move the model near the origin. |
+| A crack that's wider than 0.001 mm is taken for two rims. It gets no number or allowance, even in a protected area, and there's no warning. | Close it in your modeling program, by merging the vertices on its two sides. |
+| A fin that stands on an edge which already has two faces is a loose piece, with no seam or message, even in a protected area. | Cut it out like any other piece, and measure on the model where to glue it. |
+| A T beside a face that's 0.1 mm wide or less can get the model refused, or leave a piece unready. | Widen that face or merge it into its neighbor, or add the T's corner to both faces yourself. |
 | A model that's inside out isn't turned round, so its pieces are printed as seen from inside. | Flip its faces' normals in your modeling program, or take the printed side as the inside. |
+| Very many triangles round one point are slow. A cone of 4,000 round its tip takes over a minute. | Use fewer, since a cone of 1,000 takes about a second. Marking its seam from the tip to the rim saves about two thirds of the time. |
+
+| Limits on marks and creases | What you can do |
+|-|-|
+| Each word of a `g` line is also a group, so `seam around Visor` takes in the faces of `g Visor Frame` too. | Rename that group in one word, such as `VisorFrame`, or pick the area by `faces`. |
 | On a surface that isn't flat, within 2°, a `seam` goes round a hole that's in its way, or past its corner. | Mark two seams, one on each side of the hole, that end on its rim. |
-| Unless you ask, a sharp crease gets no preference as a seam, so a plain can may come out in 7 pieces. | Use `--crease`, as in `--crease 45`, which cuts along the can's two circles. |
+| Without `--crease`, a sharp crease gets no preference as a seam. A plain can may come out in 7 pieces. One of 256 sides gives 16, and some are too thin to cut, though they're called ready. | Use `--crease`, as in `--crease 45`, which cuts along the can's circles. |
+| A file's rounding can hide a crease that bends by just the angle that you gave. | Ask for a little less, such as 85 for a right angle. |
+| A crease inside a protected area is left whole, with no message. | If your foam won't take that fold, protect less, so that the crease is outside the area or on its border. |
+
+| Limits on the pieces | What you can do |
+|-|-|
+| The search for darts is greedy, so a pattern may not be symmetric or have the fewest cuts. | Mark the seams that matter to you. |
+| A protected area can be left unready, though a ready pattern exists. | Protect less of it, or try an area of another shape. |
+| With `--stretch` near 0.01, a triangle about 0.00001 mm thick can be left unready, though it isn't protected. | Use a larger `--stretch`, as the report says. |
+| A fine, tilted bucket that's rounded to two decimal places can get extra pieces, even with `--crease`. | Export it with more places, such as six. |
+| A ring that's ready uncut, like a washer, gets no slit. | If you need one, mark a `seam` from its inner rim to its outer one. |
+
+| Limits on the printout | What you can do |
+|-|-|
+| A notch that's nearly two allowances wide may get no cut through its allowance. | Snip it open yourself, or use a smaller `--allowance`. |
+| On a very rough model, two seam numbers may overlap. | Find the edge's number by its length in the report, or smooth the model. |
+| A map keeps its piece's proportions, so its numbers are tiny for a piece that's dozens of pages long. | Go by the gray page numbers at the sides of the pages. |
+| A PDF of over 500 pages is refused, since `--unit` is probably wrong. | Check `--unit`. If it's right, use `--paper a3` or write an SVG. |
 
 ## What's proved, checked and tested
 The proofs and the checks are about the pieces and their seams. Reading your files is only tested. So is where each line and number lands on the paper, and that it's at full size.
 
-Two triangles count as neighbors only if they share both ends of an edge. They don't at a crack that's too wide to close, or at a T that isn't joined, as where a fin stands on an edge that already has two faces. The pattern is cut there with no number, even in a protected area.
+Two triangles count as neighbors only if they share both ends of an edge. So nothing here covers a crack that's too wide to close, or a T that isn't joined, as at a loose fin. Both are among the [limits](#limits).
 
-Proved:
+### Proved
+The compiler proves these for every model.
 - A piece is called ready only if none of its triangles flips over, no two overlap, and each one's measured strain is within the limit. Rounding can't hide a flip or an overlap. The formula that measures strain is only tested.
 - A flat piece has all its triangles, and they stay joined along every edge that isn't cut.
 - The drawing of a piece that isn't ready has no line to cut along.
@@ -80,19 +143,20 @@ Proved:
 - The list of edges to cut never gains one inside a protected area, or loses a seam that you marked. That the pieces obey your marks is checked, as below.
 - Each crease that was found is added to your seams, unless it's inside a protected area, and no other edge changes. Finding them is only tested.
 
-Checked on every run. If a check fails, the command stops, and it's proved that nothing is saved before they pass:
+### Checked on every run
+If a check fails, the command stops, and it's proved that nothing is saved before they pass.
 - Every triangle is in exactly one piece.
 - A piece's strain is measured against the model's own triangles, and judged by your `--stretch`. Triangles that are joined in a piece are neighbors on the model.
 - Every cut between neighbors has one number, and the two edges with that number are the two that join.
 - The finished pieces have no seam inside a protected area, and have every seam that you marked.
 
-Only tested:
-- Reading models and marks: closing cracks, joining faces at a T, dividing faces into triangles, which side is the outside, which triangles an area has, and the way that a seam takes. So it's only tested that seams keep their distance from a protected spot, and keep near the direct way. The tests draw chains of cracks, patchworks with Ts, faces wound either way, and seams on plates, rolls and balls.
-- Which edges are creases. The tests compare them with a slow search, and turn, move, scale, round and rewind generated shapes. They also check that the file is the same as if you'd marked those edges yourself. There's one known exception: a file's rounding can hide a crease that bends by just the angle that you gave, so ask for a little less, such as 85 for a right angle.
-- The flattening, the choice of darts, that a plain tube or tapered sleeve is one piece with one straight slit, and the exit codes. A protected area can be left unready though a ready pattern exists.
-- That only a wholly protected piece is left unready. There's one known exception: with `--stretch` near 0.01, a triangle about 0.00001 mm thick can be, and the report then says to use a larger one.
-- The SVG file. The tests read it back and trace each piece over its picture, for generated shapes, marks and allowances. That checks its size, its cutting line and allowance, that the rim is cut, that every seam is cut open and no cut enters a piece, its seam lines, dots and notches, that each number is nearest to its own edge, and that pieces are clear of each other. There's one known exception: a notch that's nearly two allowances wide may get no cut through its allowance. A piece that flips or overlaps isn't traced. The units, the ruler and the limit are compared with figures worked out by hand.
-- The PDF file. The tests read it back, tape its pages by their crosses and lay them over the SVG, for generated shapes, sizes, marks, allowances and papers. That checks that every piece is there once, whole and at full size, that each seam number is whole on some page, and the margins, footers, order and number of pages. The reader is the tests' own, and not a real viewer.
-- Models of 20,000 triangles, whose files test/large.py and test/pages.py measure, whose creases test/creases.py counts, and whose pieces and seams test/joins.py checks. Those scripts need Python 3.10 or later.
+### Only tested
+These hold on the examples and generated shapes that the tests try, apart from the [limits](#limits) above.
+- **Models and marks are read rightly.** That covers closing cracks, joining faces at a T, dividing faces into triangles, which side is the outside, which triangles an area has, and the way that a seam takes. So it's only tested that seams keep their distance from a protected spot, and keep near the direct way. The tests draw chains of cracks, patchworks with Ts, faces wound either way, and seams on plates, rolls and balls.
+- **The right edges are creases.** The tests compare them with a slow search, and turn, move, scale, round and rewind generated shapes. They also check that the file is the same as if you'd marked those edges yourself.
+- **The pieces come out well.** The tests try the flattening, the choice of darts and the exit codes. They check that a plain tube or tapered sleeve is one piece with one straight slit, and that only a wholly protected piece is left unready.
+- **The SVG file shows the pattern.** The tests read it back and trace each piece over its picture, for generated shapes, marks and allowances. That checks its size, its cutting line and allowance, that the rim is cut, that every seam is cut open and no cut enters a piece, its seam lines, dots and notches, that each number is nearest to its own edge, and that pieces are clear of each other. A piece that flips or overlaps isn't traced. The units, the ruler and the limit are compared with figures worked out by hand.
+- **The PDF file shows the same pattern.** The tests read it back, tape its pages by their crosses and lay them over the SVG, for generated shapes, sizes, marks, allowances and papers. That checks that every piece is there once, whole and at full size, that each seam number is whole on some page, and the margins, footers, order and number of pages. The reader is the tests' own, and not a real viewer.
+- **Models of 20,000 triangles work.** test/large.py and test/pages.py measure their files, test/creases.py counts their creases, and test/joins.py checks their pieces and seams.
 
-The search for darts is greedy, so a pattern may not be symmetric or have the fewest cuts.
+To run the proofs, use `stet prove`. To run the tests, use `stet test --scripts`, whose scripts need Python 3.10 or later.

@@ -83,6 +83,27 @@ test "writes a pattern and says what's in it" with scenarios {
   })
 }
 
+const readme: [u8] = embed "../README.md"
+const cap: [u8] = embed "../examples/cap.obj"
+const cap_marks: [u8] = embed "../examples/cap.marks"
+
+// Whether README.md has just these lines as an indented block.
+fn is_shown(text: Str) -> Bool {
+  readme.contains("\n\n{text.lines().map(line => "    {line}\n").join("")}\n")
+}
+
+test "README.md's example runs as shown" with scenarios {
+  arguments = "examples/cap.obj --marks examples/cap.marks --stretch 3 -o tmp/cap.pdf"
+  with_tool(() => {
+    write_file("examples/cap.obj", cap)
+    write_file("examples/cap.marks", cap_marks)
+    write_file("tmp/main", "")
+    outcome = run_command(arguments)
+    expect outcome.exit_code == 0 and is_shown(outcome.stdout)
+    expect is_shown("stet build\ntmp/main {arguments}") and is_shown(cap_marks.utf8_lossy())
+  })
+}
+
 test "a four-sided tapered sleeve is one piece with one slit" with scenarios {
   sleeve = """
     v 50 0 0\nv 0 50 0\nv -50 0 0\nv 0 -50 0\nv 40 0 100\nv 0 40 100\nv -40 0 100\nv 0 -40 100
